@@ -1,0 +1,52 @@
+// How fond the cows are of each other.
+import ./cows { Cow, herd_size }
+
+pub const most_hearts = 5
+
+pub type Hearts = Int where 0 <= it <= most_hearts
+
+// A pair has one entry, whichever of the two is named first, so a friendship is always mutual.
+pub type Bonds { hearts: [Hearts; herd_size * herd_size] }
+
+pub data Bond { a: Cow, b: Cow, hearts: Hearts }
+
+fn entry(a: Cow, b: Cow) -> Int { min(Int(a), Int(b)) * herd_size + max(Int(a), Int(b)) }
+
+// Any pair that isn't listed are strangers.
+pub fn Bonds.new(friendships: [Bond]) -> Bonds {
+  var bonds = Bonds { hearts: [0; herd_size * herd_size] }
+  for bond in friendships { bonds.hearts[entry(bond.a, bond.b)] = bond.hearts }
+  bonds
+}
+
+pub fn Bonds.between(self, a: Cow, b: Cow) -> Hearts {
+  if a == b { 0 } else { @hearts[entry(a, b)] }
+}
+
+// Lists each pair of friends once.
+pub fn Bonds.friendships(self) -> List<Bond> {
+  Cow.all
+    .flat_map(a => Cow.all.map(b => Bond { a, b, hearts: @between(a, b) }))
+    .filter(bond => Int(bond.a) < Int(bond.b) and bond.hearts > 0)
+}
+
+// Adds to each pair's hearts, up to the limit. `gain` is asked about a pair in the order of their
+// names.
+pub fn Bonds.grow(edit self, gain: pure fn(Cow, Cow) -> Hearts) {
+  claim every a: Cow {
+    every b: Cow {
+      if Int(a) < Int(b) {
+        @between(a, b) == min(old @between(a, b) + gain(a, b), most_hearts)
+      }
+    }
+  }
+
+  for at in 0..herd_size * herd_size {
+    (a, b) = (Cow.all[at / herd_size], Cow.all[at % herd_size])
+    if Int(a) < Int(b) { @hearts[at] = min(@hearts[at] + gain(a, b), most_hearts) }
+  }
+}
+
+pub proof fn friendship_is_mutual(bonds: Bonds, a: Cow, b: Cow) {
+  claim bonds.between(a, b) == bonds.between(b, a)
+}
