@@ -3,7 +3,7 @@ import ./samples { sample_herd }
 test "a herd knows who lies where" {
   herd = sample_herd()
   expect herd.cows_in(:green) == [:agnes, :hazel]
-  expect herd.in_the_road() == [:bramble, :custard, :duchess, :ember]
+  expect herd.in_the_road() == [:bramble, :custard, :duchess, :ember, :fig, :gertie]
   expect herd.free_spot(:green) == Spot { place: :green, number: 2 }
   expect herd.free_spot(:crossroads) is none
 }
@@ -11,7 +11,7 @@ test "a herd knows who lies where" {
 test "a cow who moves leaves her spot free" {
   var herd = sample_herd()
   herd.move(:agnes, Spot { place: :pond, number: 1 })
-  expect herd.cows_in(:pond) == [:agnes, :fig]
+  expect herd.cows_in(:pond) == [:agnes]
   expect herd.free_spot(:green) == Spot { place: :green, number: 0 }
 }
 

@@ -3,10 +3,10 @@ import ./bonds { Bond, Bonds, Hearts }
 import ./cows { Cow }
 import ./herd { Herd }
 
-// Every cow is on her favorite ground. Agnes and Hazel share the green, and the rest lie alone.
-// Bramble, Custard, Duchess and Ember are in the road.
+// This is how strangers settle. Agnes and Hazel are on the green, and each of the other six is on
+// the stretch of road that has her favorite ground.
 pub fn sample_herd() -> Herd {
-  Herd.lying_in([:green, :ford, :hay_lane, :crossroads, :mill_lane, :pond, :rickyard, :green])
+  Herd.lying_in([:green, :ford, :hay_lane, :crossroads, :mill_lane, :ford, :hay_lane, :green])
     else panic("the sample herd fits")
 }
 

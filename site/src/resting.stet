@@ -1,0 +1,141 @@
+// How a cow picks her resting place.
+import json { Json }
+import ./bonds { Bonds }
+import ./cows { Cow }
+import ./herd { Herd }
+import ./village { Place, Spot }
+
+pub const favorite_ground_worth = 3
+
+pub table Weather | shade_worth: Int {
+  cloudy          | 1
+  sunny           | 2
+  scorching       | 3
+}
+
+pub Weather is Json
+
+pub type Pasture = Place where not it.is_road
+
+// What the player does for the herd on one day.
+pub data Care is Json { brushed: Cow? = none, shaded: Pasture? = none }
+
+// All that the cows weigh up, apart from where the others are.
+pub data Conditions { bonds: Bonds, weather: Weather, care: Care }
+
+// Why a cow likes a place.
+pub data Appeal { ground: Int, road: Int, shade: Int, company: Int }
+
+pub fn Appeal.total(self) -> Int { @ground + @road + @shade + @company }
+
+// A cow gets up and lies down at `to`, which she likes better by `gain`.
+pub data Move { cow: Cow, to: Spot, gain: Int }
+
+pub fn appeal(herd: Herd, today: Conditions, cow: Cow, place: Place) -> Appeal {
+  Appeal {
+    ground: if place.ground == cow.favorite { favorite_ground_worth } else { 0 },
+    road: road_worth(place, today.care.brushed == cow),
+    shade: if today.care.shaded == place { today.weather.shade_worth } else { 0 },
+    company: company(herd, today.bonds, cow, place),
+  }
+}
+
+// A lane's grit gives a good scratch, but a brushed cow would rather keep her coat clean. The
+// crossroads is smooth and warm, so brushing makes no difference there.
+table road_worth(place: Place, is_brushed: Bool) -> Int {
+  :crossroads                      | _     => 2
+  :hay_lane or :ford or :mill_lane | false => 2
+  :hay_lane or :ford or :mill_lane | true  => -1
+  _                                | _     => 0
+}
+
+// Adds up a cow's hearts for the cows who are already in a place.
+fn company(herd: Herd, bonds: Bonds, cow: Cow, place: Place) -> Int {
+  claim result >= 0
+  claim (result > 0) == has_friend_in(herd, bonds, cow, place)
+
+  Cow.all.sum(other => if herd.place(other) == place { bonds.between(cow, other) } else { 0 })
+}
+
+pub spec fn has_friend_in(herd: Herd, bonds: Bonds, cow: Cow, place: Place) -> Bool {
+  any friend: Cow {
+    friend != cow and herd.place(friend) == place and bonds.between(cow, friend) > 0
+  }
+}
+
+// Whether a spot is free, and is one that she'd get up for if it were better than her own.
+spec fn is_open_to(herd: Herd, bonds: Bonds, cow: Cow, spot: Spot) -> Bool {
+  herd.is_free(spot)
+    and (herd.place(cow) != :crossroads or has_friend_in(herd, bonds, cow, spot.place))
+}
+
+spec fn gain_from(herd: Herd, today: Conditions, cow: Cow, place: Place) -> Int {
+  appeal(herd, today, cow, place).total() - appeal(herd, today, cow, herd.place(cow)).total()
+}
+
+// Returns the move that a cow would make now, or none if she's content.
+pub fn wish(herd: Herd, today: Conditions, cow: Cow) -> Move? {
+  // She only moves to a free spot that she likes better.
+  claim if result is some(move) {
+    move.cow == cow
+      and herd.is_free(move.to)
+      and move.gain == gain_from(herd, today, cow, move.to.place)
+      and move.gain > 0
+  }
+
+  // The cow in the crossroads moves only for company that she likes.
+  claim if result is some(move) and herd.place(cow) == :crossroads {
+    has_friend_in(herd, today.bonds, cow, move.to.place)
+  }
+
+  // She never passes over a better spot.
+  claim every spot: Spot {
+    if is_open_to(herd, today.bonds, cow, spot) {
+      gain_from(herd, today, cow, spot.place) <= (result?.gain else 0)
+    }
+  }
+
+  here = appeal(herd, today, cow, herd.place(cow)).total()
+  var best: Move? = none
+  for place in Place.all {
+    there = appeal(herd, today, cow, place)
+    if herd.place(cow) == :crossroads and there.company == 0 { continue }
+    gain = there.total() - here
+    if gain > (best?.gain else 0) and herd.free_spot(place) is some(to) {
+      best = Move { cow, to, gain }
+    }
+  }
+
+  best
+}
+
+// The cow with the most to gain gets up first, and a tie goes by their names.
+pub fn next_move(herd: Herd, today: Conditions) -> Move? {
+  claim match result {
+    some(move) => wish(herd, today, move.cow) == move
+    none => every cow: Cow { wish(herd, today, cow) is none }
+  }
+
+  var keenest: Move? = none
+  for cow in Cow.all {
+    move = wish(herd, today, cow) else continue
+    if move.gain > (keenest?.gain else 0) { keenest = move }
+  }
+
+  keenest
+}
+
+// Lets the cows move, one at a time, until all of them are content. Returns the moves in order.
+//
+// That can't go on forever. Friendship is mutual, so each move raises the sum of every cow's
+// comfort and the hearts of every pair that lie together, and that sum has a ceiling.
+pub fn settle(edit herd: Herd, today: Conditions) -> List<Move> {
+  claim every cow: Cow { wish(herd, today, cow) is none }
+
+  var moves = List<Move>()
+  loop {
+    move = next_move(herd, today) else return moves
+    herd.move(move.cow, move.to)
+    moves.push(move)
+  }
+}
