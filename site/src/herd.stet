@@ -31,6 +31,8 @@ pub fn Herd.has_cow_in(self, place: Place) -> Bool { Cow.all.any(cow => @place(c
 
 pub fn Herd.in_the_road(self) -> List<Cow> { Cow.all.filter(cow => @place(cow).is_road) }
 
+pub fn Herd.is_clear_of_the_road(self) -> Bool { Cow.all.all(cow => not @place(cow).is_road) }
+
 pub fn Herd.is_free(self, spot: Spot) -> Bool {
   claim result == every cow: Cow { @spot(cow) != spot }
 

@@ -1,0 +1,165 @@
+// The days and nights that lead up to a market.
+import json { Json }
+import ./bonds { Bonds, Hearts, most_hearts }
+import ./carts { Cart, Stop, cart_count, drives_over }
+import ./cows { Cow }
+import ./herd { Herd }
+import ./resting { Care, Conditions, Weather, settle }
+import ./stalls { Stalls }
+
+pub const grazing_hearts = 1
+pub const grooming_hearts = 2
+pub const stall_hearts = 2
+
+const weekdays: List<Text> = ["Monday", "Tuesday", "Wednesday", "Thursday", "Friday"]
+
+// The weather for each day that the player has. The last is Friday, since market day is Saturday.
+pub type Forecast = List<Weather> where 1 <= it.size <= 5
+
+pub type Phase = morning | evening | won | lost
+
+pub type Step = day(Care) | night(Stalls)
+pub Step is Json
+
+// Only `play` can change a game, so its claims cover all that can happen to one.
+pub type Game {
+  pub readonly forecast: Forecast,
+  pub readonly day: Int,
+  pub readonly phase: Phase,
+  pub readonly herd: Herd,
+  pub readonly bonds: Bonds,
+  pub readonly care: Care,
+  pub readonly stalls: Stalls,
+  pub readonly carts: [Stop; cart_count],
+}
+  claim 0 <= @day < @forecast.size
+  claim if @phase == :evening { @day + 1 < @forecast.size }
+
+pub fn Game.new(herd: Herd, bonds: Bonds, take forecast: Forecast) -> Game {
+  Game {
+    forecast,
+    day: 0,
+    phase: :morning,
+    herd,
+    bonds,
+    care: Care {},
+    stalls: Stalls(),
+    carts: morning_carts(herd),
+  }
+}
+
+pub fn Game.weekday(self, day: Int) -> Text { weekdays[weekdays.size - @forecast.size + day] }
+
+pub fn Game.weather(self) -> Weather { @forecast[@day] }
+
+pub fn Game.conditions(self, care: Care) -> Conditions {
+  Conditions { bonds: @bonds, weather: @weather(), care }
+}
+
+// Passes a day or a night. Returns false if it isn't the time for that.
+pub fn Game.play(edit self, step: Step) -> ignorable Bool {
+  claim result == match step {
+    :day(_) => old @phase == :morning
+    :night(_) => old @phase == :evening
+  }
+
+  claim if not result { identical(self, old self) }
+
+  // Bonds grow only through time spent together, and that time always counts until a bond is full.
+  claim every a: Cow {
+    every b: Cow {
+      if result and a != b and were_together(@herd, step, a, b) {
+        @bonds.between(a, b) >= min(old @bonds.between(a, b) + 1, most_hearts)
+      } else {
+        @bonds.between(a, b) == old @bonds.between(a, b)
+      }
+    }
+  }
+
+  // No cart drives over a cow. The carts go home for the night, and set out again each morning.
+  claim every cart: Cart {
+    every cow: Cow {
+      not result
+        or not drives_over(
+          cart,
+          if step is :day(_) { old @carts[Int(cart)] } else { Stop.home },
+          @carts[Int(cart)],
+          @herd.place(cow),
+        )
+    }
+  }
+
+  // A day wins the game just when it leaves the road clear, and then every cart is at the market.
+  claim if result and step is :day(_) {
+    (@phase == :won) == every cow: Cow { not @herd.place(cow).is_road }
+  }
+
+  claim if result and @phase == :won {
+    every cart: Cart { @carts[Int(cart)] == :market }
+  }
+
+  match step {
+    :day(care) if @phase == :morning => @pass_day(care)
+    :night(stalls) if @phase == :evening => @pass_night(stalls)
+    else => return false
+  }
+
+  true
+}
+
+spec fn were_together(herd: Herd, step: Step, a: Cow, b: Cow) -> Bool {
+  match step {
+    :day(_) => herd.place(a) == herd.place(b)
+    :night(stalls) => stalls.are_shared(a, b)
+  }
+}
+
+fn Game.pass_day(edit self, care: Care) {
+  today = @conditions(care)
+  var herd = @herd
+  _ = settle(edit herd, today)
+  @bonds.grow((a, b) => hearts_from_day(herd, care, a, b))
+  @carts = roll_carts(@carts, herd)
+  @herd = herd
+  @care = care
+  @phase = if herd.is_clear_of_the_road() {
+    :won
+  } else if @day + 1 == @forecast.size {
+    :lost
+  } else {
+    :evening
+  }
+}
+
+// The herd isn't changed, since each cow goes back to her own spot in the morning.
+fn Game.pass_night(edit self, stalls: Stalls) {
+  proved require @phase == :evening
+
+  @bonds.grow((a, b) => if stalls.are_shared(a, b) { stall_hearts } else { 0 })
+  @stalls = stalls
+  @care = Care {}
+  @carts = morning_carts(@herd)
+  @phase = :morning
+  @day += 1
+}
+
+// Cows in one place graze together, and a brushed cow passes it on by grooming the others there.
+fn hearts_from_day(herd: Herd, care: Care, a: Cow, b: Cow) -> Hearts {
+  if herd.place(a) != herd.place(b) { return 0 }
+  if care.brushed == a or care.brushed == b { grooming_hearts } else { grazing_hearts }
+}
+
+fn morning_carts(herd: Herd) -> [Stop; cart_count] { roll_carts([:home, :home, :home], herd) }
+
+fn roll_carts(from: [Stop; cart_count], herd: Herd) -> [Stop; cart_count] {
+  var stops = from
+  for cart in Cart.all { stops[Int(cart)] = cart.roll(from[Int(cart)], herd) }
+  stops
+}
+
+// Returns the game as it would be after these steps.
+pub fn Game.after(self, steps: [Step]) -> Game {
+  var game = self
+  for step in steps { game.play(step) }
+  game
+}
