@@ -1,4 +1,5 @@
 // How fond the cows are of each other.
+import json { Json }
 import ./cows { Cow, herd_size }
 
 pub const most_hearts = 5
@@ -8,7 +9,7 @@ pub type Hearts = Int where 0 <= it <= most_hearts
 // A pair has one entry, whichever of the two is named first, so a friendship is always mutual.
 pub type Bonds { hearts: [Hearts; herd_size * herd_size] }
 
-pub data Bond { a: Cow, b: Cow, hearts: Hearts }
+pub data Bond is Json { a: Cow, b: Cow, hearts: Hearts }
 
 fn entry(a: Cow, b: Cow) -> Int { min(Int(a), Int(b)) * herd_size + max(Int(a), Int(b)) }
 

@@ -50,6 +50,8 @@ pub fn Game.new(herd: Herd, bonds: Bonds, take forecast: Forecast) -> Game {
 
 pub fn Game.weekday(self, day: Int) -> Text { weekdays[weekdays.size - @forecast.size + day] }
 
+pub fn Game.is_over(self) -> Bool { @phase is :won | :lost }
+
 pub fn Game.weather(self) -> Weather { @forecast[@day] }
 
 pub fn Game.conditions(self, care: Care) -> Conditions {

@@ -1,4 +1,3 @@
-import ./bonds { Bond }
 import ./samples { bonds_of, sample_herd }
 
 fn strangers() -> Game { Game(sample_herd(), bonds_of([]), [:cloudy, :scorching]) }
@@ -38,12 +37,10 @@ test "the game is lost if Friday ends with a cow in the road" {
 }
 
 test "the game is won when the last cow leaves the road" {
-  herd = Herd.lying_in([:green, :pond, :rickyard, :crossroads, :green, :pond, :rickyard, :green])
-    else panic("they fit")
   bonds = bonds_of([
     (:bramble, :fig, 2), (:custard, :gertie, 2), (:ember, :agnes, 5), (:duchess, :hazel, 4),
   ])
-  game = Game(herd, bonds, [:sunny])
+  game = Game(Herd.on_favorite_ground(), bonds, [:sunny])
   expect game.after([:day(Care {})]).phase == :lost
   expect game.after([:day(Care { shaded: :green })]).phase == :won
 }

@@ -1,4 +1,5 @@
 // Where each cow lies.
+import json { Json }
 import ./cows { Cow, herd_size }
 import ./village { Place, Spot }
 
@@ -7,6 +8,8 @@ pub type Herd { spots: [Spot; herd_size] }
   claim every a in 0..herd_size {
     every b in 0..herd_size { a == b or @spots[a] != @spots[b] }
   }
+
+pub Herd is Json
 
 // Takes a place for each cow, in the order of their names. It's none if they don't all fit.
 pub fn Herd.lying_in(places: [Place]) -> Herd? {
@@ -19,6 +22,12 @@ pub fn Herd.lying_in(places: [Place]) -> Herd? {
   }
 
   Herd { spots }
+}
+
+// Every cow is on her favorite ground, and only Duchess is in the road.
+pub fn Herd.on_favorite_ground() -> Herd {
+  Herd.lying_in([:green, :pond, :rickyard, :crossroads, :sandpit, :pond, :rickyard, :green])
+    else panic("every ground has room for the cows who love it")
 }
 
 pub fn Herd.spot(self, cow: Cow) -> Spot { @spots[Int(cow)] }

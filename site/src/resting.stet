@@ -17,6 +17,8 @@ pub Weather is Json
 
 pub type Pasture = Place where not it.is_road
 
+pub const pastures: List<Pasture> = Place.all.filter_map(place => Pasture.of(place))
+
 // What the player does for the herd on one day.
 pub data Care is Json { brushed: Cow? = none, shaded: Pasture? = none }
 

@@ -18,4 +18,4 @@ pub table Place | title: Str   | phrase: Str      | ground: Ground | room: Int |
 pub Place is Json
 
 // The room for one cow in a place.
-pub data Spot { place: Place, number: Int } where 0 <= number < place.room
+pub data Spot is Json { place: Place, number: Int } where 0 <= number < place.room

@@ -1,0 +1,73 @@
+// Looks for a way to clear the road. There are thousands of choices a day, so this improves a
+// random plan bit by bit, and may miss a plan that exists.
+import random { Rng }
+import ./cows { Cow, herd_size }
+import ./game { Game, Step }
+import ./resting { Care, Pasture, appeal, pastures }
+import ./stalls { Stalls }
+
+// A plan that has stopped improving is thrown away after this many tries.
+const patience = 120
+
+// Returns steps that win from here, with `spare_days` left over. It plays at most `tries` plans.
+pub fn find_plan(game: Game, edit rng: Rng, tries: Int, spare_days: Int = 0) -> List<Step>? {
+  claim if result is some(steps) { game.after(steps).phase == :won }
+
+  if game.is_over() { return none }
+  var plan = List<Step>(), least = 0
+  for attempt in 0..tries {
+    is_fresh = attempt % patience == 0
+    candidate = if is_fresh {
+      random_plan(game, spare_days, edit rng)
+    } else {
+      varied(plan, edit rng)
+    }
+
+    end = game.after(candidate)
+    if end.phase == :won { return candidate }
+    trouble = trouble_in(end)
+    if is_fresh or trouble <= least { (plan, least) = (candidate, trouble) }
+  }
+
+  none
+}
+
+// A plan has a step for every day and night that it may use, though it may win before its end.
+fn random_plan(game: Game, spare_days: Int, edit rng: Rng) -> List<Step> {
+  var steps = List<Step>()
+  if game.phase == :morning { steps.push(:day(random_care(edit rng))) }
+  for _ in game.day + 1..game.forecast.size - spare_days {
+    var stalls = Stalls()
+    for cow in Cow.all { stalls.pair(cow, random_cow(edit rng)) }
+    steps.push(:night(stalls))
+    steps.push(:day(random_care(edit rng)))
+  }
+
+  steps
+}
+
+fn varied(take plan: List<Step>, edit rng: Rng) -> List<Step> {
+  at = rng.below(plan.size)
+  match edit plan[at] {
+    :day(care) => care = random_care(edit rng)
+    :night(stalls) => stalls.pair(random_cow(edit rng), random_cow(edit rng))
+  }
+
+  plan
+}
+
+pub fn random_cow(edit rng: Rng) -> Cow { Cow.all[rng.below(herd_size)] }
+
+fn random_care(edit rng: Rng) -> Care {
+  Care { brushed: random_cow(edit rng), shaded: rng.choice(pastures) }
+}
+
+// Scores a game by the cows in the road, and by how far each is from being tempted off it.
+fn trouble_in(game: Game) -> Int {
+  today = game.conditions(game.care)
+  game.herd.in_the_road().sum(cow => {
+    here = appeal(game.herd, today, cow, game.herd.place(cow)).total()
+    best = pastures.map(pasture => appeal(game.herd, today, cow, pasture).total()).max() else 0
+    4 + max(here - best, 0)
+  })
+}

@@ -1,0 +1,17 @@
+import ./samples { bonds_of, sample_herd }
+
+test "the search finds a plan that takes days, and can leave one to spare" {
+  bonds = bonds_of([
+    (:bramble, :custard, 2), (:bramble, :duchess, 3), (:duchess, :fig, 4), (:fig, :gertie, 2),
+  ])
+  game = Game(sample_herd(), bonds, [:scorching, :scorching, :scorching, :scorching])
+  var rng = random.new(1)
+  plan = find_plan(game, edit rng, 600, spare_days: 1) else panic("there is a plan")
+  expect plan.size == 5
+  expect game.after(plan).phase == :won
+}
+
+test "the search gives up on a herd of strangers with one day left" {
+  var rng = random.new(1)
+  expect find_plan(Game(sample_herd(), bonds_of([]), [:cloudy]), edit rng, 200) is none
+}
