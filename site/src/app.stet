@@ -1,11 +1,10 @@
-import ./art/layout
-import ./art/scenery { Scenery }
+import ./rules/season { chapters }
+import ./scenes
+import ./views/map { VillageMap }
 
 view Page() {
   <main>
     <h1>"Where the Cows Lie Down"</h1>
-    <svg viewBox="0 0 {layout.width} {layout.height}" role="group" aria-label="The village">
-      <Scenery/>
-    </svg>
+    <VillageMap scene={scenes.still(chapters[0].week.start())}/>
   </main>
 }

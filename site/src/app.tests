@@ -5,5 +5,5 @@ with test_tabs
 test "the page opens on the village" {
   tab = open_tab("/")
   expect tab.texts(css("h1")) == ["Where the Cows Lie Down"]
-  expect tab.count(css("svg[aria-label='The village']")) == 1
+  expect (tab.count(css(".cow")), tab.count(css(".cart"))) == (8, 3)
 }
