@@ -17,6 +17,14 @@
 
 body { background: var(--paper); color: var(--ink); }
 
+.panel { padding: 0.7rem 0.8rem; border: 1px solid var(--edge); border-radius: 16px; background: var(--panel); }
+
+.ground-clover { background: #8dbb68; }
+.ground-straw { background: #ecd383; }
+.ground-mud { background: #ad9068; }
+.ground-sand { background: #f3d5a5; }
+.ground-cobbles { background: #c8bfae; }
+
 /* Every drawing has the same outline and shadow. */
 .inked { stroke: var(--ink); stroke-width: 1.8; stroke-linejoin: round; stroke-linecap: round; }
 .shadow { fill: #2c3a1c26; stroke: none; }

@@ -1,10 +1,46 @@
+import icons { Icon }
 import ./rules/season { chapters }
-import ./scenes
+import ./state
+import ./views/calendar { Calendar }
 import ./views/map { VillageMap }
+import ./views/planner { Planner }
+import ./words
 
 view Page() {
-  <main>
-    <h1>"Where the Cows Lie Down"</h1>
-    <VillageMap scene={scenes.still(chapters[0].week.start())}/>
-  </main>
+  <div class="page light">
+    <header>
+      <h1>"Where the Cows Lie Down"</h1>
+      <Calendar game={state.game}/>
+      <Toolbar/>
+    </header>
+    <main>
+      <div class="stage">
+        <Introduction/>
+        <div class="frame">
+          <VillageMap scene={state.scene}/>
+          <p class="road-report" class.clear={state.scene.herd.is_clear_of_the_road()}>
+            {words.road_report(state.scene.herd)}
+          </p>
+        </div>
+        <Planner/>
+      </div>
+    </main>
+  </div>
+}
+
+view Toolbar() {
+  <div class="toolbar">
+    <button class="ghost" disabled={not state.can_go_back} on.click={state.go_back()}>
+      <Icon name={icons.undo_2}/>"Undo"
+    </button>
+  </div>
+}
+
+view Introduction() {
+  <div class="introduction">
+    if state.choice is :chapter(index) {
+      <h2>"Week {index + 1}: {chapters[index].title}"</h2>
+      <p>{chapters[index].clue}</p>
+    }
+  </div>
 }

@@ -1,9 +1,88 @@
 import test_tabs { css, open_tab }
+import ./helpers { open_week, pass_day, pass_night, read }
 
 with test_tabs
 
-test "the page opens on the village" {
+test "the page opens on the first week" {
   tab = open_tab("/")
-  expect tab.texts(css("h1")) == ["Where the Cows Lie Down"]
+  expect read(tab, ".introduction h2") == "Week 1: Let Sleeping Cows Lie"
   expect (tab.count(css(".cow")), tab.count(css(".cart"))) == (8, 3)
+  expect read(tab, ".road-report") == "2 cows in the road"
+}
+
+test "doing what the first clue says wins the week" {
+  tab = open_tab("/")
+  pass_day(tab, ["Brush Ember", "Shade the green"])
+  expect read(tab, ".road-report") == "The road is clear"
+  expect read(tab, ".verdict p") == "You cleared the road in 1 day, and earn a blue ribbon."
+  tab.click("Next week")
+  expect read(tab, ".introduction h2") == "Week 2: A Friend of a Friend"
+  expect read(tab, ".tile[aria-pressed=true]") == ""
+}
+
+test "a lost week names the cows in the road, and Friday can be tried again" {
+  tab = open_tab("/")
+  pass_day(tab, ["Brush Fig", "Shade the pond"])
+  expect read(tab, ".verdict p") == "Friday is over, with Duchess and Ember still in the road."
+  tab.click("Try Friday again")
+  expect read(tab, ".tile[aria-pressed=true]") == "Fig | Pond"
+  expect tab.is_disabled("Undo")
+}
+
+test "there's one brush and one parasol, and a second press puts each away" {
+  tab = open_tab("/")
+  for label in ["Brush Fig", "Brush Agnes", "Shade the pond", "Shade the green"] {
+    tab.click(label)
+  }
+
+  expect read(tab, ".tile[aria-pressed=true]") == "Agnes | Green"
+  for label in ["Brush Agnes", "Shade the green"] { tab.click(label) }
+  expect read(tab, ".tile[aria-pressed=true]") == ""
+}
+
+test "the right stallmate wins the third week, after the wrong one is undone" {
+  tab = open_week(3)
+  expect read(tab, ".calendar small") == "shade +1 | shade +2 | market"
+  expect read(tab, "[aria-current=date] b") == "Thu"
+  pass_day(tab, [])
+  pass_night(tab, [])
+  expect read(tab, "[aria-current=date] b") == "Fri"
+  pass_day(tab, ["Brush Ember", "Shade the green"])
+  expect read(tab, ".road-report") == "1 cow in the road"
+  for _ in 0..2 { tab.click("Undo") }
+  pass_night(tab, ["Duchess", "Hazel"])
+  pass_day(tab, ["Brush Ember", "Shade the green"])
+  expect read(tab, ".verdict p") == "You cleared the road in 2 days, and earn a blue ribbon."
+}
+
+test "a half-made pair is dropped by Escape, or by picking the same cow again" {
+  tab = open_week(3)
+  pass_day(tab, [])
+  tab.click("Pair Agnes")
+  expect tab.is_visible("Now pick a stallmate for Agnes.")
+  if each(true, false) { tab.press("escape") } else { tab.click("Pair Agnes") }
+  tab.click("Pair Duchess")
+  tab.click("Pair Hazel")
+  expect read(tab, ".stall .tile")
+    == "Agnes | Bramble | Hazel | Duchess | Ember | Fig | Gertie | Custard"
+}
+
+test "a week in progress outlasts a reload, and another tab follows it" {
+  tab = open_week(3)
+  other = open_tab("/")
+  other.click("Brush Fig")
+  pass_day(tab, ["Brush Ember"])
+  pass_night(tab, [])
+  tab.reload()
+  for window in [tab, other] {
+    expect read(window, "[aria-current=date] b, .road-report") == "Fri | 1 cow in the road"
+    expect read(window, ".tile[aria-pressed=true]") == ""
+  }
+}
+
+test "a damaged save starts the season afresh" {
+  tab = open_week(3)
+  tab.store(:local, "progress", each("moo", `{"choice":{"chapter":99}}`))
+  tab.reload()
+  expect read(tab, ".introduction h2") == "Week 1: Let Sleeping Cows Lie"
 }

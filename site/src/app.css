@@ -1,0 +1,42 @@
+/* The page is only as wide as lets the map and the planner fit in the window's height. */
+.page {
+  --side: 22.5rem;
+  max-width: max(76rem, (100dvh - 17rem) * 1200 / 760 + var(--side) + 3rem);
+  margin-inline: auto;
+  padding: 0.5rem 1rem;
+}
+
+header { display: flex; flex-wrap: wrap; align-items: center; gap: 0.3rem 1.5rem; margin-bottom: 0.4rem; }
+h1 { font-size: 1.7rem; }
+.toolbar { display: flex; margin-inline-start: auto; }
+.toolbar button { padding-inline: 0.6rem; }
+
+main { display: grid; grid-template-columns: minmax(0, 1fr) var(--side); gap: 1rem; }
+.stage { container: stage / inline-size; display: grid; gap: 0.6rem; align-content: start; }
+
+.introduction { min-height: 2.7rem; line-height: 1.35; }
+.introduction h2 { display: inline; margin-inline-end: 0.5rem; font-size: 1.1rem; color: var(--primary); }
+.introduction p { display: inline; }
+
+.frame { position: relative; overflow: hidden; border: 2px solid var(--ink); border-radius: 16px; }
+
+.road-report {
+  position: absolute;
+  inset: 0 auto auto 0;
+  padding: 0.2rem 0.8rem;
+  border-end-end-radius: 12px;
+  background: var(--warning-ink);
+  color: white;
+  font-size: clamp(0.7rem, 1.7cqw, 0.95rem);
+  font-weight: 700;
+  transition: background 0.5s;
+}
+
+.road-report.clear { background: var(--primary); }
+
+@media (width < 1000px) {
+  .page { padding-inline: 0.6rem; }
+  main { grid-template-columns: minmax(0, 1fr); }
+  header { justify-content: center; }
+  .toolbar { margin: 0; }
+}

@@ -1,0 +1,26 @@
+// Steps that the page tests share.
+import json
+import test_tabs { BrowserTab, css, open_tab }
+import ./rules/progress { ChapterIndex, Progress }
+
+// Opens the page at the start of a week, counting from 1 as the page does.
+pub fn open_week(number: Int) -> BrowserTab {
+  tab = open_tab("/")
+  tab.store(:local, "progress", json.encode(Progress {
+    choice: :chapter(ChapterIndex(number - 1)),
+  }))
+
+  tab
+}
+
+pub fn pass_day(tab: BrowserTab, choices: [Str]) {
+  for choice in choices { tab.click(choice) }
+  tab.click("Let the day pass")
+}
+
+pub fn pass_night(tab: BrowserTab, picks: [Str]) {
+  for name in picks { tab.click("Pair {name}") }
+  tab.click("Say good night")
+}
+
+pub fn read(tab: BrowserTab, selector: Str) -> Text { tab.texts(css(selector)).join(" | ") }

@@ -1,0 +1,61 @@
+// The game that's on the page, and the choices that the player is still making.
+import storage
+import ./rules/cows { Cow }
+import ./rules/game { Step }
+import ./rules/progress { Choice, Progress }
+import ./rules/resting { Care, Pasture }
+import ./rules/stalls { Stalls }
+import ./scenes
+
+live saved = storage.slot("progress", Progress {}, on.outside_change: clear_plans())
+
+pub live choice = @saved.value.choice
+pub live week = @choice.week()
+pub live game = @week.start().after(@saved.value.steps)
+pub live scene = scenes.still(@game)
+pub live can_go_back = not @saved.value.steps.is_empty()
+
+pub var care = Care {}
+var new_stalls: Stalls? = none
+
+// The cows keep last night's stalls unless the player changes them.
+pub live stalls = @new_stalls else @game.stalls
+
+pub fn toggle_brush(cow: Cow) {
+  @care.brushed = if @care.brushed == cow { none } else { cow }
+}
+
+pub fn toggle_shade(pasture: Pasture) {
+  @care.shaded = if @care.shaded == pasture { none } else { pasture }
+}
+
+pub fn pair(host: Cow, guest: Cow) {
+  var changed = @stalls
+  changed.pair(host, guest)
+  @new_stalls = changed
+}
+
+pub fn play(step: Step) {
+  _ = @saved.change(it => it.play(step))
+  clear_plans()
+}
+
+// Takes back the last day or night, and restores the choices that were made for it.
+pub fn go_back() {
+  undone = @saved.change(it => it.steps.pop()) else return
+  clear_plans()
+  match undone {
+    :day(chosen) => @care = chosen
+    :night(chosen) => @new_stalls = chosen
+  }
+}
+
+pub fn begin(next: Choice) {
+  @saved.change(it => it.begin(next))
+  clear_plans()
+}
+
+fn clear_plans() {
+  @care = Care {}
+  @new_stalls = none
+}

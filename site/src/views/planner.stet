@@ -1,0 +1,109 @@
+// The panel under the map, where the player makes each choice.
+import icons { Icon }
+import ../art/cow { Portrait }
+import ../rules/cows { Cow }
+import ../rules/game { stall_hearts }
+import ../rules/resting { pastures }
+import ../rules/stalls { stall_count }
+import ../state
+import ./ending { Ending }
+
+pub view Planner() {
+  <section class="planner panel" aria-label="Your plans" tabindex="-1">
+    match state.game.phase {
+      :morning => <Morning/>
+      :evening => <Evening/>
+      :won | :lost => <Ending/>
+    }
+  </section>
+}
+
+view Morning() {
+  <div class="choice" role="group" aria-label="Brush">
+    <h3>
+      <Icon name={icons.brush_cleaning}/>
+      "Brush one cow"
+      <small>"She'll dislike the lanes today."</small>
+    </h3>
+    <div class="tiles herd">
+      for cow in Cow.all {
+        <button
+          class="plain tile"
+          aria-label="Brush {cow.title}"
+          aria-pressed={state.care.brushed == cow}
+          on.click={state.toggle_brush(cow)}
+        >
+          <Portrait cow={cow}/>
+          {cow.title}
+        </button>
+      }
+    </div>
+  </div>
+  <div class="choice" role="group" aria-label="Shade">
+    <h3>
+      <Icon name={icons.umbrella}/>
+      "Shade one place"
+      <small>"+{state.game.weather().shade_worth} today"</small>
+    </h3>
+    <div class="tiles">
+      for pasture in pastures {
+        <button
+          class="plain tile"
+          aria-label="Shade {pasture.phrase}"
+          aria-pressed={state.care.shaded == pasture}
+          on.click={state.toggle_shade(pasture)}
+        >
+          <span class="patch ground-{pasture.ground.name}"></span>
+          {pasture.title}
+        </button>
+      }
+    </div>
+  </div>
+  <button class="primary go" on.click={state.play(:day(state.care))}>
+    <Icon name={icons.sun}/>"Let the day pass"
+  </button>
+}
+
+view Evening() {
+  var host: Cow? = none
+
+  fn pick(cow: Cow) {
+    match @host.take() {
+      some(first) => state.pair(first, cow)
+      none => @host = cow
+    }
+  }
+
+  <div class="choice" role="group" aria-label="Stalls" on.keydown.escape={@host = none}>
+    <h3>
+      <Icon name={icons.warehouse}/>"Who shares a stall?"
+      <small role="status">
+        if @host is some(first) {
+          "Now pick a stallmate for {first.title}."
+        } else {
+          "Pick two cows to put them together. Stallmates gain {stall_hearts} hearts."
+        }
+      </small>
+    </h3>
+    <div class="barn">
+      for stall in 0..stall_count {
+        <div class="tiles stall" role="group" aria-label="Stall {stall + 1}">
+          for berth, cow in state.stalls.cows_in(stall) key berth {
+            <button
+              class="plain tile"
+              aria-label="Pair {cow.title}"
+              aria-pressed={@host == cow}
+              on.click={pick(cow)}
+            >
+              <Portrait cow={cow}/>
+              {cow.title}
+            </button>
+          }
+        </div>
+      }
+    </div>
+  </div>
+  <button class="primary go night" on.click={state.play(:night(state.stalls))}>
+    <Icon name={icons.moon}/>"Say good night"
+  </button>
+}
