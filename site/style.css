@@ -10,12 +10,16 @@
   --edge: #e0d2b4;
   --heart: #c2415c;
   --warning-ink: #a8431f;
+  --background: var(--paper);
+  --foreground: var(--ink);
+  --card: var(--panel);
+  --popover: var(--panel);
   --radius: 10px;
   --font-heading: "Iowan Old Style", "Palatino Linotype", Palatino, Georgia, serif;
   color-scheme: light;
 }
 
-body { background: var(--paper); color: var(--ink); }
+h1, h2, h3 { font-family: var(--font-heading); letter-spacing: 0; }
 
 .panel { padding: 0.7rem 0.8rem; border: 1px solid var(--edge); border-radius: 16px; background: var(--panel); }
 

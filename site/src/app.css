@@ -14,6 +14,12 @@ h1 { font-size: 1.7rem; }
 main { display: grid; grid-template-columns: minmax(0, 1fr) var(--side); gap: 1rem; }
 .stage { container: stage / inline-size; display: grid; gap: 0.6rem; align-content: start; }
 
+aside {
+  display: grid;
+  grid-template-columns: repeat(auto-fit, minmax(min(19rem, 100%), 1fr));
+  gap: 0.6rem;
+}
+
 .introduction { min-height: 2.7rem; line-height: 1.35; }
 .introduction h2 { display: inline; margin-inline-end: 0.5rem; font-size: 1.1rem; color: var(--primary); }
 .introduction p { display: inline; }

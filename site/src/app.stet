@@ -2,12 +2,14 @@ import icons { Icon }
 import ./rules/season { chapters }
 import ./state
 import ./views/calendar { Calendar }
+import ./views/diagram { Diagram }
 import ./views/map { VillageMap }
 import ./views/planner { Planner }
+import ./views/thoughts { Thoughts }
 import ./words
 
 view Page() {
-  <div class="page light">
+  <div class="page">
     <header>
       <h1>"Where the Cows Lie Down"</h1>
       <Calendar game={state.game}/>
@@ -24,6 +26,7 @@ view Page() {
         </div>
         <Planner/>
       </div>
+      <aside><Diagram/><Thoughts/></aside>
     </main>
   </div>
 }

@@ -24,3 +24,8 @@ pub fn pass_night(tab: BrowserTab, picks: [Str]) {
 }
 
 pub fn read(tab: BrowserTab, selector: Str) -> Text { tab.texts(css(selector)).join(" | ") }
+
+// Reads the number in the diagram's heart for a pair such as "Agnes and Fig".
+pub fn hearts(tab: BrowserTab, pair: Str) -> Text {
+  read(tab, ".count[aria-label^='{pair}:'] text")
+}

@@ -3,8 +3,9 @@ import storage
 import ./rules/cows { Cow }
 import ./rules/game { Step }
 import ./rules/progress { Choice, Progress }
-import ./rules/resting { Care, Pasture }
+import ./rules/resting { Appeal, Care, Pasture, appeal }
 import ./rules/stalls { Stalls }
+import ./rules/village { Place }
 import ./scenes
 
 live saved = storage.slot("progress", Progress {}, on.outside_change: clear_plans())
@@ -20,6 +21,19 @@ var new_stalls: Stalls? = none
 
 // The cows keep last night's stalls unless the player changes them.
 pub live stalls = @new_stalls else @game.stalls
+
+pub var selected = Cow.duchess
+
+// What the cows will weigh up at their next choice, given the player's plans so far.
+pub live outlook = match @game.phase {
+  :morning => @game.conditions(@care)
+  :evening => @game.after([:night(@stalls)]).conditions(Care {})
+  :won | :lost => @game.conditions(@game.care)
+}
+
+pub fn appeal_of(place: Place) -> Appeal { appeal(@scene.herd, @outlook, @selected, place) }
+
+pub fn select(cow: Cow) { @selected = cow }
 
 pub fn toggle_brush(cow: Cow) {
   @care.brushed = if @care.brushed == cow { none } else { cow }

@@ -1,6 +1,8 @@
 // The sentences that the page makes out of a game.
 import ./rules/cows { Cow }
+import ./rules/game { Phase }
 import ./rules/herd { Herd }
+import ./rules/resting { Conditions, wish }
 
 pub fn listed(items: [Text]) -> Text {
   last = items.last() else return ""
@@ -12,6 +14,18 @@ pub fn names(cows: [Cow]) -> Text { listed(cows.map(cow => "{cow.title}")) }
 pub fn road_report(herd: Herd) -> Text {
   if herd.is_clear_of_the_road() { return "The road is clear" }
   "{herd.in_the_road().size.with_noun("cow", "cows")} in the road"
+}
+
+pub fn thought(herd: Herd, outlook: Conditions, cow: Cow, phase: Phase) -> Text {
+  here = herd.place(cow)
+  if phase is :won | :lost { return "She ended the week at {here.phrase}." }
+  she_is = if phase == :evening { "Tomorrow she'll be" } else { "She's" }
+  match wish(herd, outlook, cow) {
+    some(move) => "{she_is} tempted to leave {here.phrase} for {move.to.place.phrase}."
+    none if here == :crossroads =>
+      "{she_is} fast asleep, and will get up only for company she likes."
+    none => "{she_is} content at {here.phrase}, unless another cow moves."
+  }
 }
 
 expect names([:fig]) == "Fig"
