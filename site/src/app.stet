@@ -19,7 +19,7 @@ view Page() {
       <div class="stage">
         <Introduction/>
         <div class="frame">
-          <VillageMap scene={state.scene}/>
+          <VillageMap/>
           <p class="road-report" class.clear={state.scene.herd.is_clear_of_the_road()}>
             {words.road_report(state.scene.herd)}
           </p>

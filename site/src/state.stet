@@ -3,7 +3,7 @@ import storage
 import ./rules/cows { Cow }
 import ./rules/game { Step }
 import ./rules/progress { Choice, Progress }
-import ./rules/resting { Appeal, Care, Pasture, appeal }
+import ./rules/resting { Appeal, Care, Move, Pasture, appeal, wish }
 import ./rules/stalls { Stalls }
 import ./rules/village { Place }
 import ./scenes
@@ -31,6 +31,16 @@ pub live outlook = match @game.phase {
   :won | :lost => @game.conditions(@game.care)
 }
 
+// The moves that cows would make as things stand. What follows from those is for the player to see.
+pub live temptations: List<Move> = if @game.is_over() {
+  []
+} else {
+  Cow.all.filter_map(cow => wish(@game.herd, @outlook, cow))
+}
+
+pub live can_give_care = @game.phase == :morning
+pub live shown_care = @outlook.care
+
 pub fn appeal_of(place: Place) -> Appeal { appeal(@scene.herd, @outlook, @selected, place) }
 
 pub fn select(cow: Cow) { @selected = cow }
@@ -40,6 +50,7 @@ pub fn toggle_brush(cow: Cow) {
 }
 
 pub fn toggle_shade(pasture: Pasture) {
+  if not @can_give_care { return }
   @care.shaded = if @care.shaded == pasture { none } else { pasture }
 }
 

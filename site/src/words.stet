@@ -1,4 +1,5 @@
 // The sentences that the page makes out of a game.
+import ./rules/carts { Cart, Stop }
 import ./rules/cows { Cow }
 import ./rules/game { Phase }
 import ./rules/herd { Herd }
@@ -14,6 +15,16 @@ pub fn names(cows: [Cow]) -> Text { listed(cows.map(cow => "{cow.title}")) }
 pub fn road_report(herd: Herd) -> Text {
   if herd.is_clear_of_the_road() { return "The road is clear" }
   "{herd.in_the_road().size.with_noun("cow", "cows")} in the road"
+}
+
+pub fn cart_report(cart: Cart, stop: Stop, herd: Herd) -> Text {
+  cows = cart.waits_for(stop, herd)
+  match stop {
+    :home => "The {cart.title} is at home."
+    :market => "The {cart.title} gets to market."
+    _ if cows.is_empty() => "The {cart.title} rolls on."
+    else => "The {cart.title} waits for {names(cows)}."
+  }
 }
 
 pub fn thought(herd: Herd, outlook: Conditions, cow: Cow, phase: Phase) -> Text {

@@ -1,14 +1,35 @@
 .map { display: block; width: 100%; user-select: none; }
-.mirrored { scale: -1 1; }
+text { fill: var(--ink); stroke: none; text-anchor: middle; }
 
-text { fill: var(--ink); text-anchor: middle; }
+.sign, .trail, .daydream { pointer-events: none; }
 
-.name, .sign > text {
-  stroke: #fffaf0dd;
-  stroke-width: 5;
+.sign text {
+  font: italic 22px var(--font-heading);
+  stroke: #fffaf0bb;
+  stroke-width: 4;
   stroke-linejoin: round;
   paint-order: stroke;
 }
 
-.name { font-size: 17px; font-weight: 700; }
-.sign > text { font: italic 20px var(--font-heading); }
+.sign .ground { font: 14px var(--font-sans); }
+
+.pasture ellipse { fill: transparent; transition: fill 0.3s; }
+.pasture.open { cursor: pointer; }
+.pasture.shaded ellipse { fill: #14424a38; }
+
+@media (hover: hover) {
+  .pasture.open:not(.shaded):hover ellipse { fill: #14424a18; }
+}
+
+.trail { fill: #fffaf055; stroke: var(--heart); stroke-width: 4; stroke-dasharray: 1 10; stroke-linecap: round; }
+.trail path { animation: march 0.7s linear infinite; }
+.daydream { fill: white; font-size: 16px; }
+.pop { animation: pop 0.35s cubic-bezier(0.3, 1.5, 0.6, 1); }
+
+@keyframes march {
+  to { stroke-dashoffset: -11; }
+}
+
+@keyframes pop {
+  from { scale: 0.3; opacity: 0; }
+}

@@ -1,12 +1,14 @@
-import ../art/cow { Body }
+// The village as it is now. The player can pick a cow on it, or a place to shade.
 import ../art/layout
-import ../art/props { Wagon }
+import ../art/props { Parasol }
 import ../art/scenery { Scenery }
-import ../rules/carts { Cart, Stop }
+import ../rules/carts { Cart }
+import ../rules/resting { Move, Pasture, pastures }
 import ../rules/village { Place }
-import ../scenes { Figure, Scene }
+import ../state
+import ./figures { CartOnMap, CowOnMap }
 
-pub view VillageMap(scene: Scene) {
+pub view VillageMap() {
   <svg
     class="map"
     viewBox="0 0 {layout.width} {layout.height}"
@@ -14,27 +16,62 @@ pub view VillageMap(scene: Scene) {
     aria-label="The village"
   >
     <Scenery/>
+    for pasture in pastures { <Shade pasture={pasture}/> }
+    for move in state.temptations key move.cow { <Trail move={move}/> }
     for place in Place.all { <Sign place={place}/> }
-    for cart in Cart.all { <CartOnMap cart={cart} stop={scene.carts[Int(cart)]}/> }
-    for figure in scene.figures { <CowOnMap figure={figure}/> }
+    for cart in Cart.all {
+      <CartOnMap cart={cart} stop={state.scene.carts[Int(cart)]}/>
+    }
+    for figure in state.scene.figures { <CowOnMap figure={figure}/> }
+    for move in state.temptations key move.cow { <Daydream move={move}/> }
   </svg>
 }
 
-view Sign(place: Place) {
-  <g class="sign" transform={layout.sign(place).translation()}><text>{place.title}</text></g>
-}
+// The planner has buttons that do the same, for people who don't use a pointer.
+view Shade(pasture: Pasture) {
+  live is_shaded = state.shown_care.shaded == pasture
 
-view CartOnMap(cart: Cart, stop: Stop) {
-  live at = layout.of_cart(cart, stop)
-
-  <g class="cart" style.translate="{@at.x}px {@at.y}px">
-    <g class.mirrored={cart == :flour and stop != :market}><Wagon cart={cart}/></g>
+  <g
+    class="pasture pasture-{pasture.name}"
+    class.open={state.can_give_care}
+    class.shaded={@is_shaded}
+    aria-hidden="true"
+    on.click={state.toggle_shade(pasture)}
+  >
+    <ellipse transform={layout.middle(pasture).translation()} cy="6" rx="150" ry="84"/>
+    if @is_shaded {
+      <g transform={layout.parasol(pasture).translation()}><g class="pop"><Parasol/></g></g>
+    }
   </g>
 }
 
-view CowOnMap(figure: Figure) {
-  <g class="cow" style.translate="{figure.at.x}px {figure.at.y}px">
-    <g class.mirrored={figure.faces_left}><Body cow={figure.cow} pose={figure.pose}/></g>
-    <text class="name" y="22">{figure.cow.title}</text>
+view Sign(place: Place) {
+  <g class="sign" transform={layout.sign(place).translation()}>
+    <text>{place.title}</text>
+    <text class="ground" y="16">{place.ground.name}</text>
+  </g>
+}
+
+view Trail(move: Move) {
+  (from, to) = (layout.of_spot(state.scene.herd.spot(move.cow)), layout.of_spot(move.to))
+
+  <g class="trail">
+    <path d="M{from.x} {from.y - 10}L{to.x} {to.y - 10}"/>
+    <ellipse cx={to.x} cy={to.y - 10} rx="36" ry="15"/>
+  </g>
+}
+
+view Daydream(move: Move) {
+  <g
+    class="daydream"
+    transform={layout.of_spot(state.scene.herd.spot(move.cow)).translation()}
+    role="img"
+    aria-label="{move.cow.title} is tempted by {move.to.place.phrase}"
+  >
+    <g class="pop inked">
+      <circle cy="-47" r="4"/>
+      <rect x="-56" y="-84" width="112" height="29" rx="14.5"/>
+      <text y="-64">"{move.to.place.title}?"</text>
+    </g>
   </g>
 }

@@ -1,0 +1,41 @@
+import test_tabs { css, role }
+import ./helpers { open_week, pass_day, pass_night, read }
+
+with test_tabs
+
+test "the map shows where each cow lies, and whom each cart waits for" {
+  tab = open_week(1)
+  expect tab.is_visible(role(:img, "The hay cart waits for Duchess."))
+  expect tab.is_visible(role(:img, "The flour cart waits for Ember."))
+  expect (tab.attribute("Duchess, at the crossroads", "style") else "").contains("596px 414px")
+  pass_day(tab, ["Brush Ember"])
+  expect tab.is_visible(role(:img, "The flour cart waits for Duchess."))
+  expect (tab.attribute("Ember, at the sandpit", "style") else "").contains("1030px 372px")
+}
+
+test "a cow or a pasture can be picked on the map" {
+  tab = open_week(1)
+  tab.click("Fig, at the pond")
+  expect read(tab, ".thoughts h2") == "Fig loves mud"
+  tab.click(css(".pasture-sandpit"))
+  expect read(tab, ".tile[aria-pressed=true]") == "Sandpit"
+  expect tab.count(css(".pasture-sandpit.shaded")) == 1
+}
+
+test "a click on a pasture in the evening doesn't shade it" {
+  tab = open_week(3)
+  pass_day(tab, [])
+  tab.click(css(".pasture-sandpit"))
+  pass_night(tab, [])
+  expect tab.count(css(".shaded")) == 0
+}
+
+test "a tempted cow daydreams, but the friend who'd follow her doesn't yet" {
+  tab = open_week(1)
+  expect read(tab, ".daydream") == ""
+  tab.click("Brush Ember")
+  expect tab.count(css("[aria-label^='Ember, at'] .shine")) == 3
+  expect read(tab, ".daydream") == "Sandpit?"
+  tab.click("Shade the green")
+  expect read(tab, ".daydream") == "Green?"
+}
