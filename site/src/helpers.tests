@@ -16,11 +16,13 @@ pub fn open_week(number: Int) -> BrowserTab {
 pub fn pass_day(tab: BrowserTab, choices: [Str]) {
   for choice in choices { tab.click(choice) }
   tab.click("Let the day pass")
+  tab.click("Skip ahead")
 }
 
 pub fn pass_night(tab: BrowserTab, picks: [Str]) {
   for name in picks { tab.click("Pair {name}") }
   tab.click("Say good night")
+  tab.click("Skip ahead")
 }
 
 pub fn read(tab: BrowserTab, selector: Str) -> Text { tab.texts(css(selector)).join(" | ") }

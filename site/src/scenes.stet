@@ -18,15 +18,21 @@ pub fn still(game: Game) -> Scene {
   Scene {
     herd: game.herd,
     bonds: game.bonds,
-    figures: Cow.all.map(cow => resting(game.herd, cow)),
+    figures: Cow.all.map(cow => at_rest(game.herd, cow)),
     carts: game.carts[..],
     light: if game.phase is :evening | :lost { :dusk } else { :day },
   }
 }
 
 // Cows face the middle of their place, and so each other.
-fn resting(herd: Herd, cow: Cow) -> Figure {
+pub fn at_rest(herd: Herd, cow: Cow) -> Figure {
   at = layout.of_spot(herd.spot(cow))
   pose = if herd.place(cow) == :crossroads { Pose.sleeping } else { Pose.lying }
   Figure { cow, at, pose, faces_left: at.x > layout.middle(herd.place(cow)).x }
+}
+
+pub fn Figure.walk_to(edit self, to: Point) {
+  @faces_left = to.x < @at.x
+  @at = to
+  @pose = :walking
 }

@@ -1,20 +1,33 @@
 // The game that's on the page, and the choices that the player is still making.
 import storage
 import ./rules/cows { Cow }
-import ./rules/game { Step }
+import ./rules/game { Game, Step }
 import ./rules/progress { Choice, Progress }
-import ./rules/resting { Appeal, Care, Move, Pasture, appeal, wish }
+import ./rules/resting { Appeal, Care, Conditions, Move, Pasture, appeal, wish }
 import ./rules/stalls { Stalls }
 import ./rules/village { Place }
 import ./scenes
+import ./story { Beat }
 
-live saved = storage.slot("progress", Progress {}, on.outside_change: clear_plans())
+live saved = storage.slot("progress", Progress {}, on.outside_change: jump_to_present())
 
 pub live choice = @saved.value.choice
 pub live week = @choice.week()
-pub live game = @week.start().after(@saved.value.steps)
-pub live scene = scenes.still(@game)
 pub live can_go_back = not @saved.value.steps.is_empty()
+
+// A step is saved at once, and then acted out. Until that's over, the page has the game from before
+// it.
+data Playback { before: Game, beat: Beat }
+
+var playback: Playback? = none
+
+pub live game = @playback?.before else @week.start().after(@saved.value.steps)
+pub live scene = @playback?.beat.scene else scenes.still(@game)
+pub live caption = @playback?.beat.caption
+live is_playing = @playback is not none
+
+// This counts the jumps in time, after which the figures are drawn afresh and don't slide about.
+pub var jumps = 0
 
 pub var care = Care {}
 var new_stalls: Stalls? = none
@@ -26,19 +39,19 @@ pub var selected = Cow.duchess
 
 // What the cows will weigh up at their next choice, given the player's plans so far.
 pub live outlook = match @game.phase {
-  :morning => @game.conditions(@care)
+  :morning => Conditions { ..@game.conditions(@care), bonds: @scene.bonds }
   :evening => @game.after([:night(@stalls)]).conditions(Care {})
   :won | :lost => @game.conditions(@game.care)
 }
 
 // The moves that cows would make as things stand. What follows from those is for the player to see.
-pub live temptations: List<Move> = if @game.is_over() {
+pub live temptations: List<Move> = if @game.is_over() or @is_playing {
   []
 } else {
   Cow.all.filter_map(cow => wish(@game.herd, @outlook, cow))
 }
 
-pub live can_give_care = @game.phase == :morning
+pub live can_give_care = @game.phase == :morning and not @is_playing
 pub live shown_care = @outlook.care
 
 pub fn appeal_of(place: Place) -> Appeal { appeal(@scene.herd, @outlook, @selected, place) }
@@ -60,15 +73,23 @@ pub fn pair(host: Cow, guest: Cow) {
   @new_stalls = changed
 }
 
-pub fn play(step: Step) {
-  _ = @saved.change(it => it.play(step))
-  clear_plans()
+pub action play(step: Step) {
+  skip if running
+
+  before = @game
+  if not @saved.change(it => it.play(step)) { return }
+  for beat in story.retell(before, step) {
+    @playback = Playback { before, beat }
+    await sleep(beat.duration)
+  }
+
+  finish_step()
 }
 
 // Takes back the last day or night, and restores the choices that were made for it.
 pub fn go_back() {
   undone = @saved.change(it => it.steps.pop()) else return
-  clear_plans()
+  jump_to_present()
   match undone {
     :day(chosen) => @care = chosen
     :night(chosen) => @new_stalls = chosen
@@ -77,10 +98,17 @@ pub fn go_back() {
 
 pub fn begin(next: Choice) {
   @saved.change(it => it.begin(next))
-  clear_plans()
+  jump_to_present()
 }
 
-fn clear_plans() {
+pub fn jump_to_present() {
+  play.stop()
+  finish_step()
+  @jumps += 1
+}
+
+fn finish_step() {
+  @playback = none
   @care = Care {}
   @new_stalls = none
 }

@@ -1,9 +1,10 @@
 // The sentences that the page makes out of a game.
 import ./rules/carts { Cart, Stop }
 import ./rules/cows { Cow }
-import ./rules/game { Phase }
+import ./rules/game { Game, Phase }
 import ./rules/herd { Herd }
-import ./rules/resting { Conditions, wish }
+import ./rules/resting { Care, Conditions, Move, appeal, wish }
+import ./rules/stalls { Stalls, stall_count }
 
 pub fn listed(items: [Text]) -> Text {
   last = items.last() else return ""
@@ -25,6 +26,46 @@ pub fn cart_report(cart: Cart, stop: Stop, herd: Herd) -> Text {
     _ if cows.is_empty() => "The {cart.title} rolls on."
     else => "The {cart.title} waits for {names(cows)}."
   }
+}
+
+pub fn traffic_report(game: Game) -> Text {
+  if game.carts.all(stop => stop == :market) { return "The carts roll in to market." }
+  Cart.all.map(cart => cart_report(cart, game.carts[Int(cart)], game.herd)).join(" ")
+}
+
+// `herd` is as it was before the move.
+pub fn move_report(herd: Herd, today: Conditions, move: Move) -> Text {
+  (cow, to) = (move.cow, move.to.place)
+  there = appeal(herd, today, cow, to)
+  var reasons = List<Text>()
+  if there.ground > 0 { reasons.push("the {to.ground.name}") }
+  if there.shade > 0 { reasons.push("the shade") }
+  if there.road > 0 {
+    reasons.push(if to == :crossroads { "the warmth" } else { "a good scratch" })
+  }
+
+  for other in herd.cows_in(to) {
+    if today.bonds.between(cow, other) > 0 { reasons.push(other.title) }
+  }
+
+  why = if reasons.is_empty() { "to keep her coat clean" } else { "drawn by {listed(reasons)}" }
+  "{cow.title} leaves {herd.place(cow).phrase} for {to.phrase}, {why}."
+}
+
+pub fn grazing_report(herd: Herd, care: Care) -> Text {
+  if Cow.all.all(cow => herd.neighbors(cow).is_empty()) { return "Every cow spends the day alone." }
+  grazing = "Neighbors graze together, and grow fonder."
+  groomer = care.brushed else return grazing
+  groomed = herd.neighbors(groomer)
+  if groomed.is_empty() { grazing } else { "{grazing} {groomer.title} grooms {names(groomed)}." }
+}
+
+pub fn stall_report(stalls: Stalls) -> Text {
+  pairs = List.filled_by(
+    stall_count,
+    stall => stalls.cows_in(stall).map(cow => "{cow.title}").join(" with "),
+  )
+  "They doze in pairs: {listed(pairs)}."
 }
 
 pub fn thought(herd: Herd, outlook: Conditions, cow: Cow, phase: Phase) -> Text {

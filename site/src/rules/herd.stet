@@ -36,6 +36,10 @@ pub fn Herd.place(self, cow: Cow) -> Place { @spots[Int(cow)].place }
 
 pub fn Herd.cows_in(self, place: Place) -> List<Cow> { Cow.all.filter(cow => @place(cow) == place) }
 
+pub fn Herd.neighbors(self, cow: Cow) -> List<Cow> {
+  @cows_in(@place(cow)).filter(other => other != cow)
+}
+
 pub fn Herd.has_cow_in(self, place: Place) -> Bool { Cow.all.any(cow => @place(cow) == place) }
 
 pub fn Herd.in_the_road(self) -> List<Cow> { Cow.all.filter(cow => @place(cow).is_road) }

@@ -1,7 +1,12 @@
 .mirrored { scale: -1 1; }
 
-.cart { pointer-events: none; }
-.cow { cursor: pointer; outline: none; }
+/* These times match those in story.stet. */
+.cart { pointer-events: none; transition: translate 0.7s linear; }
+.cow { cursor: pointer; outline: none; transition: translate 1.6s ease-in-out, opacity 0.4s; }
+.away { opacity: 0; }
+
+/* A cart fades where it stands, so that it never seems to back over a cow. */
+.cart.away { transition: opacity 0.5s, translate 0s 0.5s; }
 
 .halo { fill: transparent; stroke-width: 3; }
 .cow:hover .halo { fill: #fffaf077; }
@@ -20,6 +25,7 @@
 }
 
 .snore { fill: #3d4470; font: italic 700 24px var(--font-heading); }
+.heart { fill: #e8607c; stroke: white; stroke-width: 1.5; }
 .drifting { animation: drift 3s linear infinite; }
 .shine { fill: white; stroke: #d9a520; stroke-width: 1.5; animation: twinkle 0.7s infinite alternate; }
 

@@ -1,7 +1,7 @@
 // The cows and the carts, as they stand on the map.
 import ../art/cow { Body }
 import ../art/layout
-import ../art/props { Wagon, sparkle }
+import ../art/props { Wagon, heart, sparkle }
 import ../rules/carts { Cart, Stop }
 import ../scenes { Figure }
 import ../state
@@ -12,6 +12,7 @@ pub view CartOnMap(cart: Cart, stop: Stop) {
 
   <g
     class="cart"
+    class.away={stop == :home}
     style.translate="{@at.x}px {@at.y}px"
     role="img"
     aria-label={words.cart_report(cart, stop, state.scene.herd)}
@@ -25,6 +26,7 @@ pub view CowOnMap(figure: Figure) {
 
   <g
     class="cow"
+    class.away={figure.pose == :indoors}
     style.translate="{figure.at.x}px {figure.at.y}px"
     role="button"
     tabindex="0"
@@ -38,8 +40,17 @@ pub view CowOnMap(figure: Figure) {
     <g class.mirrored={figure.faces_left}><Body cow={@cow} pose={figure.pose}/></g>
     <text class="name" y="22">{@cow.title}</text>
     if figure.pose == :sleeping { <Snores/> }
+    if figure.pose is :grazing | :grooming { <g transform="translate(0 -40)"><Fondness/></g> }
     if state.shown_care.brushed == @cow { <Shine/> }
   </g>
+}
+
+pub view Fondness() {
+  for delay in 0..3 {
+    <g transform="translate({delay * 16 - 22} -20)">
+      <path class="drifting heart" d={heart} style.animation-delay="{-delay}s"/>
+    </g>
+  }
 }
 
 view Snores() {

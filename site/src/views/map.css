@@ -1,7 +1,14 @@
 .map { display: block; width: 100%; user-select: none; }
 text { fill: var(--ink); stroke: none; text-anchor: middle; }
 
-.sign, .trail, .daydream { pointer-events: none; }
+.sky { fill: transparent; transition: fill 1.2s; }
+.cloudy .sky { fill: #5d728c2b; }
+.scorching .sky { fill: #ffbe3d1c; }
+.at-dusk .sky { fill: #7a356638; }
+.at-night .sky { fill: #131a4aa0; }
+.at-dusk, .at-night { --window: #ffe27a; }
+
+.sky, .sign, .trail, .daydream { pointer-events: none; }
 
 .sign text {
   font: italic 22px var(--font-heading);

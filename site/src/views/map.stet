@@ -6,11 +6,11 @@ import ../rules/carts { Cart }
 import ../rules/resting { Move, Pasture, pastures }
 import ../rules/village { Place }
 import ../state
-import ./figures { CartOnMap, CowOnMap }
+import ./figures { CartOnMap, CowOnMap, Fondness }
 
 pub view VillageMap() {
   <svg
-    class="map"
+    class="map at-{state.scene.light.name} {state.game.weather().name}"
     viewBox="0 0 {layout.width} {layout.height}"
     role="group"
     aria-label="The village"
@@ -19,10 +19,16 @@ pub view VillageMap() {
     for pasture in pastures { <Shade pasture={pasture}/> }
     for move in state.temptations key move.cow { <Trail move={move}/> }
     for place in Place.all { <Sign place={place}/> }
-    for cart in Cart.all {
-      <CartOnMap cart={cart} stop={state.scene.carts[Int(cart)]}/>
+    <g key={state.jumps}>
+      for cart in Cart.all {
+        <CartOnMap cart={cart} stop={state.scene.carts[Int(cart)]}/>
+      }
+      for figure in state.scene.figures { <CowOnMap figure={figure}/> }
+    </g>
+    <rect class="sky" width={layout.width} height={layout.height}/>
+    if state.scene.light == :night {
+      <g transform="{layout.barn_door.translation()} scale(1.6)"><Fondness/></g>
     }
-    for figure in state.scene.figures { <CowOnMap figure={figure}/> }
     for move in state.temptations key move.cow { <Daydream move={move}/> }
   </svg>
 }

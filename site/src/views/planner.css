@@ -4,6 +4,9 @@
 h3 { display: flex; flex-wrap: wrap; align-items: center; gap: 0 0.4rem; font-size: 1rem; }
 h3 small { font: 0.78rem var(--font-sans); color: var(--faint-ink); }
 
+.narration { display: grid; flex: 1; grid-template-rows: 1fr auto; place-items: center; }
+.narration p { font: italic 1.3rem/1.3 var(--font-heading); text-align: center; text-wrap: balance; }
+
 .tiles { display: grid; grid-auto-flow: column; grid-auto-columns: 1fr; gap: 2px; }
 
 .tile {

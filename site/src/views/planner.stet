@@ -11,11 +11,21 @@ import ./ending { Ending }
 pub view Planner() {
   <section class="planner panel" aria-label="Your plans" tabindex="-1">
     match state.game.phase {
+      _ if state.caption is some(caption) => <Narration caption={caption}/>
       :morning => <Morning/>
       :evening => <Evening/>
       :won | :lost => <Ending/>
     }
   </section>
+}
+
+view Narration(caption: Str) {
+  <div class="narration">
+    <p role="status">{caption}</p>
+    <button class="ghost small" on.click={state.jump_to_present()}>
+      <Icon name={icons.fast_forward}/>"Skip ahead"
+    </button>
+  </div>
 }
 
 view Morning() {

@@ -1,0 +1,48 @@
+// Watches a day being acted out, and interrupts it.
+import test_tabs { BrowserTab, css, role, wait }
+import ./helpers { hearts, open_week, read }
+
+with test_tabs
+
+fn start_winning_day() -> BrowserTab {
+  tab = open_week(1)
+  for label in ["Brush Ember", "Shade the green", "Let the day pass"] { tab.click(label) }
+  tab
+}
+
+test "the cows move one at a time, then bonds grow, and then the carts roll" {
+  tab = start_winning_day()
+  wait(2s)
+  expect read(tab, ".narration p").starts_with("Ember leaves Mill Lane")
+  expect read(tab, ".road-report") == "1 cow in the road"
+  expect tab.is_visible(role(:img, "The hay cart waits for Duchess."))
+  expect hearts(tab, "Duchess and Ember") == "2"
+  wait(4s)
+  expect (hearts(tab, "Duchess and Ember"), hearts(tab, "Duchess and Hazel")) == ("4", "3")
+  expect not tab.is_visible("The market can open!")
+  wait(10s)
+  expect tab.is_visible("The market can open!")
+  expect tab.count(css(".cart[aria-label$='gets to market.']")) == 3
+}
+
+test "Undo in the middle of a day stops it for good" {
+  tab = start_winning_day()
+  wait(2s)
+  tab.click("Undo")
+  wait(30s)
+  expect tab.is_visible("Ember, at Mill Lane")
+  expect read(tab, ".tile[aria-pressed=true]") == "Ember | Green"
+}
+
+test "a reload in the middle of a day shows how it ended" {
+  tab = start_winning_day()
+  wait(1s)
+  tab.reload()
+  expect tab.is_visible("The market can open!")
+}
+
+test "the parasol can't be moved once the day has begun" {
+  tab = start_winning_day()
+  tab.click(css(".pasture-sandpit"))
+  expect tab.count(css(".pasture-green.shaded")) == 1
+}

@@ -1,0 +1,103 @@
+// Retells a day or a night as a series of scenes. The rules have already decided what happens.
+import ./art/layout { Point }
+import ./rules/carts { Stop, cart_count }
+import ./rules/game { Game, Step }
+import ./rules/resting { Care, settle }
+import ./scenes { Figure, Scene, at_rest, still }
+import ./words
+
+// These match the transitions in views/figures.css.
+const walking_time = 1600ms
+const rolling_time = 700ms
+
+pub data Beat { scene: Scene, caption: Text, duration: Duration }
+
+pub fn retell(before: Game, step: Step) -> List<Beat> {
+  var after = copy before
+  if not after.play(step) { return [] }
+  match step {
+    :day(care) =>
+      wandering(before, care) + grazing(before.carts, after) + traffic(before.carts, after)
+    :night(_) => night(before, after) + traffic([Stop.home; cart_count], after)
+  }
+}
+
+// The same story in words alone.
+pub fn captions(before: Game, step: Step) -> List<Text> {
+  var said = List<Text>()
+  for beat in retell(before, step) {
+    if said.last() != beat.caption { said.push(beat.caption) }
+  }
+
+  said
+}
+
+fn wandering(game: Game, care: Care) -> List<Beat> {
+  today = game.conditions(care)
+  var settled = copy game.herd, scene = still(game), beats = List<Beat>()
+  for move in settle(edit settled, today) {
+    if not scene.herd.is_free(move.to) { panic("a move is replayed on the herd that made it") }
+    caption = words.move_report(scene.herd, today, move)
+    scene.figures[Int(move.cow)].walk_to(layout.of_spot(move.to))
+    beats.push(Beat { scene, caption, duration: walking_time })
+    scene.herd.move(move.cow, move.to)
+    scene.figures[Int(move.cow)] = at_rest(scene.herd, move.cow)
+    beats.push(Beat { scene, caption, duration: 800ms })
+  }
+
+  if beats.is_empty() {
+    beats.push(Beat { scene, caption: "Nobody sees a reason to move.", duration: 1600ms })
+  }
+
+  beats
+}
+
+fn grazing(carts: [Stop], game: Game) -> List<Beat> {
+  var scene = Scene { ..still(game), carts, light: :day }
+  for edit figure in scene.figures {
+    if game.herd.neighbors(figure.cow).is_empty() { continue }
+    figure.pose = if game.care.brushed == figure.cow { :grooming } else { :grazing }
+  }
+
+  [Beat { scene, caption: words.grazing_report(game.herd, game.care), duration: 2600ms }]
+}
+
+// Each cart sets off one stop behind the last, so that they take turns at the crossroads.
+fn traffic(from: [Stop], game: Game) -> List<Beat> {
+  caption = words.traffic_report(game)
+  var scene = Scene { ..still(game), carts: from, light: :day }, beats = List<Beat>()
+  for tick in 1..Stop.all.size + cart_count {
+    carts = List.filled_by(
+      cart_count,
+      cart => Stop.all[(tick - cart).clamp(Int(from[cart]), Int(game.carts[cart]))],
+    )
+    if carts == scene.carts { continue }
+    scene.carts = carts
+    beats.push(Beat { scene, caption, duration: rolling_time })
+  }
+
+  beats
+}
+
+fn night(evening: Game, morning: Game) -> List<Beat> {
+  var going_in = Scene { ..still(evening), carts: List.filled(cart_count, Stop.home) }
+  for edit figure in going_in.figures { figure.walk_to(layout.barn_door) }
+  var asleep = Scene { ..going_in, bonds: morning.bonds, light: :night }
+  for edit figure in asleep.figures { figure.pose = :indoors }
+  var coming_out = Scene { ..asleep, light: :day }
+  for edit figure in coming_out.figures {
+    figure.walk_to(layout.of_spot(morning.herd.spot(figure.cow)))
+  }
+
+  dawn = "{morning.weekday(morning.day)} dawns {morning.weather().name}, "
+    + "and each cow ambles back to her spot."
+  [
+    Beat {
+      scene: going_in,
+      caption: "The carters go home, and the herd comes in.",
+      duration: walking_time,
+    },
+    Beat { scene: asleep, caption: words.stall_report(morning.stalls), duration: 2600ms },
+    Beat { scene: coming_out, caption: dawn, duration: walking_time },
+  ]
+}

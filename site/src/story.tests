@@ -1,0 +1,32 @@
+import ./rules/season { chapter_count, chapters }
+import ./rules/stalls { Stalls }
+
+test "the first week's winning day is told with each cow's reasons" {
+  expect captions(chapters[0].week.start(), chapters[0].week.solution[0]) == [
+    "Ember leaves Mill Lane for the green, drawn by the shade and Hazel.",
+    "Duchess leaves the crossroads for the green, drawn by the shade, Ember and Hazel.",
+    "Neighbors graze together, and grow fonder. Ember grooms Agnes, Duchess and Hazel.",
+    "The carts roll in to market.",
+  ]
+}
+
+test "carts go forward a stop at a time, never share the crossroads, and end as the game does" (
+  days: [Care; 5],
+) {
+  var game = chapters[each(0..chapter_count)].week.start()
+  for step in days.flat_map(care => [Step.day(care), Step.night(Stalls())]) {
+    var last = still(game)
+    for beat in retell(game, step) {
+      crossing = beat.scene.carts.count(stop => stop == :in_crossroads)
+      expect crossing + beat.scene.herd.cows_in(:crossroads).size <= 1
+      for cart, stop in beat.scene.carts {
+        expect stop == :home or 0 <= Int(stop) - Int(last.carts[cart]) <= 1
+      }
+
+      last = beat.scene
+    }
+
+    if not game.play(step) { break }
+    expect (last.herd, last.bonds, last.carts) == (game.herd, game.bonds, still(game).carts)
+  }
+}
