@@ -8,8 +8,6 @@
 
 header { display: flex; flex-wrap: wrap; align-items: center; gap: 0.3rem 1.5rem; margin-bottom: 0.4rem; }
 h1 { font-size: 1.7rem; }
-.toolbar { display: flex; margin-inline-start: auto; }
-.toolbar button { padding-inline: 0.6rem; }
 
 main { display: grid; grid-template-columns: minmax(0, 1fr) var(--side); gap: 1rem; }
 .stage { container: stage / inline-size; display: grid; gap: 0.6rem; align-content: start; }
@@ -44,5 +42,4 @@ aside {
   .page { padding-inline: 0.6rem; }
   main { grid-template-columns: minmax(0, 1fr); }
   header { justify-content: center; }
-  .toolbar { margin: 0; }
 }

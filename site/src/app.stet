@@ -1,4 +1,3 @@
-import icons { Icon }
 import ./rules/season { chapters }
 import ./state
 import ./views/calendar { Calendar }
@@ -6,6 +5,7 @@ import ./views/diagram { Diagram }
 import ./views/map { VillageMap }
 import ./views/planner { Planner }
 import ./views/thoughts { Thoughts }
+import ./views/toolbar { Toolbar }
 import ./words
 
 view Page() {
@@ -31,19 +31,16 @@ view Page() {
   </div>
 }
 
-view Toolbar() {
-  <div class="toolbar">
-    <button class="ghost" disabled={not state.can_go_back} on.click={state.go_back()}>
-      <Icon name={icons.undo_2}/>"Undo"
-    </button>
-  </div>
-}
-
 view Introduction() {
   <div class="introduction">
     if state.choice is :chapter(index) {
       <h2>"Week {index + 1}: {chapters[index].title}"</h2>
       <p>{chapters[index].clue}</p>
+    } else {
+      <h2>"A Surprise Week"</h2>
+      <p>
+        "The herd has made new friends. Clear the road in {state.week.par().with_noun("day", "days")} for a blue ribbon."
+      </p>
     }
   </div>
 }

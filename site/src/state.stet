@@ -13,6 +13,7 @@ live saved = storage.slot("progress", Progress {}, on.outside_change: jump_to_pr
 
 pub live choice = @saved.value.choice
 pub live week = @choice.week()
+pub live ribbons = @saved.value.ribbons
 pub live can_go_back = not @saved.value.steps.is_empty()
 
 // A step is saved at once, and then acted out. Until that's over, the page has the game from before

@@ -1,6 +1,8 @@
-import ../rules/progress { ChapterIndex, Ribbon, ribbon_for }
+import ../rules/progress { ChapterIndex, ribbon_for }
 import ../state
 import ../words
+import ./rosette { Rosette }
+import ./weeks { SurpriseButton }
 
 pub view Ending() {
   <div class="ending" role="status">
@@ -23,6 +25,8 @@ view Won() {
   <button on.click={state.begin(state.choice)}>"Play it again"</button>
   if @next is some(index) {
     <button class="primary" on.click={state.begin(:chapter(index))}>"Next week"</button>
+  } else {
+    <SurpriseButton/>
   }
 }
 
@@ -35,18 +39,4 @@ view Lost() {
     <button on.click={state.begin(state.choice)}>"Start the week again"</button>
   }
   <button class="primary" on.click={state.go_back()}>"Try Friday again"</button>
-}
-
-pub view Rosette(ribbon: Ribbon) {
-  <svg
-    class="rosette inked ribbon-{ribbon.name}"
-    viewBox="-22 -22 44 60"
-    role="img"
-    aria-label={if ribbon == :unearned { "no ribbon yet" } else { "{ribbon.name} ribbon" }}
-  >
-    <path d="M-8 8l-8 25 8-3 5 6 5-26zM8 8l8 25-8-3-5 6-5-26z"/>
-    for petal in 0..10 { <circle cy="-14" r="5.5" transform="rotate({petal * 36})"/> }
-    <circle r="14" stroke="none"/>
-    <circle r="9" fill="#fffaf0"/>
-  </svg>
 }

@@ -1,0 +1,6 @@
+.toolbar { display: flex; flex-wrap: wrap; justify-content: center; }
+button { gap: 0.3rem; padding-inline: clamp(0.25rem, 0.8vw, 0.6rem); }
+
+@media (width >= 1000px) {
+  .toolbar { margin-inline-start: auto; }
+}

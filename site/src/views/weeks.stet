@@ -1,0 +1,61 @@
+// The list of weeks, with the ribbons won so far.
+import icons { Icon }
+import ../rules/progress { ChapterIndex }
+import ../rules/season { chapter_count, chapters }
+import ../rules/week { invent }
+import ../state
+import ./rosette { Rosette }
+
+pub view Weeks(on.choose) {
+  <ol>
+    for index in 0..chapter_count {
+      <li><ChapterButton index={index} on.choose={on.choose()}/></li>
+    }
+  </ol>
+  <div class="surprise">
+    <p>"Or meet the herd with new friendships. Every surprise week can be won."</p>
+    <SurpriseButton on.begin={on.choose()}/>
+  </div>
+}
+
+view ChapterButton(index: ChapterIndex, on.choose) {
+  live week = chapters[index].week
+  live is_current = state.choice == :chapter(index)
+
+  fn choose() {
+    // Picking the week that's under way goes back to it, and doesn't throw it away.
+    if not @is_current or state.game.is_over() { state.begin(:chapter(index)) }
+    on.choose()
+  }
+
+  <button class="plain chapter" aria-current={@is_current} on.click={choose()}>
+    <span>
+      <b>"{index + 1}. {chapters[index].title}"</b>
+      <small>
+        "{@week.herd.in_the_road().size} cows to move, {@week.forecast.size.with_noun("day", "days")}"
+      </small>
+    </span>
+    <Rosette ribbon={state.ribbons[index]}/>
+  </button>
+}
+
+// The search is this button's task, so it stops if the player goes elsewhere.
+pub view SurpriseButton(on.begin) {
+  var is_inventing = false
+
+  task find_week {
+    run while @is_inventing
+
+    loop {
+      await sleep(10ms)
+      surprise = invent(Random.below(1_000_000_000)) else continue
+      state.begin(:invented(surprise))
+      on.begin()
+      return
+    }
+  }
+
+  <button class="primary" aria-busy={@is_inventing} on.click={@is_inventing = true}>
+    <Icon name={icons.dices}/>"Surprise me"
+  </button>
+}
