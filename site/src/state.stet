@@ -25,7 +25,7 @@ var playback: Playback? = none
 pub live game = @playback?.before else @week.start().after(@saved.value.steps)
 pub live scene = @playback?.beat.scene else scenes.still(@game)
 pub live caption = @playback?.beat.caption
-live is_playing = @playback is not none
+pub live is_players_turn = @playback is none and not @game.is_over()
 
 // This counts the jumps in time, after which the figures are drawn afresh and don't slide about.
 pub var jumps = 0
@@ -46,13 +46,13 @@ pub live outlook = match @game.phase {
 }
 
 // The moves that cows would make as things stand. What follows from those is for the player to see.
-pub live temptations: List<Move> = if @game.is_over() or @is_playing {
-  []
-} else {
+pub live temptations: List<Move> = if @is_players_turn {
   Cow.all.filter_map(cow => wish(@game.herd, @outlook, cow))
+} else {
+  []
 }
 
-pub live can_give_care = @game.phase == :morning and not @is_playing
+pub live can_give_care = @is_players_turn and @game.phase == :morning
 pub live shown_care = @outlook.care
 
 pub fn appeal_of(place: Place) -> Appeal { appeal(@scene.herd, @outlook, @selected, place) }
@@ -91,7 +91,12 @@ pub action play(step: Step) {
 pub fn go_back() {
   undone = @saved.change(it => it.steps.pop()) else return
   jump_to_present()
-  match undone {
+  prepare(undone)
+}
+
+// Fills in the player's choices for a step, without playing it.
+pub fn prepare(step: Step) {
+  match step {
     :day(chosen) => @care = chosen
     :night(chosen) => @new_stalls = chosen
   }

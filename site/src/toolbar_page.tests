@@ -1,4 +1,4 @@
-import test_tabs { css, wait }
+import test_tabs { BrowserTab, css, wait }
 import ./helpers { open_week, pass_day, pass_night, read }
 
 with test_tabs
@@ -39,4 +39,47 @@ test "closing the list calls off a surprise week" {
   for label in ["Weeks", "Surprise me", "Close"] { tab.click(label) }
   wait(2s)
   expect read(tab, ".introduction h2") == "Week 1: Let Sleeping Cows Lie"
+}
+
+fn follow_hints(tab: BrowserTab) {
+  while not tab.is_disabled("Hint") {
+    is_morning = tab.is_visible("Let the day pass")
+    tab.click("Hint")
+    wait(1s)
+    tab.click(if is_morning { "Set up today for me" } else { "Set up tonight for me" })
+    if is_morning { pass_day(tab, []) } else { pass_night(tab, []) }
+  }
+}
+
+test "a hint names a cow, and changes nothing unless it's asked to" {
+  tab = open_week(1)
+  tab.click("Hint")
+  expect read(tab, ".saying") == "“Keep your eye on Ember. I'd have her at the green today.”"
+  tab.click("I'll work it out")
+  expect read(tab, ".tile[aria-pressed=true]") == ""
+}
+
+test "following the hints earns every week's blue ribbon" {
+  set_time_limit(3m)
+  tab = open_week(each(1..9))
+  follow_hints(tab)
+  expect tab.count(css(".ending .ribbon-blue")) == 1
+}
+
+test "the hints find a new way after two wasted days, which is too slow for the blue" {
+  tab = open_week(8)
+  pass_day(tab, [])
+  pass_night(tab, ["Agnes", "Duchess"])
+  pass_day(tab, [])
+  follow_hints(tab)
+  expect read(tab, ".verdict p").ends_with("and earn a red ribbon. Do it in 3 for the blue.")
+}
+
+test "the cowman admits it when he sees no way" {
+  tab = open_week(3)
+  pass_day(tab, [])
+  pass_night(tab, [])
+  tab.click("Hint")
+  wait(1s)
+  expect read(tab, ".saying").contains("I can't see a way")
 }

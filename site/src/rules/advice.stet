@@ -1,0 +1,39 @@
+// What the old cowman says when he's asked for a hint.
+import ./cows { Cow }
+import ./game { Game, Step }
+import ./resting { settle }
+import ./village { Place }
+
+// He names the first cow that his plan gets off the road, and where and when she goes.
+pub data Clue { cow: Cow, place: Place, day: Int }
+
+// Returns the end of a known plan, if that still wins from here. Of those that do, it's the
+// shortest.
+pub fn resume(game: Game, known: [Step]) -> List<Step>? {
+  claim if result is some(steps) { game.after(steps).phase == :won }
+
+  for from in reverse 0..known.size {
+    is_due = (known[from] is :day(_)) == (game.phase == :morning)
+    if is_due and game.after(known[from..]).phase == :won { return known[from..] }
+  }
+
+  none
+}
+
+pub fn clue_to(take game: Game, plan: [Step]) -> Clue? {
+  for step in plan {
+    if step is :day(care) {
+      var herd = copy game.herd
+      for move in settle(edit herd, game.conditions(care)) {
+        place = herd.place(move.cow)
+        if game.herd.place(move.cow).is_road and not place.is_road {
+          return Clue { cow: move.cow, place, day: game.day }
+        }
+      }
+    }
+
+    game.play(step)
+  }
+
+  none
+}
