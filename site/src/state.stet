@@ -14,7 +14,7 @@ live saved = storage.slot("progress", Progress {}, on.outside_change: jump_to_pr
 pub live choice = @saved.value.choice
 pub live week = @choice.week()
 pub live ribbons = @saved.value.ribbons
-pub live can_go_back = not @saved.value.steps.is_empty()
+pub live steps = @saved.value.steps
 
 // A step is saved at once, and then acted out. Until that's over, the page has the game from before
 // it.
@@ -22,7 +22,7 @@ data Playback { before: Game, beat: Beat }
 
 var playback: Playback? = none
 
-pub live game = @playback?.before else @week.start().after(@saved.value.steps)
+pub live game = @playback?.before else @week.start().after(@steps)
 pub live scene = @playback?.beat.scene else scenes.still(@game)
 pub live caption = @playback?.beat.caption
 pub live is_players_turn = @playback is none and not @game.is_over()

@@ -83,3 +83,29 @@ test "the cowman admits it when he sees no way" {
   wait(1s)
   expect read(tab, ".saying").contains("I can't see a way")
 }
+
+test "the diary tells each day and night, and forgets one that's undone" {
+  tab = open_week(3)
+  pass_day(tab, ["Brush Ember"])
+  pass_night(tab, ["Duchess", "Hazel"])
+  pass_day(tab, [])
+  tab.click("Undo")
+  tab.click("Diary")
+  expect read(tab, ".diary h3") == "Thursday | Thursday night"
+  lines = tab.texts(css(".diary p"))
+  expect lines[0] == "Ember leaves Mill Lane for the sandpit, drawn by the sand."
+  expect lines[4].ends_with("Hazel with Duchess, Ember with Fig and Gertie with Custard.")
+  expect lines[5].starts_with("Friday dawns sunny")
+}
+
+test "reading the rules or an empty diary leaves a half-made plan as it was" {
+  tab = open_week(1)
+  tab.click("Brush Fig")
+  tab.click("Rules")
+  expect tab.is_visible("Each cow picks her own spot")
+  tab.press("escape")
+  tab.click("Diary")
+  expect read(tab, "dialog p").starts_with("Nothing has happened yet.")
+  tab.click("Close")
+  expect read(tab, ".tile[aria-pressed=true]") == "Fig"
+}
