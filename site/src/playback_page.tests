@@ -20,7 +20,9 @@ test "the cows move one at a time, then bonds grow, and then the carts roll" {
   wait(4s)
   expect (hearts(tab, "Duchess and Ember"), hearts(tab, "Duchess and Hazel")) == ("4", "3")
   expect not tab.is_visible("The market can open!")
+  expect tab.count(css(".festival")) == 0
   wait(10s)
+  expect tab.count(css(".festival")) == 1
   expect tab.is_visible("The market can open!")
   expect tab.count(css(".cart[aria-label$='gets to market.']")) == 3
 }

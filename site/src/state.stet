@@ -1,5 +1,6 @@
 // The game that's on the page, and the choices that the player is still making.
 import storage
+import ./bells
 import ./rules/cows { Cow }
 import ./rules/game { Game, Step }
 import ./rules/progress { Choice, Progress }
@@ -81,6 +82,7 @@ pub action play(step: Step) {
   if not @saved.change(it => it.play(step)) { return }
   for beat in story.retell(before, step) {
     @playback = Playback { before, beat }
+    if beat.bell is some(cow) { bells.ring(cow) }
     await sleep(beat.duration)
   }
 

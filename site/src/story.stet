@@ -1,6 +1,7 @@
 // Retells a day or a night as a series of scenes. The rules have already decided what happens.
 import ./art/layout { Point }
 import ./rules/carts { Stop, cart_count }
+import ./rules/cows { Cow }
 import ./rules/game { Game, Step }
 import ./rules/resting { Care, settle }
 import ./scenes { Figure, Scene, at_rest, still }
@@ -10,7 +11,7 @@ import ./words
 const walking_time = 1600ms
 const rolling_time = 700ms
 
-pub data Beat { scene: Scene, caption: Text, duration: Duration }
+pub data Beat { scene: Scene, caption: Text, duration: Duration, bell: Cow? = none }
 
 pub fn retell(before: Game, step: Step) -> List<Beat> {
   var after = copy before
@@ -39,7 +40,7 @@ fn wandering(game: Game, care: Care) -> List<Beat> {
     if not scene.herd.is_free(move.to) { panic("a move is replayed on the herd that made it") }
     caption = words.move_report(scene.herd, today, move)
     scene.figures[Int(move.cow)].walk_to(layout.of_spot(move.to))
-    beats.push(Beat { scene, caption, duration: walking_time })
+    beats.push(Beat { scene, caption, duration: walking_time, bell: move.cow })
     scene.herd.move(move.cow, move.to)
     scene.figures[Int(move.cow)] = at_rest(scene.herd, move.cow)
     beats.push(Beat { scene, caption, duration: 800ms })

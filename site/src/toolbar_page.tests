@@ -109,3 +109,10 @@ test "reading the rules or an empty diary leaves a half-made plan as it was" {
   tab.click("Close")
   expect read(tab, ".tile[aria-pressed=true]") == "Fig"
 }
+
+test "silenced cowbells stay silenced" {
+  tab = open_week(1)
+  tab.click("Silence the cowbells")
+  tab.reload()
+  expect tab.is_visible("Hear the cowbells")
+}

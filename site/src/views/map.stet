@@ -1,4 +1,5 @@
 // The village as it is now. The player can pick a cow on it, or a place to shade.
+import ../art/festival { Festival }
 import ../art/layout
 import ../art/props { Parasol }
 import ../art/scenery { Scenery }
@@ -19,6 +20,7 @@ pub view VillageMap() {
     for pasture in pastures { <Shade pasture={pasture}/> }
     for move in state.temptations key move.cow { <Trail move={move}/> }
     for place in Place.all { <Sign place={place}/> }
+    if state.game.phase == :won { <Festival/> }
     <g key={state.jumps}>
       for cart in Cart.all {
         <CartOnMap cart={cart} stop={state.scene.carts[Int(cart)]}/>

@@ -1,4 +1,5 @@
 import icons { Icon }
+import ../bells
 import ../state
 import ./diary { Diary }
 import ./help { Help }
@@ -26,6 +27,13 @@ pub view Toolbar() {
     <button class="ghost" on.click={@topic = :diary}><Icon name={icons.book_open}/>"Diary"</button>
     <button class="ghost" on.click={@topic = :weeks}><Icon name={icons.award}/>"Weeks"</button>
     <button class="ghost" on.click={@topic = :help}><Icon name={icons.info}/>"Rules"</button>
+    <button
+      class="ghost icon"
+      aria-label={if bells.are_on { "Silence the cowbells" } else { "Hear the cowbells" }}
+      on.click={bells.toggle()}
+    >
+      if bells.are_on { <Icon name={icons.volume_2}/> } else { <Icon name={icons.volume_x}/> }
+    </button>
   </div>
   if @topic is some(topic) {
     <Notice title={topic.title} on.close={@topic = none}>
