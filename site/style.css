@@ -12,6 +12,7 @@
   --warning-ink: #a8431f;
   --background: var(--paper);
   --foreground: var(--ink);
+  --secondary: #efe3c6;
   --card: var(--panel);
   --popover: var(--panel);
   --radius: 10px;
@@ -19,13 +20,13 @@
   color-scheme: light;
 }
 
-h1, h2, h3 { font-family: var(--font-heading); letter-spacing: 0; }
+h1, h2, h3 { margin: 0; font-family: var(--font-heading); letter-spacing: 0; }
 
 .panel { padding: 0.7rem 0.8rem; border: 1px solid var(--edge); border-radius: 16px; background: var(--panel); }
 
 .ground-clover { background: #8dbb68; }
 .ground-straw { background: #ecd383; }
-.ground-mud { background: #ad9068; }
+.ground-mud { background: #c0a57f; }
 .ground-sand { background: #f3d5a5; }
 .ground-cobbles { background: #c8bfae; }
 

@@ -24,6 +24,9 @@ aside {
 
 .frame { position: relative; overflow: hidden; border: 2px solid var(--ink); border-radius: 16px; }
 
+/* Zoom buttons that can't be used would only cover the map. */
+.frame :global(button:is(:disabled, [aria-disabled="true"])) { display: none; }
+
 .road-report {
   position: absolute;
   inset: 0 auto auto 0;
@@ -37,6 +40,10 @@ aside {
 }
 
 .road-report.clear { background: var(--primary); }
+
+@media (width >= 1000px) {
+  .frame { width: 100%; max-width: max(40rem, (100dvh - 16.2rem) * 1200 / 760); margin-inline: auto; }
+}
 
 @media (width < 1000px) {
   .page { padding-inline: 0.6rem; }

@@ -1,3 +1,4 @@
+import extra/zoomable { Zoomable }
 import ./rules/season { chapters }
 import ./state
 import ./views/calendar { Calendar }
@@ -18,8 +19,8 @@ view Page() {
     <main>
       <div class="stage">
         <Introduction/>
-        <div class="frame">
-          <VillageMap/>
+        <div class="frame" id="map">
+          <Zoomable label="The map" most={3.0}><VillageMap/></Zoomable>
           <p class="road-report" class.clear={state.scene.herd.is_clear_of_the_road()}>
             {words.road_report(state.scene.herd)}
           </p>

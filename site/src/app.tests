@@ -1,4 +1,4 @@
-import test_tabs { css, open_tab }
+import test_tabs { css, open_tab, wait }
 import ./helpers { open_week, pass_day, pass_night, read }
 
 with test_tabs
@@ -68,6 +68,7 @@ test "a half-made pair is dropped by Escape, or by picking the same cow again" {
 }
 
 test "a week in progress outlasts a reload, and another tab follows it" {
+  set_time_limit(2m)
   tab = open_week(3)
   other = open_tab("/")
   other.click("Brush Fig")
@@ -85,4 +86,29 @@ test "a damaged save starts the season afresh" {
   tab.store(:local, "progress", each("moo", `{"choice":{"chapter":99}}`))
   tab.reload()
   expect read(tab, ".introduction h2") == "Week 1: Let Sleeping Cows Lie"
+}
+
+test "the longest week fits a phone, and its map can be tapped when zoomed" {
+  set_time_limit(2m)
+  tab = open_week(8)
+  tab.resize(360, 740)
+  expect not tab.overflows_horizontally(css("html"))
+  pass_day(tab, ["Brush Fig"])
+  expect not tab.overflows_horizontally(css("html"))
+  tab.click("Zoom in")
+  tab.click("Duchess, at the crossroads")
+  expect read(tab, ".thoughts h2") == "Duchess loves cobbles"
+}
+
+test "a double click passes only one day" {
+  tab = open_week(8)
+  tab.double_click("Let the day pass")
+  wait(10s)
+  expect read(tab, "[aria-current=date] b") == "Mon"
+  expect tab.is_visible("Say good night")
+}
+
+test "random clicks never break the page" {
+  set_time_limit(3m)
+  open_week(4).run_random_steps(60)
 }

@@ -3,9 +3,11 @@ import json
 import test_tabs { BrowserTab, css, open_tab }
 import ./rules/progress { ChapterIndex, Progress }
 
-// Opens the page at the start of a week, counting from 1 as the page does.
+// Opens the page at the start of a week, counting from 1 as the page does. The bells are off, since
+// sound needs a real browser, which is slower.
 pub fn open_week(number: Int) -> BrowserTab {
   tab = open_tab("/")
+  tab.store(:local, "bells", "false")
   tab.store(:local, "progress", json.encode(Progress {
     choice: :chapter(ChapterIndex(number - 1)),
   }))

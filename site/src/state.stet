@@ -62,6 +62,7 @@ pub fn select(cow: Cow) { @selected = cow }
 
 pub fn toggle_brush(cow: Cow) {
   @care.brushed = if @care.brushed == cow { none } else { cow }
+  select(cow)
 }
 
 pub fn toggle_shade(pasture: Pasture) {
@@ -80,6 +81,7 @@ pub action play(step: Step) {
 
   before = @game
   if not @saved.change(it => it.play(step)) { return }
+  Window.scroll_into_view("map")
   for beat in story.retell(before, step) {
     @playback = Playback { before, beat }
     if beat.bell is some(cow) { bells.ring(cow) }
@@ -106,6 +108,7 @@ pub fn prepare(step: Step) {
 
 pub fn begin(next: Choice) {
   @saved.change(it => it.begin(next))
+  select(:duchess)
   jump_to_present()
 }
 

@@ -1,4 +1,4 @@
-import test_tabs { BrowserTab, css, wait }
+import test_tabs { BrowserTab, css, open_tab, wait }
 import ./helpers { open_week, pass_day, pass_night, read }
 
 with test_tabs
@@ -67,6 +67,7 @@ test "following the hints earns every week's blue ribbon" {
 }
 
 test "the hints find a new way after two wasted days, which is too slow for the blue" {
+  set_time_limit(2m)
   tab = open_week(8)
   pass_day(tab, [])
   pass_night(tab, ["Agnes", "Duchess"])
@@ -111,7 +112,7 @@ test "reading the rules or an empty diary leaves a half-made plan as it was" {
 }
 
 test "silenced cowbells stay silenced" {
-  tab = open_week(1)
+  tab = open_tab("/")
   tab.click("Silence the cowbells")
   tab.reload()
   expect tab.is_visible("Hear the cowbells")

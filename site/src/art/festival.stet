@@ -3,14 +3,14 @@
 const colors: [Literal; 5] = ["#d4604a", "#f2c14e", "#5b8fb0", "#fffaf0", "#8f6bb8"]
 
 const crowd = [
-  (912, 176), (1140, 176), (1172, 188), (858, 262), (826, 296), (868, 304), (762, 326), (790, 336),
+  (912, 176), (946, 184), (1180, 214), (858, 262), (826, 296), (868, 304), (762, 326), (790, 336),
   (700, 364), (618, 392), (574, 416),
 ]
 
 pub view Festival() {
   <g class="festival inked" aria-hidden="true">
     <Bunting from_x={470} to_x={812} y={44}/>
-    <Bunting from_x={820} to_x={1200} y={40}/>
+    <Bunting from_x={816} to_x={1200} y={14}/>
     for at, (x, y) in crowd key at {
       <g transform="translate({x} {y})"><Villager number={at}/></g>
     }
@@ -18,11 +18,11 @@ pub view Festival() {
 }
 
 view Bunting(from_x: Int, to_x: Int, y: Int) {
-  <path fill="none" d="M{from_x} {y}Q{(from_x + to_x) / 2} {y + 72} {to_x} {y}"/>
+  <path fill="none" d="M{from_x} {y}Q{(from_x + to_x) / 2} {y + 48} {to_x} {y}"/>
   for flag in 1..12 {
     <path
       fill={colors[flag % colors.size]}
-      d="M{from_x + (to_x - from_x) * flag / 12 - 10} {y + flag * (12 - flag)}h20l-10 20z"
+      d="M{from_x + (to_x - from_x) * flag / 12 - 10} {y + flag * (12 - flag) * 2 / 3}h20l-10 20z"
     />
   }
 }

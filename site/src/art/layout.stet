@@ -39,11 +39,11 @@ pub fn of_spot(spot: Spot) -> Point { spots(spot.place)[spot.number] }
 
 pub table sign(place: Place) -> Point {
   :green      => at(600, 730)
-  :rickyard   => at(724, 262)
+  :rickyard   => at(734, 258)
   :pond       => at(66, 400)
   :sandpit    => at(1132, 418)
-  :hay_lane   => at(318, 200)
-  :ford       => at(334, 598)
+  :hay_lane   => at(318, 178)
+  :ford       => at(350, 598)
   :mill_lane  => at(856, 598)
   :crossroads => at(600, 474)
 }

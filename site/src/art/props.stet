@@ -57,5 +57,5 @@ pub view Parasol() {
   </g>
 }
 
-pub const heart = "M0 8c-16-10-8-21 0-12c8-9 16 2 0 12z"
+pub const heart = "M0 8c-17-9-8-21 0-14c8-7 17 5 0 14z"
 pub const sparkle = "M0-9q1 8 9 9q-8 1-9 9q-1-8-9-9q8-1 9-9z"

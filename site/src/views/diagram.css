@@ -1,3 +1,4 @@
+section { display: grid; grid-template-rows: auto 1fr; align-items: center; }
 header { display: flex; align-items: baseline; gap: 0.7rem; }
 h2 { margin-inline-end: auto; font-size: 1.15rem; }
 small { font-size: 0.72rem; color: var(--faint-ink); }
@@ -16,8 +17,9 @@ text { font-size: 12.5px; font-weight: 700; text-anchor: middle; fill: var(--ink
 .count.hers path { fill: var(--color); stroke: var(--panel); }
 .count.hers text { fill: white; }
 
-.node { cursor: pointer; }
+.node { cursor: pointer; outline: none; }
 .node circle { fill: #e7efd3; stroke: #a9c288; stroke-width: 2; }
 .node text { stroke: var(--panel); stroke-width: 3; paint-order: stroke; }
 .node.in-road circle { fill: #f6e3cf; stroke: var(--warning-ink); stroke-dasharray: 6 3.8; }
 .node[aria-pressed="true"] circle { fill: #ffe07a; }
+.node:focus-visible circle { stroke: var(--ink); stroke-width: 3.5; }

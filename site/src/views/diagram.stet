@@ -64,7 +64,7 @@ view HeartCount(bond: Bond) {
     aria-label="{bond.a.title} and {bond.b.title}: {bond.hearts.with_noun("heart", "hearts")}"
   >
     <path d={heart} transform="translate(0 1) scale(1.3)"/>
-    <text y="4">"{bond.hearts}"</text>
+    <text y="5">"{bond.hearts}"</text>
   </g>
 }
 

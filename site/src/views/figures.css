@@ -10,7 +10,7 @@
 
 .halo { fill: transparent; stroke-width: 3; }
 .cow:hover .halo { fill: #fffaf077; }
-.cow[aria-pressed="true"] .halo { fill: #ffe07a; stroke: #fffaf0; }
+.cow[aria-pressed="true"] .halo { fill: #fff2b8; stroke: #d9a520; }
 .cow:focus-visible .halo { stroke: var(--ink); }
 
 .name {

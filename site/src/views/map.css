@@ -33,6 +33,12 @@ text { fill: var(--ink); stroke: none; text-anchor: middle; }
 .daydream { fill: white; font-size: 16px; }
 .pop { animation: pop 0.35s cubic-bezier(0.3, 1.5, 0.6, 1); }
 
+@container stage (width < 520px) {
+  .sign text { font-size: 28px; }
+  .sign .ground { font-size: 15px; }
+  .daydream { font-size: 19px; }
+}
+
 @keyframes march {
   to { stroke-dashoffset: -11; }
 }

@@ -19,6 +19,7 @@ pub view VillageMap() {
     <Scenery/>
     for pasture in pastures { <Shade pasture={pasture}/> }
     for move in state.temptations key move.cow { <Trail move={move}/> }
+    <g class="sign" transform="translate(1140 160)"><text>"Market"</text></g>
     for place in Place.all { <Sign place={place}/> }
     if state.game.phase == :won { <Festival/> }
     <g key={state.jumps}>
@@ -43,7 +44,7 @@ view Shade(pasture: Pasture) {
     class="pasture pasture-{pasture.name}"
     class.open={state.can_give_care}
     class.shaded={@is_shaded}
-    aria-hidden="true"
+    role="presentation"
     on.click={state.toggle_shade(pasture)}
   >
     <ellipse transform={layout.middle(pasture).translation()} cy="6" rx="150" ry="84"/>
@@ -56,7 +57,7 @@ view Shade(pasture: Pasture) {
 view Sign(place: Place) {
   <g class="sign" transform={layout.sign(place).translation()}>
     <text>{place.title}</text>
-    <text class="ground" y="16">{place.ground.name}</text>
+    <text class="ground" y="17">"{place.ground.name}, fits {place.room}"</text>
   </g>
 }
 

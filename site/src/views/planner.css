@@ -1,4 +1,4 @@
-.planner { display: flex; flex-wrap: wrap; gap: 0.6rem 1rem; min-height: 7.9rem; outline: none; }
+.planner { display: flex; flex-wrap: wrap; gap: 0.6rem 1rem; min-height: 8.3rem; outline: none; }
 .choice { display: grid; grid-template-rows: auto 1fr; flex: auto; gap: 0.4rem; }
 
 h3 { display: flex; flex-wrap: wrap; align-items: center; gap: 0 0.4rem; font-size: 1rem; }
@@ -23,6 +23,8 @@ h3 small { font: 0.78rem var(--font-sans); color: var(--faint-ink); }
 
 .tile:hover { background: #f3e8cd; }
 .tile[aria-pressed="true"] { border-color: var(--primary); background: #e7efd3; }
+
+.favorite { width: 2rem; height: 5px; border-radius: 3px; box-shadow: 0 0 0 1px #43342a44; }
 
 .patch {
   width: 2.4rem;

@@ -33,7 +33,7 @@ view Morning() {
     <h3>
       <Icon name={icons.brush_cleaning}/>
       "Brush one cow"
-      <small>"She'll dislike the lanes today."</small>
+      <small>"She'll want to keep her coat clean today."</small>
     </h3>
     <div class="tiles herd">
       for cow in Cow.all {
@@ -45,6 +45,7 @@ view Morning() {
         >
           <Portrait cow={cow}/>
           {cow.title}
+          <i class="favorite ground-{cow.favorite.name}"></i>
         </button>
       }
     </div>
