@@ -4,7 +4,7 @@ import ./bonds { Bonds, Hearts, most_hearts }
 import ./carts { Cart, Stop, cart_count, drives_over }
 import ./cows { Cow }
 import ./herd { Herd }
-import ./resting { Care, Conditions, Weather, settle }
+import ./resting { Care, Conditions, Weather, settle, wish }
 import ./stalls { Stalls }
 
 pub const grazing_hearts = 1
@@ -77,6 +77,13 @@ pub fn Game.play(edit self, step: Step) -> ignorable Bool {
       }
     }
   }
+
+  // A day leaves each cow where she's content, and a night moves nobody.
+  claim if result and step is :day(care) {
+    every cow: Cow { wish(@herd, old @conditions(care), cow) is none }
+  }
+
+  claim if step is :night(_) { @herd == old @herd }
 
   // No cart drives over a cow. The carts go home for the night, and set out again each morning.
   claim every cart: Cart {

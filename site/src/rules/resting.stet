@@ -134,10 +134,23 @@ pub fn next_move(herd: Herd, today: Conditions) -> Move? {
 pub fn settle(edit herd: Herd, today: Conditions) -> List<Move> {
   claim every cow: Cow { wish(herd, today, cow) is none }
 
+  // However the others move, nothing gets a cow who has no friends out of the crossroads.
+  claim friendless_sleeper_stayed(old herd, herd, today.bonds)
+
   var moves = List<Move>()
   loop {
+    invariant friendless_sleeper_stayed(old herd, herd, today.bonds)
+
     move = next_move(herd, today) else return moves
     herd.move(move.cow, move.to)
     moves.push(move)
+  }
+}
+
+spec fn friendless_sleeper_stayed(before: Herd, after: Herd, bonds: Bonds) -> Bool {
+  every cow: Cow {
+    before.place(cow) != :crossroads
+      or after.place(cow) == :crossroads
+      or any friend: Cow { bonds.between(cow, friend) > 0 }
   }
 }
