@@ -12,7 +12,7 @@
   --warning-ink: #a8431f;
   --background: var(--paper);
   --foreground: var(--ink);
-  --secondary: #efe3c6;
+  --secondary: #f3e9d0;
   --card: var(--panel);
   --popover: var(--panel);
   --radius: 10px;

@@ -81,6 +81,13 @@ test "a week in progress outlasts a reload, and another tab follows it" {
   }
 }
 
+test "the game can be played when the browser won't save it" {
+  tab = open_week(1)
+  tab.set_storage_full(true)
+  pass_day(tab, ["Brush Ember", "Shade the green"])
+  expect read(tab, ".road-report") == "The road is clear"
+}
+
 test "a damaged save starts the season afresh" {
   tab = open_week(3)
   tab.store(:local, "progress", each("moo", `{"choice":{"chapter":99}}`))

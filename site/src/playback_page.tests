@@ -13,7 +13,7 @@ fn start_winning_day() -> BrowserTab {
 test "the cows move one at a time, then bonds grow, and then the carts roll" {
   tab = start_winning_day()
   wait(2s)
-  expect read(tab, ".narration p").starts_with("Ember leaves Mill Lane")
+  expect read(tab, ".narration p").starts_with("Ember, freshly brushed, leaves Mill Lane")
   expect read(tab, ".road-report") == "1 cow in the road"
   expect tab.is_visible(role(:img, "The hay cart waits for Duchess."))
   expect hearts(tab, "Duchess and Ember") == "2"

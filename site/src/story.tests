@@ -3,7 +3,7 @@ import ./rules/stalls { Stalls }
 
 test "the first week's winning day is told with each cow's reasons" {
   expect captions(chapters[0].week.start(), chapters[0].week.solution[0]) == [
-    "Ember leaves Mill Lane for the green, drawn by the shade and Hazel.",
+    "Ember, freshly brushed, leaves Mill Lane for the green, drawn by the shade and Hazel.",
     "Duchess leaves the crossroads for the green, drawn by the shade, Ember and Hazel.",
     "Neighbors graze together, and grow fonder. Ember grooms Agnes, Duchess and Hazel.",
     "The carts roll in to market.",

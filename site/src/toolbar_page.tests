@@ -94,7 +94,7 @@ test "the diary tells each day and night, and forgets one that's undone" {
   tab.click("Diary")
   expect read(tab, ".diary h3") == "Thursday | Thursday night"
   lines = tab.texts(css(".diary p"))
-  expect lines[0] == "Ember leaves Mill Lane for the sandpit, drawn by the sand."
+  expect lines[0] == "Ember, freshly brushed, leaves Mill Lane for the sandpit, drawn by the sand."
   expect lines[4].ends_with("Hazel with Duchess, Ember with Fig and Gertie with Custard.")
   expect lines[5].starts_with("Friday dawns sunny")
 }

@@ -49,7 +49,9 @@ pub fn move_report(herd: Herd, today: Conditions, move: Move) -> Text {
   }
 
   why = if reasons.is_empty() { "to keep her coat clean" } else { "drawn by {listed(reasons)}" }
-  "{cow.title} leaves {herd.place(cow).phrase} for {to.phrase}, {why}."
+  minds_the_grit = appeal(herd, today, cow, herd.place(cow)).road < 0
+  who = if minds_the_grit { "{cow.title}, freshly brushed," } else { "{cow.title}" }
+  "{who} leaves {herd.place(cow).phrase} for {to.phrase}, {why}."
 }
 
 pub fn grazing_report(herd: Herd, care: Care) -> Text {
