@@ -55,6 +55,14 @@ test "the right stallmate wins the third week, after the wrong one is undone" {
   expect read(tab, ".verdict p") == "You cleared the road in 2 days, and earn a blue ribbon."
 }
 
+test "the cows keep last night's stalls until they're changed" {
+  tab = open_week(4)
+  pass_day(tab, [])
+  pass_night(tab, ["Agnes", "Hazel"])
+  pass_day(tab, [])
+  expect read(tab, "[aria-label='Stall 1'] .tile") == "Agnes | Hazel"
+}
+
 test "a half-made pair is dropped by Escape, or by picking the same cow again" {
   tab = open_week(3)
   pass_day(tab, [])

@@ -1,6 +1,6 @@
 // Reads back the diagram, and what the selected cow thinks.
 import test_tabs { css }
-import ./helpers { hearts, open_week, pass_day, pass_night, read }
+import ./helpers { hearts, open_week, pass_day, pass_night, read, style }
 
 with test_tabs
 
@@ -32,6 +32,7 @@ test "a cow's places are ranked, and follow the brush and the shade" {
   tab.click("Shade the green")
   expect read(tab, ".about-mill_lane :is(.ground, .road, b)") == "3 | -1 | 2"
   expect read(tab, ".about-green :is(.shade, .friends, b)") == "2 | 2 | 4"
+  expect style(tab, ".about-sandpit .ground").contains("--worth: 3")
   expect tab.is_visible("She's tempted to leave Mill Lane for the green.")
 }
 

@@ -33,3 +33,7 @@ pub fn read(tab: BrowserTab, selector: Str) -> Text { tab.texts(css(selector)).j
 pub fn hearts(tab: BrowserTab, pair: Str) -> Text {
   read(tab, ".count[aria-label^='{pair}:'] text")
 }
+
+pub fn style(tab: BrowserTab, selector: Str) -> Text {
+  tab.attribute(css(selector), "style") else ""
+}

@@ -1,16 +1,17 @@
-import test_tabs { css, role }
-import ./helpers { open_week, pass_day, pass_night, read }
+import test_tabs { css }
+import ./helpers { open_week, pass_day, pass_night, read, style }
 
 with test_tabs
 
-test "the map shows where each cow lies, and whom each cart waits for" {
+test "the map shows where each cow lies, and where each cart waits for her" {
   tab = open_week(1)
-  expect tab.is_visible(role(:img, "The hay cart waits for Duchess."))
-  expect tab.is_visible(role(:img, "The flour cart waits for Ember."))
-  expect (tab.attribute("Duchess, at the crossroads", "style") else "").contains("596px 414px")
+  expect tab.texts(css(".sign .ground"))[..2] == ["clover, fits 4", "straw, fits 3"]
+  expect style(tab, "[aria-label='The hay cart waits for Duchess.']").contains("462px 354px")
+  expect style(tab, "[aria-label='The flour cart waits for Ember.']").contains("1120px 630px")
+  expect style(tab, "[aria-label='Duchess, at the crossroads']").contains("596px 414px")
   pass_day(tab, ["Brush Ember"])
-  expect tab.is_visible(role(:img, "The flour cart waits for Duchess."))
-  expect (tab.attribute("Ember, at the sandpit", "style") else "").contains("1030px 372px")
+  expect style(tab, "[aria-label='The flour cart waits for Duchess.']").contains("744px 472px")
+  expect style(tab, "[aria-label='Ember, at the sandpit']").contains("1030px 372px")
 }
 
 test "a cow or a pasture can be picked on the map" {
@@ -38,4 +39,5 @@ test "a tempted cow daydreams, but the friend who'd follow her doesn't yet" {
   expect read(tab, ".daydream") == "Sandpit?"
   tab.click("Shade the green")
   expect read(tab, ".daydream") == "Green?"
+  expect tab.attribute(css(".trail path"), "d") == "M874 518L528 676"
 }
