@@ -1,6 +1,6 @@
 /* The page is only as wide as lets the map and the planner fit in the window's height. */
 .page {
-  --side: 22.5rem;
+  --side: clamp(22.5rem, min(27vw, 48dvh), 31rem);
   max-width: max(76rem, (100dvh - 17rem) * 1200 / 760 + var(--side) + 3rem);
   margin-inline: auto;
   padding: 0.5rem 1rem;

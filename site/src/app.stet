@@ -21,15 +21,19 @@ view Page() {
         <Introduction/>
         <div class="frame" id="map">
           <Zoomable label="The map" most={3.0}><VillageMap/></Zoomable>
-          <p class="road-report" class.clear={state.scene.herd.is_clear_of_the_road()}>
-            {words.road_report(state.scene.herd)}
-          </p>
+          if state.scene.light != :night { <RoadReport/> }
         </div>
         <Planner/>
       </div>
       <aside><Diagram/><Thoughts/></aside>
     </main>
   </div>
+}
+
+view RoadReport() {
+  <p class="road-report" class.clear={state.scene.herd.is_clear_of_the_road()}>
+    {words.road_report(state.scene.herd)}
+  </p>
 }
 
 view Introduction() {

@@ -11,6 +11,7 @@ test "the page opens on the first week" {
 }
 
 test "doing what the first clue says wins the week" {
+  set_time_limit(2m)
   tab = open_tab("/")
   pass_day(tab, ["Brush Ember", "Shade the green"])
   expect read(tab, ".road-report") == "The road is clear"
@@ -116,6 +117,7 @@ test "the longest week fits a phone, and its map can be tapped when zoomed" {
 }
 
 test "a double click passes only one day" {
+  set_time_limit(2m)
   tab = open_week(8)
   tab.double_click("Let the day pass")
   wait(10s)

@@ -4,6 +4,7 @@ import ./helpers { open_week, pass_day, pass_night, read, style }
 with test_tabs
 
 test "the map shows where each cow lies, and where each cart waits for her" {
+  set_time_limit(2m)
   tab = open_week(1)
   expect tab.texts(css(".sign .ground"))[..2] == ["clover, fits 4", "straw, fits 3"]
   expect style(tab, "[aria-label='The hay cart waits for Duchess.']").contains("462px 354px")

@@ -1,6 +1,6 @@
 // Watches a day being acted out, and interrupts it.
 import test_tabs { BrowserTab, css, role, wait }
-import ./helpers { hearts, open_week, read }
+import ./helpers { hearts, open_week, pass_day, read }
 
 with test_tabs
 
@@ -47,4 +47,14 @@ test "the parasol can't be moved once the day has begun" {
   tab = start_winning_day()
   tab.click(css(".pasture-sandpit"))
   expect tab.count(css(".pasture-green.shaded")) == 1
+}
+
+test "the cows spend the night in the barn, and are back in their spots by morning" {
+  tab = open_week(3)
+  pass_day(tab, [])
+  tab.click("Say good night")
+  wait(3s)
+  expect (tab.count(css(".cow.away")), read(tab, ".road-report")) == (8, "")
+  wait(10s)
+  expect (tab.count(css(".cow.away")), read(tab, ".road-report")) == (0, "2 cows in the road")
 }

@@ -6,7 +6,7 @@ small::before { content: ""; display: inline-block; margin-inline-end: 0.3em; ve
 .road-key::before { padding: 4px; border: 2px dashed var(--warning-ink); border-radius: 50%; }
 .tonight-key::before { padding: 2px 8px; background: #565fa8; }
 
-svg { display: block; width: 100%; max-width: 26rem; margin-inline: auto; user-select: none; }
+svg { display: block; width: 100%; max-width: 30rem; margin-inline: auto; user-select: none; }
 text { font-size: 12.5px; font-weight: 700; text-anchor: middle; fill: var(--ink); }
 
 .tie, .count { --color: var(--heart); }

@@ -71,7 +71,7 @@ view HeartCount(bond: Bond) {
 // A count goes halfway along its line, except on the lines that all meet in the center.
 fn along(from: Point, to: Point) -> Point {
   crosses_center = (from.x + to.x).abs() + (from.y + to.y).abs() < 4
-  percent = if crosses_center { 24 } else { 50 }
+  percent = if crosses_center { 28 } else { 50 }
   Point { x: from.x + (to.x - from.x) * percent / 100, y: from.y + (to.y - from.y) * percent / 100 }
 }
 
