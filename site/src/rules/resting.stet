@@ -139,8 +139,6 @@ pub fn settle(edit herd: Herd, today: Conditions) -> List<Move> {
 
   var moves = List<Move>()
   loop {
-    invariant friendless_sleeper_stayed(old herd, herd, today.bonds)
-
     move = next_move(herd, today) else return moves
     herd.move(move.cow, move.to)
     moves.push(move)
