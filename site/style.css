@@ -12,7 +12,7 @@
   --warning-ink: #a8431f;
   --background: var(--paper);
   --foreground: var(--ink);
-  --secondary: #f3e9d0;
+  --secondary: var(--paper);
   --card: var(--panel);
   --popover: var(--panel);
   --radius: 10px;
