@@ -47,7 +47,7 @@ These are claims in `site/src/rules/`.
 
 ## What's only tested
 
-- The numbers in the rules above, and which cow goes first.
+- The numbers in the rules above, which cow goes first, and that a day makes no moves but those that the cows chose.
 - That the herd always stops moving. The proofs are about days that end. `settle` explains why they all do, and a test checks that argument on generated friendships.
 - That each set week can be won, and is lost by doing nothing.
 - That the hint finds a plan. Its search can miss one, and it says so when it gives up.
