@@ -33,7 +33,34 @@ pub fn Appeal.total(self) -> Int { @ground + @road + @shade + @company }
 // A cow gets up and lies down at `to`, which she likes better by `gain`.
 pub data Move { cow: Cow, to: Spot, gain: Int }
 
+// This is the README's table of scores, which the claims go by. It shares no code with `appeal`, so
+// that one slip can't change both.
+spec fn score(herd: Herd, today: Conditions, cow: Cow, place: Place) -> Int {
+  comfort(today, cow, place) + hearts_in(herd, today.bonds, cow, place)
+}
+
+spec fn comfort(today: Conditions, cow: Cow, place: Place) -> Int {
+  ground = if place.ground == cow.favorite { 3 } else { 0 }
+  minds_the_grit = today.care.brushed == cow and place != :crossroads
+  road = if not place.is_road { 0 } else if minds_the_grit { -1 } else { 2 }
+  shade = match today.weather {
+    _ if today.care.shaded != place => 0
+    :cloudy => 1
+    :sunny => 2
+    :scorching => 3
+  }
+
+  ground + road + shade
+}
+
+spec fn hearts_in(herd: Herd, bonds: Bonds, cow: Cow, place: Place) -> Int {
+  Cow.all.sum(other => if herd.place(other) == place { bonds.between(cow, other) } else { 0 })
+}
+
 pub fn appeal(herd: Herd, today: Conditions, cow: Cow, place: Place) -> Appeal {
+  claim result.total() == score(herd, today, cow, place)
+  claim (result.company == 0) == not has_friend_in(herd, today.bonds, cow, place)
+
   Appeal {
     ground: if place.ground == cow.favorite { favorite_ground_worth } else { 0 },
     road: road_worth(place, today.care.brushed == cow),
@@ -72,7 +99,41 @@ spec fn is_open_to(herd: Herd, bonds: Bonds, cow: Cow, spot: Spot) -> Bool {
 }
 
 spec fn gain_from(herd: Herd, today: Conditions, cow: Cow, place: Place) -> Int {
-  appeal(herd, today, cow, place).total() - appeal(herd, today, cow, herd.place(cow)).total()
+  score(herd, today, cow, place) - score(herd, today, cow, herd.place(cow))
+}
+
+// Whether the move is to a spot that's open to the cow, and that she likes better than her own.
+spec fn is_wanted(herd: Herd, today: Conditions, move: Move) -> Bool {
+  is_open_to(herd, today.bonds, move.cow, move.to)
+    and move.gain == gain_from(herd, today, move.cow, move.to.place)
+    and move.gain > 0
+}
+
+// Whether this is the move that comes next. No cow has more to gain anywhere, and a tie goes by the
+// cows' names and then by the order of the places.
+pub spec fn is_next(herd: Herd, today: Conditions, move: Move) -> Bool {
+  is_wanted(herd, today, move) and every cow: Cow { gives_way(herd, today, cow, move) }
+}
+
+spec fn gives_way(herd: Herd, today: Conditions, cow: Cow, move: Move) -> Bool {
+  every spot: Spot {
+    if is_open_to(herd, today.bonds, cow, spot) {
+      outranks(move, cow, spot.place, gain_from(herd, today, cow, spot.place))
+    }
+  }
+}
+
+spec fn outranks(move: Move, cow: Cow, place: Place, gain: Int) -> Bool {
+  if move.gain != gain { return move.gain > gain }
+  if move.cow != cow { return Int(move.cow) < Int(cow) }
+  Int(move.to.place) <= Int(place)
+}
+
+// Whether no spot that's open to a cow beats her own.
+pub spec fn is_content(herd: Herd, today: Conditions, cow: Cow) -> Bool {
+  every spot: Spot {
+    if is_open_to(herd, today.bonds, cow, spot) { gain_from(herd, today, cow, spot.place) <= 0 }
+  }
 }
 
 // Returns the move that a cow would make now, or none if she's content.
@@ -97,6 +158,12 @@ pub fn wish(herd: Herd, today: Conditions, cow: Cow) -> Move? {
     }
   }
 
+  // Of two places that are as good, she picks the first.
+  claim match result {
+    some(move) => gives_way(herd, today, cow, move)
+    none => is_content(herd, today, cow)
+  }
+
   here = appeal(herd, today, cow, herd.place(cow)).total()
   var best: Move? = none
   for place in Place.all {
@@ -116,6 +183,11 @@ pub fn next_move(herd: Herd, today: Conditions) -> Move? {
   claim match result {
     some(move) => wish(herd, today, move.cow) == move
     none => every cow: Cow { wish(herd, today, cow) is none }
+  }
+
+  claim match result {
+    some(move) => is_next(herd, today, move)
+    none => every cow: Cow { is_content(herd, today, cow) }
   }
 
   var keenest: Move? = none

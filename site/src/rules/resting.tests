@@ -58,6 +58,16 @@ test "the keenest cows get the last spots, and a tie goes by name" {
     == [(:fig, :green), (:bramble, :green)]
 }
 
+// The claims settle a tie by the order of the tables, so these pin down what that order is.
+expect Cow.all == Cow.all.sorted_by(cow => cow.title)
+expect Place.all == Place.all.sorted_by(place => place.is_road)
+
+test "a tie between places goes to the first of them" {
+  care = Care { brushed: :ember, shaded: :green }
+  expect moves_for([], care, weather: :scorching) == [(:ember, :green)]
+  expect moves_for([], care, weather: :sunny) == [(:ember, :sandpit)]
+}
+
 // This is twice the sum that's described above `settle`, since each pair's hearts are met twice.
 fn contentment(herd: Herd, today: Conditions) -> Int {
   Cow.all.sum(cow => {
