@@ -3,7 +3,7 @@ import ./art/layout { Point }
 import ./rules/carts { Stop, cart_count }
 import ./rules/cows { Cow }
 import ./rules/game { Game, Step }
-import ./rules/resting { Care, settle }
+import ./rules/resting { Care }
 import ./scenes { Figure, Scene, at_rest, still }
 import ./words
 
@@ -35,8 +35,8 @@ pub fn captions(before: Game, step: Step) -> List<Text> {
 
 fn wandering(game: Game, care: Care) -> List<Beat> {
   today = game.conditions(care)
-  var settled = copy game.herd, scene = still(game), beats = List<Beat>()
-  for move in settle(edit settled, today) {
+  var scene = still(game), beats = List<Beat>()
+  for move in game.moves(care) {
     if not scene.herd.is_free(move.to) { panic("a move is replayed on the herd that made it") }
     caption = words.move_report(scene.herd, today, move)
     scene.figures[Int(move.cow)].walk_to(layout.of_spot(move.to))

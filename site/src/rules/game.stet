@@ -4,7 +4,9 @@ import ./bonds { Bonds, Hearts, most_hearts }
 import ./carts { Cart, Stop, cart_count, drives_over }
 import ./cows { Cow }
 import ./herd { Herd }
-import ./resting { Care, Conditions, Weather, settle, wish }
+import ./resting {
+  Care, Conditions, Move, Weather, after_moves, are_in_turn, chose_to_go, is_content, settle, wish,
+}
 import ./stalls { Stalls }
 
 pub const grazing_hearts = 1
@@ -55,7 +57,17 @@ pub fn Game.is_over(self) -> Bool { @phase is :won | :lost }
 pub fn Game.weather(self) -> Weather { @forecast[@day] }
 
 pub fn Game.conditions(self, care: Care) -> Conditions {
+  claim result == Conditions { bonds: @bonds, weather: @forecast[@day], care }
+
   Conditions { bonds: @bonds, weather: @weather(), care }
+}
+
+// The moves that the cows would make today, given this care.
+pub fn Game.moves(self, care: Care) -> List<Move> {
+  claim are_in_turn(@herd, @conditions(care), result)
+
+  var herd = copy @herd
+  settle(edit herd, @conditions(care))
 }
 
 // Passes a day or a night. Returns false if it isn't the time for that.
@@ -84,6 +96,20 @@ pub fn Game.play(edit self, step: Step) -> ignorable Bool {
   }
 
   claim if step is :night(_) { @herd == old @herd }
+
+  // A day makes the moves that the cows choose, and no others, until none has a better place.
+  claim if result and step is :day(care) {
+    @herd == after_moves(old @herd, old @moves(care))
+      and every cow: Cow { is_content(@herd, old @conditions(care), cow) }
+  }
+
+  // Nobody is pushed, and nothing but a friend gets a cow out of the crossroads.
+  claim if result and step is :day(care) {
+    every cow: Cow {
+      @herd.spot(cow) == old @herd.spot(cow)
+        or chose_to_go(old @herd, old @bonds, old @moves(care), cow)
+    }
+  }
 
   // No cart drives over a cow. The carts go home for the night, and set out again each morning.
   claim every cart: Cart {

@@ -70,8 +70,17 @@ pub fn Herd.move(edit self, cow: Cow, to: Spot) {
   proved require @is_free(to)
   claim @spot(cow) == to
   claim every other: Cow { other == cow or @spot(other) == old @spot(other) }
+  claim self == old @moved(cow, to)
 
   @spots[Int(cow)] = to
+}
+
+// The herd as it would be after `move`. Nobody moves to a spot that's taken.
+pub spec fn Herd.moved(self, cow: Cow, to: Spot) -> Herd {
+  if not @is_free(to) { return self }
+  var spots = @spots
+  spots[Int(cow)] = to
+  Herd { spots }
 }
 
 pub proof fn no_two_cows_share_a_spot(herd: Herd, a: Cow, b: Cow) {

@@ -206,6 +206,15 @@ pub fn next_move(herd: Herd, today: Conditions) -> Move? {
 pub fn settle(edit herd: Herd, today: Conditions) -> List<Move> {
   claim every cow: Cow { wish(herd, today, cow) is none }
 
+  // The herd makes the moves that its cows choose, each in its turn, and no others.
+  claim are_in_turn(old herd, today, result)
+  claim herd == after_moves(old herd, result)
+  claim every cow: Cow { is_content(herd, today, cow) }
+
+  claim every cow: Cow {
+    herd.spot(cow) == old herd.spot(cow) or chose_to_go(old herd, today.bonds, result, cow)
+  }
+
   // However the others move, nothing gets a cow who has no friends out of the crossroads.
   claim friendless_sleeper_stayed(old herd, herd, today.bonds)
 
@@ -214,6 +223,27 @@ pub fn settle(edit herd: Herd, today: Conditions) -> List<Move> {
     move = next_move(herd, today) else return moves
     herd.move(move.cow, move.to)
     moves.push(move)
+  }
+}
+
+pub spec fn after_moves(herd: Herd, moves: [Move]) -> Herd {
+  last = moves.last() else return herd
+  after_moves(herd, moves[..moves.size - 1]).moved(last.cow, last.to)
+}
+
+// Whether each move is the one that comes next, once those before it have been made.
+pub spec fn are_in_turn(herd: Herd, today: Conditions, moves: [Move]) -> Bool {
+  every at in 0..moves.size { is_next(after_moves(herd, moves[..at]), today, moves[at]) }
+}
+
+// Whether one of the moves took a cow from the spot where she began. If that's in the crossroads, a
+// friend of hers has to have been lying where she went, just as she got up.
+pub spec fn chose_to_go(herd: Herd, bonds: Bonds, moves: [Move], cow: Cow) -> Bool {
+  any at in 0..moves.size {
+    moves[at].cow == cow
+      and after_moves(herd, moves[..at]).spot(cow) == herd.spot(cow)
+      and (herd.place(cow) != :crossroads
+        or has_friend_in(after_moves(herd, moves[..at]), bonds, cow, moves[at].to.place))
   }
 }
 
