@@ -64,6 +64,8 @@ pub fn Game.conditions(self, care: Care) -> Conditions {
 
 // The moves that the cows would make today, given this care.
 pub fn Game.moves(self, care: Care) -> List<Move> {
+  claim terminates
+  claim never panics
   claim are_in_turn(@herd, @conditions(care), result)
 
   var herd = copy @herd
@@ -72,6 +74,8 @@ pub fn Game.moves(self, care: Care) -> List<Move> {
 
 // Passes a day or a night. Returns false if it isn't the time for that.
 pub fn Game.play(edit self, step: Step) -> ignorable Bool {
+  claim terminates
+  claim never panics
   claim result == match step {
     :day(_) => old @phase == :morning
     :night(_) => old @phase == :evening
@@ -194,6 +198,9 @@ fn roll_carts(from: [Stop; cart_count], herd: Herd) -> [Stop; cart_count] {
 
 // Returns the game as it would be after these steps.
 pub fn Game.after(self, steps: [Step]) -> Game {
+  claim terminates
+  claim never panics
+
   var game = self
   for step in steps { game.play(step) }
   game

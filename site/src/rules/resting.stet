@@ -1,7 +1,7 @@
 // How a cow picks her resting place.
 import json { Json }
 import ./bonds { Bonds }
-import ./cows { Cow }
+import ./cows { Cow, herd_size }
 import ./herd { Herd }
 import ./village { Place, Spot }
 
@@ -58,7 +58,8 @@ spec fn hearts_in(herd: Herd, bonds: Bonds, cow: Cow, place: Place) -> Int {
 }
 
 pub fn appeal(herd: Herd, today: Conditions, cow: Cow, place: Place) -> Appeal {
-  claim result.total() == score(herd, today, cow, place)
+  claim result.ground + result.road + result.shade + result.company
+    == score(herd, today, cow, place)
   claim (result.company == 0) == not has_friend_in(herd, today.bonds, cow, place)
 
   Appeal {
@@ -201,9 +202,10 @@ pub fn next_move(herd: Herd, today: Conditions) -> Move? {
 
 // Lets the cows move, one at a time, until all of them are content. Returns the moves in order.
 //
-// That can't go on forever. Friendship is mutual, so each move raises the sum of every cow's
-// comfort and the hearts of every pair that lie together, and that sum has a ceiling.
+// That can't go on forever, since each move raises the herd's `ease`, and that has a ceiling.
 pub fn settle(edit herd: Herd, today: Conditions) -> List<Move> {
+  claim terminates
+  claim never panics
   claim every cow: Cow { wish(herd, today, cow) is none }
 
   // The herd makes the moves that its cows choose, each in its turn, and no others.
@@ -220,7 +222,10 @@ pub fn settle(edit herd: Herd, today: Conditions) -> List<Move> {
 
   var moves = List<Move>()
   loop {
+    decreases most_ease - ease(herd, today)
+
     move = next_move(herd, today) else return moves
+    proof a_move_adds_ease(herd, today, move)
     herd.move(move.cow, move.to)
     moves.push(move)
   }
@@ -253,4 +258,41 @@ spec fn friendless_sleeper_stayed(before: Herd, after: Herd, bonds: Bonds) -> Bo
       or after.place(cow) == :crossroads
       or any friend: Cow { bonds.between(cow, friend) > 0 }
   }
+}
+
+// No comfort is over 8, and no cow has more than 35 hearts for the other seven.
+const most_ease = herd_size * (2 * 8 + 35)
+
+spec fn ease(herd: Herd, today: Conditions) -> Int {
+  claim result <= most_ease
+
+  Cow.all.sum(cow => ease_of(herd, today, cow))
+}
+
+// The herd's sum meets each pair's hearts twice, so comfort is doubled to match.
+spec fn ease_of(herd: Herd, today: Conditions, cow: Cow) -> Int {
+  opaque
+
+  2 * comfort(today, cow, herd.place(cow)) + hearts_in(herd, today.bonds, cow, herd.place(cow))
+}
+
+// Friendship is mutual, so the other cows gain as many hearts between them as the one who moves.
+proof fn a_move_adds_ease(herd: Herd, today: Conditions, move: Move) {
+  require is_wanted(herd, today, move)
+  claim ease(herd.moved(move.cow, move.to), today) == ease(herd, today) + 2 * move.gain
+
+  (from, to) = (herd.place(move.cow), move.to.place)
+  after = herd.moved(move.cow, move.to)
+  prove ease_of(after, today, move.cow)
+    == 2 * comfort(today, move.cow, to) + hearts_in(herd, today.bonds, move.cow, to)
+  prove every other: Cow {
+    if other != move.cow {
+      ease_of(after, today, other)
+        == ease_of(herd, today, other)
+          + (if herd.place(other) == to { today.bonds.between(move.cow, other) } else { 0 })
+          - (if herd.place(other) == from { today.bonds.between(move.cow, other) } else { 0 })
+    }
+  }
+
+  prove ease(after, today) == ease(herd, today) + 2 * move.gain by { cases move.cow }
 }

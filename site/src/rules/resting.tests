@@ -68,7 +68,7 @@ test "a tie between places goes to the first of them" {
   expect moves_for([], care, weather: :sunny) == [(:ember, :sandpit)]
 }
 
-// This is twice the sum that's described above `settle`, since each pair's hearts are met twice.
+// This is `ease`, worked out from the scores that the page shows.
 fn contentment(herd: Herd, today: Conditions) -> Int {
   Cow.all.sum(cow => {
     here = appeal(herd, today, cow, herd.place(cow))
