@@ -10,6 +10,8 @@ pub data Clue { cow: Cow, place: Place, day: Int }
 // Returns the end of a known plan, if that still wins from here. Of those that do, it's the
 // shortest.
 pub fn resume(game: Game, known: [Step]) -> List<Step>? {
+  claim terminates
+  claim never panics
   claim if result is some(steps) { game.after(steps).phase == :won }
 
   for from in reverse 0..known.size {

@@ -33,6 +33,9 @@ pub fn ribbon_for(game: Game, week: Week) -> Ribbon {
 
 // Returns false, and changes nothing, if it isn't the time for this step.
 pub fn Progress.play(edit self, step: Step) -> ignorable Bool {
+  claim terminates
+  claim never panics
+
   // Playing a week again never costs a ribbon.
   claim every index in 0..chapter_count { Int(@ribbons[index]) >= Int(old @ribbons[index]) }
 

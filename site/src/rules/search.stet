@@ -11,6 +11,7 @@ const patience = 120
 
 // Returns steps that win from here, with `spare_days` left over. It plays at most `tries` plans.
 pub fn find_plan(game: Game, edit rng: Rng, tries: Int, spare_days: Int = 0) -> List<Step>? {
+  claim terminates
   claim if result is some(steps) { game.after(steps).phase == :won }
 
   if game.is_over() { return none }

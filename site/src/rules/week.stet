@@ -26,6 +26,7 @@ const tries_per_seed = 360
 // Makes up a week that can be won with a day to spare. Many seeds give none, since their week is
 // dull or wasn't solved.
 pub fn invent(seed: Int) -> Week? {
+  claim terminates
   claim if result is some(week) { week.start().after(week.solution).phase == :won }
 
   var rng = random.new(seed)
