@@ -21,6 +21,14 @@ pub spec fn drives_over(cart: Cart, from: Stop, to: Stop, place: Place) -> Bool 
     or (place == :crossroads and from != to and Int(to) >= Int(Stop.in_crossroads))
 }
 
+// Whether a cow is lying just ahead of a cart that's at this stop.
+pub spec fn is_held_up(cart: Cart, stop: Stop, herd: Herd) -> Bool {
+  any cow: Cow {
+    (stop == :before_lane and herd.place(cow) == cart.lane)
+      or (stop == :before_crossroads and herd.place(cow) == :crossroads)
+  }
+}
+
 // Returns how far a cart gets before it has to wait.
 pub fn Cart.roll(self, from: Stop, herd: Herd) -> Stop {
   // A cart always waits for a cow to move, and never turns back.

@@ -1,7 +1,7 @@
 // The days and nights that lead up to a market.
 import json { Json }
 import ./bonds { Bonds, Hearts, most_hearts }
-import ./carts { Cart, Stop, cart_count, drives_over }
+import ./carts { Cart, Stop, cart_count, drives_over, is_held_up }
 import ./cows { Cow }
 import ./herd { Herd }
 import ./resting {
@@ -37,7 +37,27 @@ pub type Game {
   claim 0 <= @day < @forecast.size
   claim if @phase == :evening { @day + 1 < @forecast.size }
 
+  // A week is never lost before Friday, or with the road clear.
+  claim if @phase == :lost {
+    @day + 1 == @forecast.size and any cow: Cow { @herd.place(cow).is_road }
+  }
+
+  // On any day, a cart that isn't at the market has a cow lying just ahead of it.
+  claim every cart: Cart {
+    @carts[Int(cart)] == :market or is_held_up(cart, @carts[Int(cart)], @herd)
+  }
+
 pub fn Game.new(herd: Herd, bonds: Bonds, take forecast: Forecast) -> Game {
+  claim result.herd == herd and result.bonds == bonds and result.forecast == forecast
+  claim result.day == 0 and result.phase == :morning
+
+  // The carts have set out on the first morning too, and haven't driven over a cow.
+  claim every cart: Cart {
+    every cow: Cow {
+      not drives_over(cart, :home, result.carts[Int(cart)], herd.place(cow))
+    }
+  }
+
   Game {
     forecast,
     day: 0,
@@ -50,7 +70,11 @@ pub fn Game.new(herd: Herd, bonds: Bonds, take forecast: Forecast) -> Game {
   }
 }
 
-pub fn Game.weekday(self, day: Int) -> Text { weekdays[weekdays.size - @forecast.size + day] }
+pub fn Game.weekday(self, day: Int) -> Text {
+  claim (result == "Friday") == (day + 1 == @forecast.size)
+
+  weekdays[weekdays.size - @forecast.size + day]
+}
 
 pub fn Game.is_over(self) -> Bool { @phase is :won | :lost }
 
@@ -90,6 +114,15 @@ pub fn Game.play(edit self, step: Step) -> ignorable Bool {
         @bonds.between(a, b) >= min(old @bonds.between(a, b) + 1, most_hearts)
       } else {
         @bonds.between(a, b) == old @bonds.between(a, b)
+      }
+    }
+  }
+
+  // A pair gains just the hearts that the rules give it, up to five.
+  claim every a: Cow {
+    every b: Cow {
+      if result and a != b {
+        @bonds.between(a, b) == min(old @bonds.between(a, b) + hearts_due(@herd, step, a, b), 5)
       }
     }
   }
@@ -137,6 +170,21 @@ pub fn Game.play(edit self, step: Step) -> ignorable Bool {
     every cart: Cart { @carts[Int(cart)] == :market }
   }
 
+  // A day that doesn't win leads to its evening, unless it's Friday, when the week is lost.
+  claim if result and step is :day(_) and @phase != :won {
+    @phase == if @day + 1 == @forecast.size { :lost } else { :evening }
+  }
+
+  // Only a night turns the calendar. It brings the next morning, with no brushing or shade left.
+  claim @forecast == old @forecast
+  claim if result {
+    match step {
+      :day(care) => @day == old @day and @care == care and @stalls == old @stalls
+      :night(stalls) =>
+        @day == old @day + 1 and @phase == :morning and @care == Care {} and @stalls == stalls
+    }
+  }
+
   match step {
     :day(care) if @phase == :morning => @pass_day(care)
     :night(stalls) if @phase == :evening => @pass_night(stalls)
@@ -150,6 +198,16 @@ spec fn were_together(herd: Herd, step: Step, a: Cow, b: Cow) -> Bool {
   match step {
     :day(_) => herd.place(a) == herd.place(b)
     :night(stalls) => stalls.are_shared(a, b)
+  }
+}
+
+// These are the README's numbers, written out again so that the claim doesn't lean on the code's.
+spec fn hearts_due(herd: Herd, step: Step, a: Cow, b: Cow) -> Int {
+  if not were_together(herd, step, a, b) { return 0 }
+  match step {
+    :day(care) if care.brushed == a or care.brushed == b => 2
+    :day(_) => 1
+    :night(_) => 2
   }
 }
 
@@ -204,4 +262,18 @@ pub fn Game.after(self, steps: [Step]) -> Game {
   var game = self
   for step in steps { game.play(step) }
   game
+}
+
+// The page gets its game from `after`, so this carries the claims of `play` over to that game.
+pub proof fn after_plays_each_step(game: Game, steps: [Step]) {
+  claim game.after(steps) == match steps.last() {
+    none => game
+    some(last) => played(game.after(steps[..steps.size - 1]), last)
+  }
+}
+
+spec fn played(game: Game, step: Step) -> Game {
+  var next = game
+  next.play(step)
+  next
 }
