@@ -6,12 +6,11 @@ import ./rules/progress { ChapterIndex, Progress }
 // Opens the page at the start of a week, counting from 1 as the page does. The bells are off, since
 // sound needs a real browser, which is slower.
 pub fn open_week(number: Int) -> BrowserTab {
+  var progress = Progress()
+  progress.begin(:chapter(ChapterIndex(number - 1)))
   tab = open_tab("/")
   tab.store(:local, "bells", "false")
-  tab.store(:local, "progress", json.encode(Progress {
-    choice: :chapter(ChapterIndex(number - 1)),
-  }))
-
+  tab.store(:local, "progress", json.encode(progress))
   tab
 }
 

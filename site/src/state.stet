@@ -10,7 +10,7 @@ import ./rules/village { Place }
 import ./scenes
 import ./story { Beat }
 
-live saved = storage.slot("progress", Progress {}, on.outside_change: jump_to_present())
+live saved = storage.slot("progress", Progress(), on.outside_change: jump_to_present())
 
 pub live choice = @saved.value.choice
 pub live week = @choice.week()
@@ -93,7 +93,7 @@ pub action play(step: Step) {
 
 // Takes back the last day or night, and restores the choices that were made for it.
 pub fn go_back() {
-  undone = @saved.change(it => it.steps.pop()) else return
+  undone = @saved.change(it => it.undo()) else return
   jump_to_present()
   prepare(undone)
 }

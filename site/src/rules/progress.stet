@@ -1,7 +1,7 @@
 // What's kept between visits. It holds the player's steps and not their results, so every game
 // that's shown has been played by the rules.
 import json { Json }
-import ./game { Game, Step }
+import ./game { Game, Step, after_plays_each_step }
 import ./season { chapter_count, chapters }
 import ./week { Week }
 
@@ -14,11 +14,20 @@ pub Choice is Json
 pub type Ribbon = unearned | red | blue
 pub Ribbon is Json
 
-pub data Progress is Json {
-  choice: Choice = :chapter(0),
-  steps: List<Step> = [],
-  ribbons: [Ribbon; chapter_count] = [Ribbon.unearned; chapter_count],
+// Other files can't write these fields, so the page changes them only by the methods below.
+pub type Progress {
+  pub readonly choice: Choice = :chapter(0),
+  pub readonly steps: List<Step> = [],
+  pub readonly ribbons: [Ribbon; chapter_count] = [Ribbon.unearned; chapter_count],
 }
+  // Nothing that the player does costs a ribbon.
+  claim every method {
+    every index in 0..chapter_count { Int(@ribbons[index]) >= Int(old @ribbons[index]) }
+  }
+
+pub Progress is Json
+
+pub fn Progress.new() -> Progress { Progress {} }
 
 pub fn Choice.week(self) -> Week {
   match self {
@@ -28,27 +37,65 @@ pub fn Choice.week(self) -> Week {
 }
 
 pub fn ribbon_for(game: Game, week: Week) -> Ribbon {
+  claim (result == :unearned) == (game.phase != :won)
+  claim if game.phase == :won {
+    (result == :blue) == (game.day <= week.start().after(week.solution).day)
+  }
+
   if game.phase != :won { :unearned } else if game.day < week.par() { :blue } else { :red }
 }
+
+spec fn Progress.game(self) -> Game { @choice.week().start().after(@steps) }
 
 // Returns false, and changes nothing, if it isn't the time for this step.
 pub fn Progress.play(edit self, step: Step) -> ignorable Bool {
   claim terminates
   claim never panics
 
-  // Playing a week again never costs a ribbon.
-  claim every index in 0..chapter_count { Int(@ribbons[index]) >= Int(old @ribbons[index]) }
+  // A step is kept just when the game takes it.
+  claim result == (old @game().phase == if step is :day(_) { :morning } else { :evening })
+  claim if result {
+    @steps == old @steps + [step] and @choice == old @choice
+  } else {
+    identical(self, old self)
+  }
+
+  // A set week's ribbon rises to the one that its game has earned, and no other week's changes.
+  claim every index in 0..chapter_count {
+    if result and @choice == :chapter(index) {
+      Int(@ribbons[index])
+        == max(Int(old @ribbons[index]), Int(ribbon_for(@game(), @choice.week())))
+    } else {
+      @ribbons[index] == old @ribbons[index]
+    }
+  }
 
   week = @choice.week()
   var game = week.start().after(@steps)
   if not game.play(step) { return false }
   @steps.push(step)
+  proof after_plays_each_step(week.start(), @steps)
+  prove @steps[..@steps.size - 1] == old @steps
+  prove game == week.start().after(@steps)
   earned = ribbon_for(game, week)
   if @choice is :chapter(index) and Int(earned) > Int(@ribbons[index]) { @ribbons[index] = earned }
   true
 }
 
 pub fn Progress.begin(edit self, choice: Choice) {
+  claim @choice == choice and @steps.is_empty() and @ribbons == old @ribbons
+
   @choice = choice
   @steps = []
+}
+
+// Takes back the last step, and returns it.
+pub fn Progress.undo(edit self) -> Step? {
+  claim @choice == old @choice and @ribbons == old @ribbons
+  claim match result {
+    some(step) => old @steps == @steps + [step]
+    none => old @steps.is_empty() and @steps.is_empty()
+  }
+
+  @steps.pop()
 }

@@ -222,6 +222,8 @@ pub fn settle(edit herd: Herd, today: Conditions) -> List<Move> {
 
   var moves = List<Move>()
   loop {
+    // This limits the list of moves, so that proofs can count on this call's returning.
+    invariant moves.size <= ease(herd, today) - least_ease
     decreases most_ease - ease(herd, today)
 
     move = next_move(herd, today) else return moves
@@ -260,11 +262,12 @@ spec fn friendless_sleeper_stayed(before: Herd, after: Herd, bonds: Bonds) -> Bo
   }
 }
 
-// No comfort is over 8, and no cow has more than 35 hearts for the other seven.
+// Comfort runs from -1 to 8, and no cow has more than 35 hearts for the other seven.
+const least_ease = herd_size * -2
 const most_ease = herd_size * (2 * 8 + 35)
 
 spec fn ease(herd: Herd, today: Conditions) -> Int {
-  claim result <= most_ease
+  claim least_ease <= result <= most_ease
 
   Cow.all.sum(cow => ease_of(herd, today, cow))
 }
