@@ -1,5 +1,6 @@
 import test_tabs { css, open_tab, wait }
-import ./helpers { open_week, pass_day, pass_night, read }
+import ./helpers { open_week, pass_day, pass_night, read, saved_week }
+import ./rules/season { chapters }
 
 with test_tabs
 
@@ -88,6 +89,30 @@ test "a week in progress outlasts a reload, and another tab follows it" {
     expect read(window, "[aria-current=date] b, .road-report") == "Fri | 1 cow in the road"
     expect read(window, ".tile[aria-pressed=true]") == ""
   }
+}
+
+test "a tab that missed another's save catches up, and doesn't play or undo in that game" {
+  tab = open_week(6)
+  pass_day(tab, [])
+  pass_night(tab, [])
+  number = each(6, 8)
+  theirs = saved_week(number, chapters[number - 1].week.solution[..4])
+  tab.store(:local, "progress", theirs, is_heard: false)
+  tab.click(each("Let the day pass", "Undo"))
+  wait(1s)
+  expect tab.stored(:local, "progress") == theirs
+  expect tab.screen() == open_tab("/").screen()
+}
+
+test "a week of several days can be played and undone when the browser won't save it" {
+  tab = open_week(3)
+  tab.set_storage_full(true)
+  pass_day(tab, [])
+  pass_night(tab, [])
+  tab.click("Undo")
+  pass_night(tab, ["Duchess", "Hazel"])
+  pass_day(tab, ["Brush Ember", "Shade the green"])
+  expect read(tab, ".verdict p") == "You cleared the road in 2 days, and earn a blue ribbon."
 }
 
 test "the game can be played when the browser won't save it" {

@@ -1,17 +1,24 @@
 // Steps that the page tests share.
 import json
 import test_tabs { BrowserTab, css, open_tab }
+import ./rules/game { Step }
 import ./rules/progress { ChapterIndex, Progress }
 
 // Opens the page at the start of a week, counting from 1 as the page does. The bells are off, since
 // sound needs a real browser, which is slower.
 pub fn open_week(number: Int) -> BrowserTab {
-  var progress = Progress()
-  progress.begin(:chapter(ChapterIndex(number - 1)))
   tab = open_tab("/")
   tab.store(:local, "bells", "false")
-  tab.store(:local, "progress", json.encode(progress))
+  tab.store(:local, "progress", saved_week(number, []))
   tab
+}
+
+// What the browser holds once these steps of a week have been played.
+pub fn saved_week(number: Int, steps: [Step]) -> Text {
+  var progress = Progress()
+  progress.begin(:chapter(ChapterIndex(number - 1)))
+  for step in steps { progress.play(step) }
+  json.encode(progress)
 }
 
 pub fn pass_day(tab: BrowserTab, choices: [Str]) {

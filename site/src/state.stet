@@ -76,11 +76,14 @@ pub fn pair(host: Cow, guest: Cow) {
   @new_stalls = changed
 }
 
+// A tab can miss another's save, and a step or an Undo is only meant for the game that it shows. So
+// if that isn't the saved game, they change nothing, and the tab catches up.
 pub action play(step: Step) {
   skip if running
 
   before = @game
-  if not @saved.change(it => it.play(step)) { return }
+  shown = @saved.value
+  if not @saved.change(it => it.is_same_game(shown) and it.play(step)) { return }
   Window.scroll_into_view("map")
   for beat in story.retell(before, step) {
     @playback = Playback { before, beat }
@@ -93,7 +96,8 @@ pub action play(step: Step) {
 
 // Takes back the last day or night, and restores the choices that were made for it.
 pub fn go_back() {
-  undone = @saved.change(it => it.undo()) else return
+  shown = @saved.value
+  undone = @saved.change(it => if it.is_same_game(shown) { it.undo() } else { none }) else return
   jump_to_present()
   prepare(undone)
 }

@@ -47,6 +47,10 @@ pub fn ribbon_for(game: Game, week: Week) -> Ribbon {
 
 spec fn Progress.game(self) -> Game { @choice.week().start().after(@steps) }
 
+pub fn Progress.is_same_game(self, other: Progress) -> Bool {
+  @choice == other.choice and @steps == other.steps
+}
+
 // Returns false, and changes nothing, if it isn't the time for this step.
 pub fn Progress.play(edit self, step: Step) -> ignorable Bool {
   claim terminates
