@@ -1,6 +1,6 @@
 // Watches a day being acted out, and interrupts it.
 import test_tabs { BrowserTab, css, role, wait }
-import ./helpers { hearts, open_week, pass_day, read }
+import ./helpers { hearts, open_week, pass_day, read, style }
 
 with test_tabs
 
@@ -25,6 +25,17 @@ test "the cows move one at a time, then bonds grow, and then the carts roll" {
   expect tab.count(css(".festival")) == 1
   expect tab.is_visible("The market can open!")
   expect tab.count(css(".cart[aria-label$='gets to market.']")) == 3
+}
+
+test "each cow walks to a spot of her own" {
+  set_time_limit(2m)
+  tab = start_winning_day()
+  wait(1s)
+  expect read(tab, ".cow:has(.pose-walking) .name") == "Ember"
+  expect style(tab, ".cow:has(.pose-walking)").contains("528px 686px")
+  wait(2s)
+  expect read(tab, ".cow:has(.pose-walking) .name") == "Duchess"
+  expect style(tab, ".cow:has(.pose-walking)").contains("668px 682px")
 }
 
 test "Undo in the middle of a day stops it for good" {

@@ -3,7 +3,7 @@ import ./art/cow { Pose }
 import ./art/layout { Point }
 import ./rules/bonds { Bonds }
 import ./rules/carts { Stop }
-import ./rules/cows { Cow }
+import ./rules/cows { Cow, herd_size }
 import ./rules/game { Game }
 import ./rules/herd { Herd }
 
@@ -13,8 +13,18 @@ pub data Figure { key cow: Cow, at: Point, pose: Pose, faces_left: Bool }
 
 pub data Scene { herd: Herd, bonds: Bonds, figures: List<Figure>, carts: List<Stop>, light: Light }
 
+// Whether each cow is drawn at the spot that this herd gives her, or on her way to it.
+pub spec fn Scene.shows(self, herd: Herd) -> Bool {
+  @figures.size == herd_size and every cow: Cow {
+    @figures[Int(cow)].cow == cow and @figures[Int(cow)].at == layout.of_spot(herd.spot(cow))
+  }
+}
+
 // The scene while the game waits for the player.
 pub fn still(game: Game) -> Scene {
+  claim result.shows(game.herd)
+  claim result.herd == game.herd and result.bonds == game.bonds and result.carts == game.carts[..]
+
   Scene {
     herd: game.herd,
     bonds: game.bonds,

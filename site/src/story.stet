@@ -3,7 +3,8 @@ import ./art/layout { Point }
 import ./rules/carts { Stop, cart_count }
 import ./rules/cows { Cow }
 import ./rules/game { Game, Step }
-import ./rules/resting { Care }
+import ./rules/herd { Herd }
+import ./rules/resting { Care, Move, after_moves }
 import ./scenes { Figure, Scene, at_rest, still }
 import ./words
 
@@ -14,6 +15,14 @@ const rolling_time = 700ms
 pub data Beat { scene: Scene, caption: Text, duration: Duration, bell: Cow? = none }
 
 pub fn retell(before: Game, step: Step) -> List<Beat> {
+  // A cow is only ever drawn at a spot that the rules gave her, or at the barn for the night.
+  claim every beat in result {
+    match step {
+      :day(care) => shows_some_of(beat.scene, before.herd, before.moves(care))
+      :night(_) => beat.scene.shows(before.herd) or is_at_the_barn(beat.scene)
+    }
+  }
+
   var after = copy before
   if not after.play(step) { return [] }
   match step {
@@ -21,6 +30,15 @@ pub fn retell(before: Game, step: Step) -> List<Beat> {
       wandering(before, care) + grazing(before.carts, after) + traffic(before.carts, after)
     :night(_) => night(before, after) + traffic([Stop.home; cart_count], after)
   }
+}
+
+// Whether a scene shows the herd after the first few of these moves, or none or all of them.
+spec fn shows_some_of(scene: Scene, herd: Herd, moves: [Move]) -> Bool {
+  any count in 0..=moves.size { scene.shows(after_moves(herd, moves[..count])) }
+}
+
+spec fn is_at_the_barn(scene: Scene) -> Bool {
+  every figure in scene.figures { figure.at == layout.barn_door }
 }
 
 // The same story in words alone.
@@ -34,15 +52,26 @@ pub fn captions(before: Game, step: Step) -> List<Text> {
 }
 
 fn wandering(game: Game, care: Care) -> List<Beat> {
+  claim every beat in result { shows_some_of(beat.scene, game.herd, game.moves(care)) }
+
   today = game.conditions(care)
   var scene = still(game), beats = List<Beat>()
-  for move in game.moves(care) {
+  moves = game.moves(care)
+  for at, move in moves {
+    invariant scene.herd == after_moves(game.herd, moves[..at]) and scene.shows(scene.herd)
+    invariant beats.size == 2 * at
+    invariant every beat in beats { shows_some_of(beat.scene, game.herd, moves) }
+
     if not scene.herd.is_free(move.to) { panic("a move is replayed on the herd that made it") }
     caption = words.move_report(scene.herd, today, move)
     scene.figures[Int(move.cow)].walk_to(layout.of_spot(move.to))
+    prove scene.shows(after_moves(game.herd, moves[..at + 1]))
+    prove shows_some_of(scene, game.herd, moves)
     beats.push(Beat { scene, caption, duration: walking_time, bell: move.cow })
     scene.herd.move(move.cow, move.to)
     scene.figures[Int(move.cow)] = at_rest(scene.herd, move.cow)
+    prove scene.shows(after_moves(game.herd, moves[..at + 1]))
+    prove shows_some_of(scene, game.herd, moves)
     beats.push(Beat { scene, caption, duration: 800ms })
   }
 
@@ -54,6 +83,8 @@ fn wandering(game: Game, care: Care) -> List<Beat> {
 }
 
 fn grazing(carts: [Stop], game: Game) -> List<Beat> {
+  claim every beat in result { beat.scene.shows(game.herd) }
+
   var scene = Scene { ..still(game), carts, light: :day }
   for edit figure in scene.figures {
     if game.herd.neighbors(figure.cow).is_empty() { continue }
@@ -65,6 +96,8 @@ fn grazing(carts: [Stop], game: Game) -> List<Beat> {
 
 // Each cart sets off one stop behind the last, so that they take turns at the crossroads.
 fn traffic(from: [Stop], game: Game) -> List<Beat> {
+  claim every beat in result { beat.scene.shows(game.herd) }
+
   caption = words.traffic_report(game)
   var scene = Scene { ..still(game), carts: from, light: :day }, beats = List<Beat>()
   for tick in 1..Stop.all.size + cart_count {
@@ -81,6 +114,8 @@ fn traffic(from: [Stop], game: Game) -> List<Beat> {
 }
 
 fn night(evening: Game, morning: Game) -> List<Beat> {
+  claim every beat in result { beat.scene.shows(morning.herd) or is_at_the_barn(beat.scene) }
+
   var going_in = Scene { ..still(evening), carts: List.filled(cart_count, Stop.home) }
   for edit figure in going_in.figures { figure.walk_to(layout.barn_door) }
   var asleep = Scene { ..going_in, bonds: morning.bonds, light: :night }

@@ -30,3 +30,22 @@ test "carts go forward a stop at a time, never share the crossroads, and end as 
     expect (last.herd, last.bonds, last.carts) == (game.herd, game.bonds, still(game).carts)
   }
 }
+
+test "a cow walks wherever she goes, alone by day, and ends where the game has her" (
+  days: [Care; 5],
+) {
+  var game = chapters[each(0..chapter_count)].week.start()
+  for step in days.flat_map(care => [Step.day(care), Step.night(Stalls())]) {
+    var last = still(game).figures
+    for beat in retell(game, step) {
+      moved = beat.scene.figures.filter(figure => figure.at != last[Int(figure.cow)].at)
+      expect moved == beat.scene.figures.filter(figure => figure.pose == :walking)
+      expect moved.is_empty() or beat.duration >= walking_time
+      expect moved.size <= 1 or step is :night(_)
+      last = beat.scene.figures
+    }
+
+    if not game.play(step) { break }
+    expect last.map(figure => figure.at) == still(game).figures.map(figure => figure.at)
+  }
+}

@@ -37,6 +37,10 @@ table spots(place: Place) -> List<Point> {
 
 pub fn of_spot(spot: Spot) -> Point { spots(spot.place)[spot.number] }
 
+pub proof fn no_two_spots_share_a_point(a: Spot, b: Spot) {
+  claim a == b or of_spot(a) != of_spot(b)
+}
+
 pub table sign(place: Place) -> Point {
   :green      => at(600, 730)
   :rickyard   => at(734, 258)
