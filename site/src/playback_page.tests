@@ -1,6 +1,6 @@
 // Watches a day being acted out, and interrupts it.
 import test_tabs { BrowserTab, css, role, wait }
-import ./helpers { hearts, open_week, pass_day, read, style }
+import ./helpers { hearts, open_week, pass_day, pass_night, read, style }
 
 with test_tabs
 
@@ -68,4 +68,22 @@ test "the cows spend the night in the barn, and are back in their spots by morni
   expect (tab.count(css(".cow.away")), read(tab, ".road-report")) == (8, "")
   wait(10s)
   expect (tab.count(css(".cow.away")), read(tab, ".road-report")) == (0, "2 cows in the road")
+}
+
+test "a cart with a cow behind it fades where it stands, and goes home unseen" {
+  set_time_limit(2m)
+  tab = open_week(6)
+  pass_day(tab, ["Brush Ember"])
+  pass_night(tab, [])
+  pass_day(tab, ["Brush Custard", "Shade the pond"])
+  flour_cart = ".cart[aria-label^='The flour cart']"
+  expect tab.is_visible("Ember, at Mill Lane")
+  expect tab.count(css(".cart.away")) == 0 and style(tab, flour_cart).contains("744px 472px")
+  tab.click("Say good night")
+  wait(1s)
+  expect tab.count(css(".cart.away")) == 3 and style(tab, flour_cart).contains("744px 472px")
+  wait(1s)
+  expect tab.count(css(".cart.away")) == 3 and style(tab, flour_cart).contains("1290px 702px")
+  wait(10s)
+  expect tab.count(css(".cart.away")) == 0 and style(tab, flour_cart).contains("1120px 630px")
 }

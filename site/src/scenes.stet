@@ -11,7 +11,14 @@ pub type Light = day | dusk | night
 
 pub data Figure { key cow: Cow, at: Point, pose: Pose, faces_left: Bool }
 
-pub data Scene { herd: Herd, bonds: Bonds, figures: List<Figure>, carts: List<Stop>, light: Light }
+pub data Scene {
+  herd: Herd,
+  bonds: Bonds,
+  figures: List<Figure>,
+  carts: List<Stop>,
+  hides_carts: Bool = false,
+  light: Light,
+}
 
 // Whether each cow is drawn at the spot that this herd gives her, or on her way to it.
 pub spec fn Scene.shows(self, herd: Herd) -> Bool {

@@ -1,6 +1,6 @@
 // Retells a day or a night as a series of scenes. The rules have already decided what happens.
 import ./art/layout { Point }
-import ./rules/carts { Stop, cart_count }
+import ./rules/carts { Cart, Stop, cart_count, drives_over }
 import ./rules/cows { Cow }
 import ./rules/game { Game, Step }
 import ./rules/herd { Herd }
@@ -23,6 +23,14 @@ pub fn retell(before: Game, step: Step) -> List<Beat> {
     }
   }
 
+  // No cart is shown to have driven over a cow, from wherever it set out.
+  claim every beat in result {
+    match step {
+      :day(_) => carts_have_waited(beat.scene, before.carts)
+      :night(_) => beat.scene.hides_carts or carts_have_waited(beat.scene, [Stop.home; cart_count])
+    }
+  }
+
   var after = copy before
   if not after.play(step) { return [] }
   match step {
@@ -41,6 +49,19 @@ spec fn is_at_the_barn(scene: Scene) -> Bool {
   every figure in scene.figures { figure.at == layout.barn_door }
 }
 
+// Whether the carts are still at these stops, or else have gone forward over no cow's place, with
+// every cow at her own spot.
+spec fn carts_have_waited(scene: Scene, from: [Stop]) -> Bool {
+  require from.size == cart_count
+
+  if scene.carts == from { return true }
+  scene.shows(scene.herd) and scene.carts.size == cart_count and every cart: Cart {
+    Int(from[Int(cart)]) <= Int(scene.carts[Int(cart)]) and every cow: Cow {
+      not drives_over(cart, from[Int(cart)], scene.carts[Int(cart)], scene.herd.place(cow))
+    }
+  }
+}
+
 // The same story in words alone.
 pub fn captions(before: Game, step: Step) -> List<Text> {
   var said = List<Text>()
@@ -53,6 +74,7 @@ pub fn captions(before: Game, step: Step) -> List<Text> {
 
 fn wandering(game: Game, care: Care) -> List<Beat> {
   claim every beat in result { shows_some_of(beat.scene, game.herd, game.moves(care)) }
+  claim every beat in result { beat.scene.carts == game.carts[..] }
 
   today = game.conditions(care)
   var scene = still(game), beats = List<Beat>()
@@ -84,6 +106,7 @@ fn wandering(game: Game, care: Care) -> List<Beat> {
 
 fn grazing(carts: [Stop], game: Game) -> List<Beat> {
   claim every beat in result { beat.scene.shows(game.herd) }
+  claim every beat in result { beat.scene.carts == carts }
 
   var scene = Scene { ..still(game), carts, light: :day }
   for edit figure in scene.figures {
@@ -97,6 +120,13 @@ fn grazing(carts: [Stop], game: Game) -> List<Beat> {
 // Each cart sets off one stop behind the last, so that they take turns at the crossroads.
 fn traffic(from: [Stop], game: Game) -> List<Beat> {
   claim every beat in result { beat.scene.shows(game.herd) }
+  claim every beat in result {
+    beat.scene.herd == game.herd
+      and beat.scene.carts.size == cart_count
+      and every cart in 0..cart_count {
+        Int(from[cart]) <= Int(beat.scene.carts[cart]) <= Int(game.carts[cart])
+      }
+  }
 
   caption = words.traffic_report(game)
   var scene = Scene { ..still(game), carts: from, light: :day }, beats = List<Beat>()
@@ -116,9 +146,19 @@ fn traffic(from: [Stop], game: Game) -> List<Beat> {
 fn night(evening: Game, morning: Game) -> List<Beat> {
   claim every beat in result { beat.scene.shows(morning.herd) or is_at_the_barn(beat.scene) }
 
-  var going_in = Scene { ..still(evening), carts: List.filled(cart_count, Stop.home) }
+  // A cow may have lain down behind a cart. So it fades where it stands, and goes home unseen.
+  claim result.first() is some(first) and first.scene.carts == evening.carts[..]
+  claim every beat in result { beat.scene.hides_carts }
+
+  var going_in = Scene { ..still(evening), hides_carts: true }
   for edit figure in going_in.figures { figure.walk_to(layout.barn_door) }
-  var asleep = Scene { ..going_in, bonds: morning.bonds, light: :night }
+  var asleep = Scene {
+    ..going_in,
+    bonds: morning.bonds,
+    carts: List.filled(cart_count, Stop.home),
+    light: :night,
+  }
+
   for edit figure in asleep.figures { figure.pose = :indoors }
   var coming_out = Scene { ..asleep, light: :day }
   for edit figure in coming_out.figures {

@@ -49,3 +49,38 @@ test "a cow walks wherever she goes, alone by day, and ends where the game has h
     expect last.map(figure => figure.at) == still(game).figures.map(figure => figure.at)
   }
 }
+
+test "a cart only goes back once it's out of sight" (days: [Care; 5]) {
+  var game = chapters[each(0..chapter_count)].week.start()
+  for step in days.flat_map(care => [Step.day(care), Step.night(Stalls())]) {
+    var last = Beat { scene: still(game), caption: "", duration: 0s }
+    for beat in retell(game, step) {
+      for cart, stop in beat.scene.carts {
+        if Int(stop) >= Int(last.scene.carts[cart]) { continue }
+        expect last.scene.hides_carts and last.duration >= fading_time and beat.scene.hides_carts
+      }
+
+      last = beat
+    }
+
+    expect not last.scene.hides_carts
+    game.play(step)
+  }
+}
+
+// A page test finishes every transition at once, so this reads their times from the style sheet.
+const styles: Str = embed "views/figures.css"
+const fading_time = 500ms
+
+fn rule_for(selector: Str) -> Text {
+  styles.lines().filter(line => line.starts_with("{selector} \{")).join("")
+}
+
+fn in_seconds(time: Duration) -> Text { "{F64(time.ms()) / 1000.0}s" }
+
+test "each walk, roll and fade takes the time that the story allows for it" {
+  expect rule_for(".cow").contains("transition: translate {in_seconds(walking_time)} ease-in-out,")
+  expect rule_for(".cart").contains("transition: translate {in_seconds(rolling_time)} linear;")
+  expect rule_for(".cart.away").contains("transition: opacity {in_seconds(fading_time)};")
+  expect rule_for(".away").contains("opacity: 0;")
+}

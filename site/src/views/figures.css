@@ -5,8 +5,8 @@
 .cow { cursor: pointer; outline: none; transition: translate 1.6s ease-in-out, opacity 0.4s; }
 .away { opacity: 0; }
 
-/* A cart fades where it stands, so that it never seems to back over a cow. */
-.cart.away { transition: opacity 0.5s, translate 0s 0.5s; }
+/* A cart has to have faded by the time the herd is in, since that's when it's sent home. */
+.cart.away { transition: opacity 0.5s; }
 
 .halo { fill: transparent; stroke-width: 3; }
 .cow:hover .halo { fill: #fffaf077; }

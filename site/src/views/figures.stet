@@ -9,13 +9,14 @@ import ../words
 
 pub view CartOnMap(cart: Cart, stop: Stop) {
   live at = layout.of_cart(cart, stop)
+  live is_away = stop == :home or state.scene.hides_carts
 
   <g
     class="cart"
-    class.away={stop == :home}
+    class.away={@is_away}
     style.translate="{@at.x}px {@at.y}px"
     role="img"
-    aria-label={words.cart_report(cart, stop, state.scene.herd)}
+    aria-label={words.cart_report(cart, if @is_away { :home } else { stop }, state.scene.herd)}
   >
     <g class.mirrored={cart == :flour and stop != :market}><Wagon cart={cart}/></g>
   </g>
