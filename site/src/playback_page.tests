@@ -87,3 +87,15 @@ test "a cart with a cow behind it fades where it stands, and goes home unseen" {
   wait(10s)
   expect tab.count(css(".cart.away")) == 0 and style(tab, flour_cart).contains("1120px 630px")
 }
+
+// A figure that was kept would slide to its new place, over whatever is in the way. A test can't
+// see that, but it can tell that the figures were replaced, since the one that had the focus is
+// gone.
+test "a jump in time draws the figures afresh" {
+  tab = start_winning_day()
+  tab.focus("Fig, at the pond")
+  wait(8s)
+  expect tab.is_focused("Fig, at the pond")
+  tab.fire_event(each("Undo", "Skip ahead"), "click")
+  expect not tab.is_focused("Fig, at the pond")
+}

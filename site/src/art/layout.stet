@@ -68,7 +68,7 @@ pub table of_cart(cart: Cart, stop: Stop) -> Point {
   :apples | :home              => at(-90, 702)
   :apples | :before_lane       => at(80, 630)
   :apples | :before_crossroads => at(456, 472)
-  :apples | :market            => at(1112, 256)
+  :apples | :market            => at(1104, 252)
   :flour  | :home              => at(1290, 702)
   :flour  | :before_lane       => at(1120, 630)
   :flour  | :before_crossroads => at(744, 472)

@@ -16,3 +16,25 @@ test "a cart never waits on top of a spot" {
     of_cart(Cart.all[each(0..3)], each(Stop.before_lane, Stop.before_crossroads, Stop.market))
   expect not every_spot().any(spot => overlap(spot, waiting))
 }
+
+// The places that have a spot under the straight line that a cart takes to a stop from the one
+// before.
+fn places_passed(cart: Cart, stop: Stop) -> List<Place> {
+  (from, to) = (of_cart(cart, Stop.all[Int(stop) - 1]), of_cart(cart, stop))
+  track = List.filled_by(
+    101,
+    percent => at(
+      from.x + (to.x - from.x) * percent / 100,
+      from.y + (to.y - from.y) * percent / 100,
+    ),
+  )
+  Place.all.filter(place => spots(place).any(spot => track.any(point => overlap(spot, point))))
+}
+
+test "a cart's track covers only the places that the rules make it wait for" {
+  cart = Cart.all[each(0..3)]
+  expect places_passed(cart, :before_lane) == []
+  expect places_passed(cart, :before_crossroads) == [cart.lane]
+  expect places_passed(cart, :in_crossroads) == [:crossroads]
+  expect places_passed(cart, :market) == [:crossroads]
+}
