@@ -57,6 +57,12 @@ test "the right stallmate wins the third week, after the wrong one is undone" {
   expect read(tab, ".verdict p") == "You cleared the road in 2 days, and earn a blue ribbon."
 }
 
+test "the calendar shows each day's own weather" {
+  tab = open_week(6)
+  expect read(tab, ".calendar li:has([aria-label=cloudy]) b") == "Tue | Wed | Fri"
+  expect read(tab, ".calendar li:has([aria-label=sunny]) b") == "Thu"
+}
+
 test "the cows keep last night's stalls until they're changed" {
   tab = open_week(4)
   pass_day(tab, [])

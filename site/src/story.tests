@@ -68,6 +68,37 @@ test "a cart only goes back once it's out of sight" (days: [Care; 5]) {
   }
 }
 
+test "a bond is seen to grow only while the pair are grazing together or in their stall" (
+  days: [Care; 5],
+) {
+  var game = chapters[each(0..chapter_count)].week.start()
+  for step in days.flat_map(care => [Step.day(care), Step.night(Stalls())]) {
+    var last = copy game.bonds
+    for beat in retell(game, step) {
+      scene = beat.scene
+      for bond in scene.bonds.friendships() {
+        if bond.hearts == last.between(bond.a, bond.b) { continue }
+        poses = [bond.a, bond.b].map(cow => scene.figures[Int(cow)].pose)
+        expect match step {
+          :day(_) => scene.herd.place(bond.a) == scene.herd.place(bond.b)
+            and poses.all(pose => pose is :grazing | :grooming)
+          :night(stalls) => stalls.are_shared(bond.a, bond.b) and poses == [:indoors, :indoors]
+        }
+      }
+
+      last = scene.bonds
+    }
+
+    game.play(step)
+  }
+}
+
+test "neighbors graze and the brushed cow grooms, while a lone cow lies still or sleeps" {
+  beats = retell(chapters[0].week.start(), :day(Care { brushed: :hazel }))
+  expect beats[1].scene.figures.map(figure => figure.pose)
+    == [:grazing, :grazing, :grazing, :sleeping, :lying, :grazing, :grazing, :grooming]
+}
+
 // A page test finishes every transition at once, so this reads their times from the style sheet.
 const styles: Str = embed "views/figures.css"
 const fading_time = 500ms

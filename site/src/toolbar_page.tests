@@ -1,5 +1,7 @@
+import json
 import test_tabs { BrowserTab, css, open_tab, wait }
 import ./helpers { open_week, pass_day, pass_night, read }
+import ./rules/progress { Progress }
 
 with test_tabs
 
@@ -66,6 +68,19 @@ test "following the hints earns every week's blue ribbon" {
   expect tab.count(css(".ending .ribbon-blue")) == 1
 }
 
+test "following the hints wins a surprise week, which gives no set week a ribbon" {
+  set_time_limit(2m)
+  tab = open_week(1)
+  for label in ["Weeks", "Surprise me"] { tab.click(label) }
+  wait(2s)
+  week = json.decode<Progress>(tab.stored(:local, "progress") else "").choice.week()
+  expect week.forecast.size == 4 and week.start().after(week.solution).phase == :won
+  follow_hints(tab)
+  expect tab.count(css(".ending .ribbon-blue")) == 1
+  tab.click("Weeks")
+  expect tab.count(css(".chapter .ribbon-unearned")) == 8
+}
+
 test "the hints find a new way after two wasted days, which is too slow for the blue" {
   set_time_limit(2m)
   tab = open_week(8)
@@ -109,6 +124,20 @@ test "reading the rules or an empty diary leaves a half-made plan as it was" {
   expect read(tab, "dialog p").starts_with("Nothing has happened yet.")
   tab.click("Close")
   expect read(tab, ".tile[aria-pressed=true]") == "Fig"
+}
+
+test "the page of rules gives the numbers that the claims do" {
+  tab = open_week(1)
+  tab.click("Rules")
+  rules = read(tab, ".lesson p")
+  for phrase in [
+    "3 for her favorite ground, 2 for the road, 1 to 3 for shade",
+    "worth -1 to her, and not 2",
+    "the same place adds 1 heart, or 2 if",
+    "one stall adds 2. Bonds stop at 5",
+  ] {
+    expect rules.contains(phrase)
+  }
 }
 
 test "silenced cowbells stay silenced" {

@@ -24,3 +24,10 @@ test "a herd is refused just when a place is overfull" (places: [Place; 8]) {
 }
 
 expect Herd.lying_in([:green]) is none
+
+test "a saved herd is refused if two cows have one spot, or a place has no such spot" {
+  saved = json.encode(sample_herd())
+  expect json.try_decode<Herd>(saved) == sample_herd()
+  damaged = saved.replace(`"ford","number":1`, each(`"ford","number":0`, `"ford","number":2`))
+  expect json.try_decode<Herd>(damaged) is none
+}
