@@ -213,6 +213,7 @@ pub fn settle(edit herd: Herd, today: Conditions) -> List<Move> {
   claim herd == after_moves(old herd, result)
   claim every cow: Cow { is_content(herd, today, cow) }
 
+  // A cow ends up elsewhere only by a move of her own.
   claim every cow: Cow {
     herd.spot(cow) == old herd.spot(cow) or chose_to_go(old herd, today.bonds, result, cow)
   }
@@ -222,6 +223,9 @@ pub fn settle(edit herd: Herd, today: Conditions) -> List<Move> {
 
   var moves = List<Move>()
   loop {
+    // The prover can find these for itself, but only by its longest search.
+    invariant herd == after_moves(old herd, moves) and are_in_turn(old herd, today, moves)
+
     // This limits the list of moves, so that proofs can count on this call's returning.
     invariant moves.size <= ease(herd, today) - least_ease
     decreases most_ease - ease(herd, today)
