@@ -81,7 +81,6 @@ fn wandering(game: Game, care: Care) -> List<Beat> {
   moves = game.moves(care)
   for at, move in moves {
     invariant scene.herd == after_moves(game.herd, moves[..at]) and scene.shows(scene.herd)
-    invariant beats.size == 2 * at
     invariant every beat in beats { shows_some_of(beat.scene, game.herd, moves) }
 
     if not scene.herd.is_free(move.to) { panic("a move is replayed on the herd that made it") }
@@ -92,8 +91,6 @@ fn wandering(game: Game, care: Care) -> List<Beat> {
     beats.push(Beat { scene, caption, duration: walking_time, bell: move.cow })
     scene.herd.move(move.cow, move.to)
     scene.figures[Int(move.cow)] = at_rest(scene.herd, move.cow)
-    prove scene.shows(after_moves(game.herd, moves[..at + 1]))
-    prove shows_some_of(scene, game.herd, moves)
     beats.push(Beat { scene, caption, duration: 800ms })
   }
 

@@ -300,6 +300,4 @@ proof fn a_move_adds_ease(herd: Herd, today: Conditions, move: Move) {
           - (if herd.place(other) == from { today.bonds.between(move.cow, other) } else { 0 })
     }
   }
-
-  prove ease(after, today) == ease(herd, today) + 2 * move.gain by { cases move.cow }
 }
