@@ -15,7 +15,7 @@ It's a web page of HTML and SVG, written in Stet. Stet's pages are experimental,
 - **In the evening,** decide who shares a stall.
 - **Clear the road by Friday night** for a ribbon. It's blue if you're as quick as the week's own solution, which may not be the quickest there is.
 
-There are eight set weeks, and any number of surprise ones. Undo and Hint cost nothing, the Diary says why each cow moved, and the browser keeps your progress.
+There are eight set weeks, and any number of surprise ones. Undo and Hint cost nothing, the Diary says why each cow moved, and the browser keeps your progress. Two tabs share one game. If a tab has missed the other's save, its next day, night or Undo only catches it up.
 
 ## The rules
 
@@ -28,32 +28,45 @@ A cow scores each place by adding up:
 | Shade | 1 if it's cloudy, 2 if it's sunny and 3 if it's scorching |
 | Company | her hearts for each cow who's already there |
 
-She moves if a place with room beats her own. The cow with the most to gain goes first, and then they all think again. A tie between cows goes by name, and one between places goes by their order in `village.stet`, which has the pastures first. Each morning a cow goes back to yesterday's spot, and the carts set out afresh.
+She moves if a place with room beats her own. The cow in the crossroads also needs a friend to be lying there as she gets up, though the friend may move on later. The cow with the most to gain goes first, and then they all think again. A tie between cows goes by name, and one between places goes by their order in `village.stet`, which has the pastures first. Each morning a cow goes back to yesterday's spot, and the carts set out afresh.
 
 Two cows gain a heart for a day in the same place, or two if one was brushed and grooms the other. A night in one stall gives two. Bonds stop at five hearts, and never fade.
 
 ## What's proved
 
-These are claims in `site/src/rules/`.
+These hold for any herd, friendships and weather. The claims are in `site/src/rules/`, and most are on `Game.play`, which every day and night goes through.
 
-- No two cows lie in one spot, and no stall holds more than two.
-- A cow chooses a move only to a free spot that scores higher than her own, and passes over no better one that's open to her. A day leaves no cow wanting to move, by that morning's bonds.
-- A cow in the crossroads chooses only a place where a friend of hers is lying.
-- A day or a night changes a bond only if the pair spent it in one place or one stall. Then the bond grows, unless it's full. Bonds are mutual.
-- No cart drives over a place where a cow lies, and a cart with a clear way gets to market.
-- A day wins the week just when it leaves the road clear.
-- A surprise week has a solution, and the plan behind a hint wins.
-- Playing a day or a night never costs a ribbon.
+- **Spots.** No two cows lie in one spot, and no stall holds more than two.
+- **Moves.** A day makes just the moves that the rules above give, by those scores, in that order and with both kinds of tie. It ends when no cow wants to move, by that morning's bonds. A night moves nobody.
+- **The crossroads.** A cow leaves it only for a place where a friend of hers is lying just then.
+- **The herd always stops moving,** and working out a day or a night never panics.
+- **Bonds.** A day or a night gives each pair exactly the hearts above, and none to a pair who spent it apart. Bonds are mutual.
+- **Carts.** No cart drives over a place where a cow lies. On every morning and evening, a cart that isn't at the market has a cow just ahead of it.
+- **The week.** A day wins just when it leaves the road clear, and the week is lost just when Friday doesn't. A night brings the next morning, with no brushing or shade left over.
+- **Ribbons.** Winning a set week raises its ribbon to the color earned, and changes no other. Nothing in `Progress` costs a ribbon, whether it's a day, a night, Undo, a new week or a method that's added later.
+
+These are in `story.stet` and `scenes.stet`, and are about the scenes that the map is given to draw.
+
+- Each cow is at a spot that the rules gave her, or on her way to it, and so never at another's. The exception is the barn door, where they all go at night.
+- A cart that's in sight has passed no cow since the day or the dawn that's being acted out began. At night the carts are hidden, starting where they stand.
+
+The proofs stop at those values. No claim covers a view, a style sheet or `state.stet`, which passes on the player's choices and saves them. The claims take the tables of cows, places and carts as given, and those on scenes would allow a story that left scenes out, or that panicked.
+
+## What's checked as it runs
+
+- A surprise week has a solution, and the plan behind a hint wins, because each plan is played through before it's offered. It's proved that no plan skips that check, and that a search ends, but not that it finds anything.
+- A save is checked as it's read, so one with two cows in a spot or a berth is refused.
 
 ## What's only tested
 
-- The numbers in the rules above, which cow goes first, and that a day makes no moves but those that the cows chose.
-- That the herd always stops moving. The proofs are about days that end. `settle` explains why they all do, and a test checks that argument on generated friendships.
 - That each set week can be won, and is lost by doing nothing.
-- That the hint finds a plan. Its search can miss one, and it says so when it gives up.
-- All that the page draws and says, with Undo, saving and a second tab. A cow who's walking is drawn in a straight line, so she may pass in front of another, or of a cart.
+- That a surprise week or a hint's plan is found. The hint's search can miss a plan, and it says so when it gives up.
+- That a story's scenes come in order and end as the game does. By day the cows walk one at a time, hearts appear while a pair is together, and a cart goes back only when it's out of sight.
+- That spots don't overlap on the map, and that a cart's track covers only its lane and the crossroads.
+- That the page keeps its ribbons. It could go around the claims by saving a new `Progress`.
+- All that the page draws and says, with Undo, saving and a second tab.
 
-No test listens to the cowbells.
+A page test finishes each CSS transition at once, so no test watches a walk, a roll or a fade. One compares their times in `figures.css` with the story's. A cow who's walking is drawn in a straight line, so she may pass in front of another, or of a cart. No test listens to the cowbells.
 
 ## The code
 
