@@ -110,6 +110,16 @@ test "a tab that missed another's save catches up, and doesn't play or undo in t
   expect tab.screen() == open_tab("/").screen()
 }
 
+test "Next week, in a tab that missed a save, doesn't wipe the other tab's week" {
+  tab = open_week(5)
+  pass_day(tab, ["Brush Ember", "Shade the pond"])
+  theirs = saved_week(6, chapters[5].week.solution[..4])
+  tab.store(:local, "progress", theirs, is_heard: false)
+  tab.click("Next week")
+  expect tab.stored(:local, "progress") == theirs
+  expect read(tab, ".introduction h2, [aria-current=date] b") == "Thu | Week 6: Gray Skies"
+}
+
 test "a week of several days can be played and undone when the browser won't save it" {
   tab = open_week(3)
   tab.set_storage_full(true)
