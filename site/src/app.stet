@@ -1,4 +1,5 @@
 import extra/zoomable { Zoomable }
+import ./bells
 import ./rules/season { chapters }
 import ./state
 import ./views/calendar { Calendar }
@@ -8,6 +9,9 @@ import ./views/planner { Planner }
 import ./views/thoughts { Thoughts }
 import ./views/toolbar { Toolbar }
 import ./words
+
+// No part of the page changes the saved game by another way, where it could lose a week or a ribbon.
+claim never uses Storage.set except [state.save, bells.toggle]
 
 view Page() {
   <div class="page">

@@ -3,7 +3,7 @@ import storage
 import ./bells
 import ./rules/cows { Cow }
 import ./rules/game { Game, Step }
-import ./rules/progress { Choice, Progress }
+import ./rules/progress { Change, Choice, Progress }
 import ./rules/resting { Appeal, Care, Conditions, Move, Pasture, appeal, wish }
 import ./rules/stalls { Stalls }
 import ./rules/village { Place }
@@ -76,14 +76,14 @@ pub fn pair(host: Cow, guest: Cow) {
   @new_stalls = changed
 }
 
-// A tab can miss another's save, and a step or an Undo is only meant for the game that it shows. So
-// if that isn't the saved game, they change nothing, and the tab catches up.
+// If the game that was shown isn't the saved one, this changes nothing, and the tab catches up.
+fn save(change: Change, shown: Progress) -> Bool { @saved.change(it => it.apply(change, shown)) }
+
 pub action play(step: Step) {
   skip if running
 
   before = @game
-  shown = @saved.value
-  if not @saved.change(it => it.is_same_game(shown) and it.play(step)) { return }
+  if not save(:play(step), @saved.value) { return }
   Window.scroll_into_view("map")
   for beat in story.retell(before, step) {
     @playback = Playback { before, beat }
@@ -96,8 +96,8 @@ pub action play(step: Step) {
 
 // Takes back the last day or night, and restores the choices that were made for it.
 pub fn go_back() {
-  shown = @saved.value
-  undone = @saved.change(it => if it.is_same_game(shown) { it.undo() } else { none }) else return
+  undone = @steps.last() else return
+  if not save(:undo, @saved.value) { return }
   jump_to_present()
   prepare(undone)
 }

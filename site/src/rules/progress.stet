@@ -47,8 +47,30 @@ pub fn ribbon_for(game: Game, week: Week) -> Ribbon {
 
 spec fn Progress.game(self) -> Game { @choice.week().start().after(@steps) }
 
-pub fn Progress.is_same_game(self, other: Progress) -> Bool {
-  @choice == other.choice and @steps == other.steps
+pub type Change = play(Step) | undo
+
+// A tab can miss another's save, and a change is only meant for the game that the player was shown.
+// Returns false if it wasn't made.
+pub fn Progress.apply(edit self, change: Change, shown: Progress) -> Bool {
+  spec is_shown = old @choice == shown.choice and old @steps == shown.steps
+  claim result == (is_shown and match change {
+    :play(step) => old @game().phase == if step is :day(_) { :morning } else { :evening }
+    :undo => not shown.steps.is_empty()
+  })
+
+  claim if not result { self == old self }
+  claim if result {
+    match change {
+      :play(step) => @choice == shown.choice and @steps == shown.steps + [step]
+      :undo => @choice == shown.choice and @steps == shown.steps[..shown.steps.size - 1]
+    }
+  }
+
+  if @choice != shown.choice or @steps != shown.steps { return false }
+  match change {
+    :play(step) => @play(step)
+    :undo => @undo() is not none
+  }
 }
 
 // Returns false, and changes nothing, if it isn't the time for this step.
