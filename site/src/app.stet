@@ -10,7 +10,7 @@ import ./views/thoughts { Thoughts }
 import ./views/toolbar { Toolbar }
 import ./words
 
-// No part of the page changes the saved game by another way, where it could lose a week or a ribbon.
+// Nothing else may change what's saved, since it could lose a week or a ribbon.
 claim never uses Storage.set except [state.save, bells.toggle]
 
 view Page() {

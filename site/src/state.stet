@@ -111,7 +111,7 @@ pub fn prepare(step: Step) {
 }
 
 pub fn begin(next: Choice) {
-  @saved.change(it => it.begin(next))
+  if not save(:begin(next), @saved.value) { return }
   select(:duchess)
   jump_to_present()
 }

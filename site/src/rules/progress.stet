@@ -47,22 +47,25 @@ pub fn ribbon_for(game: Game, week: Week) -> Ribbon {
 
 spec fn Progress.game(self) -> Game { @choice.week().start().after(@steps) }
 
-pub type Change = play(Step) | undo
+pub type Change = play(Step) | undo | begin(Choice)
 
 // A tab can miss another's save, and a change is only meant for the game that the player was shown.
 // Returns false if it wasn't made.
 pub fn Progress.apply(edit self, change: Change, shown: Progress) -> Bool {
   spec is_shown = old @choice == shown.choice and old @steps == shown.steps
-  claim result == (is_shown and match change {
-    :play(step) => old @game().phase == if step is :day(_) { :morning } else { :evening }
-    :undo => not shown.steps.is_empty()
-  })
+  claim result
+    == (is_shown and match change {
+      :play(step) => old @game().phase == if step is :day(_) { :morning } else { :evening }
+      :undo => not shown.steps.is_empty()
+      :begin(_) => true
+    })
 
   claim if not result { self == old self }
   claim if result {
     match change {
       :play(step) => @choice == shown.choice and @steps == shown.steps + [step]
       :undo => @choice == shown.choice and @steps == shown.steps[..shown.steps.size - 1]
+      :begin(choice) => @choice == choice and @steps.is_empty()
     }
   }
 
@@ -70,6 +73,10 @@ pub fn Progress.apply(edit self, change: Change, shown: Progress) -> Bool {
   match change {
     :play(step) => @play(step)
     :undo => @undo() is not none
+    :begin(choice) => {
+      @begin(choice)
+      true
+    }
   }
 }
 
@@ -116,7 +123,7 @@ pub fn Progress.begin(edit self, choice: Choice) {
 }
 
 // Takes back the last step, and returns it.
-pub fn Progress.undo(edit self) -> Step? {
+fn Progress.undo(edit self) -> Step? {
   claim @choice == old @choice and @ribbons == old @ribbons
   claim match result {
     some(step) => old @steps == @steps + [step]
