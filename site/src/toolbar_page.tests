@@ -24,6 +24,20 @@ test "picking the week that's under way doesn't restart it" {
   expect tab.is_visible("Say good night")
 }
 
+test "a week that's under way is kept unless the player agrees to leave it" {
+  tab = open_week(6)
+  pass_day(tab, ["Brush Fig"])
+  for label in ["Pair Agnes", "Pair Hazel"] { tab.click(label) }
+  (screen, saved) = (tab.screen(), tab.stored(:local, "progress"))
+  tab.click("Weeks")
+  tab.click(each("Surprise me", css("li:nth-child(2) > .chapter")))
+  wait(2s)
+  expect tab.stored(:local, "progress") == saved
+  if each(true, false) { tab.click("Keep playing") } else { tab.press("escape") }
+  expect (tab.screen(), tab.stored(:local, "progress")) == (screen, saved)
+  expect tab.is_focused("Weeks")
+}
+
 test "a surprise week is the same after a reload" {
   tab = open_week(1)
   tab.click("Weeks")
