@@ -1,4 +1,5 @@
 import extra/zoomable { Zoomable }
+import widgets/dialog
 import ./bells
 import ./rules/season { chapters }
 import ./state
@@ -12,6 +13,11 @@ import ./words
 
 // Nothing else may change what's saved, since it could lose a week or a ribbon.
 claim never uses Storage.set except [state.save, bells.toggle]
+
+// A week that's under way is only thrown away if the player has said so.
+claim before state.save(change, shown) {
+  if change is :begin(_) and shown.is_under_way() { dialog.confirm returned true }
+}
 
 view Page() {
   <div class="page">

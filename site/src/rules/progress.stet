@@ -45,7 +45,14 @@ pub fn ribbon_for(game: Game, week: Week) -> Ribbon {
   if game.phase != :won { :unearned } else if game.day < week.par() { :blue } else { :red }
 }
 
-spec fn Progress.game(self) -> Game { @choice.week().start().after(@steps) }
+fn Progress.game(self) -> Game { @choice.week().start().after(@steps) }
+
+// Whether there are days played that a new week would throw away unfinished.
+pub fn Progress.is_under_way(self) -> Bool {
+  claim result == (@steps.size > 0 and @game().phase is :morning | :evening)
+
+  not @steps.is_empty() and not @game().is_over()
+}
 
 pub type Change = play(Step) | undo | begin(Choice)
 
