@@ -21,6 +21,7 @@
 }
 
 h1, h2, h3 { margin: 0; font-family: var(--font-heading); letter-spacing: 0; }
+[role="alertdialog"] h2 { margin-block-end: 1rem; font-size: 1.5rem; }
 
 .panel { padding: 0.7rem 0.8rem; border: 1px solid var(--edge); border-radius: 16px; background: var(--panel); }
 

@@ -37,6 +37,7 @@ view Page() {
       </div>
       <aside><Diagram/><Thoughts/></aside>
     </main>
+    <dialog.ConfirmDialog/>
   </div>
 }
 

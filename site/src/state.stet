@@ -1,5 +1,6 @@
 // The game that's on the page, and the choices that the player is still making.
 import storage
+import widgets/dialog
 import ./bells
 import ./rules/cows { Cow }
 import ./rules/game { Game, Step }
@@ -110,8 +111,23 @@ pub fn prepare(step: Step) {
   }
 }
 
-pub fn begin(next: Choice) {
-  if not save(:begin(next), @saved.value) { return }
+pub action begin(next: Choice) {
+  skip if running
+
+  // The answer is about this game, and not one that another tab saves while the question is up.
+  shown = @saved.value
+  if shown.is_under_way() {
+    agrees = await dialog.confirm(
+      "Leave this week?",
+      detail: "You'll lose the days that you've played in it, but not your ribbons.",
+      accept: "Leave it",
+      decline: "Keep playing",
+      is_destructive: true,
+    )
+    if not agrees { return }
+  }
+
+  if not save(:begin(next), shown) { return }
   select(:duchess)
   jump_to_present()
 }

@@ -1,7 +1,8 @@
 import json
 import test_tabs { BrowserTab, css, open_tab, wait }
-import ./helpers { open_week, pass_day, pass_night, read }
+import ./helpers { open_week, pass_day, pass_night, read, saved_week }
 import ./rules/progress { Progress }
+import ./rules/season { chapters }
 
 with test_tabs
 
@@ -36,6 +37,31 @@ test "a week that's under way is kept unless the player agrees to leave it" {
   if each(true, false) { tab.click("Keep playing") } else { tab.press("escape") }
   expect (tab.screen(), tab.stored(:local, "progress")) == (screen, saved)
   expect tab.is_focused("Weeks")
+}
+
+test "agreeing to leave a week begins the one that was picked, even in the middle of a day" {
+  tab = open_week(6)
+  (pick, title) = each(
+    (css(".surprise button"), "A Surprise Week"),
+    (css("li:nth-child(3) > .chapter"), "Week 3: Stallmates"),
+  )
+  for label in ["Let the day pass", "Weeks"] { tab.click(label) }
+  tab.click(pick)
+  wait(1s)
+  tab.click("Leave it")
+  expect read(tab, ".introduction h2") == title
+  expect tab.is_visible("Let the day pass") and tab.is_disabled("Undo")
+}
+
+test "agreeing to leave a week doesn't throw away what another tab has played since" {
+  tab = open_week(6)
+  pass_day(tab, [])
+  tab.click("Weeks")
+  tab.click(css("li:nth-child(2) > .chapter"))
+  theirs = saved_week(8, chapters[7].week.solution[..4])
+  tab.store(:local, "progress", theirs, is_heard: each(true, false))
+  tab.click("Leave it")
+  expect tab.stored(:local, "progress") == theirs
 }
 
 test "a surprise week is the same after a reload" {
