@@ -76,6 +76,22 @@ test "a surprise week is the same after a reload" {
   expect tab.screen() == before
 }
 
+test "Surprise me can be pressed again after it has only caught the tab up" {
+  tab = open_week(8)
+  solution = chapters[7].week.solution
+  tab.store(:local, "progress", saved_week(8, solution))
+  var theirs = Progress()
+  theirs.begin(:invented(chapters[7].week))
+  for step in solution { theirs.play(step) }
+  tab.store(:local, "progress", json.encode(theirs), is_heard: false)
+  for _ in 0..2 {
+    tab.click("Surprise me")
+    wait(2s)
+  }
+
+  expect tab.is_visible("Let the day pass")
+}
+
 test "closing the list calls off a surprise week" {
   tab = open_week(1)
   for label in ["Weeks", "Surprise me", "Close"] { tab.click(label) }

@@ -51,6 +51,7 @@ pub view SurpriseButton(on.begin) {
       surprise = invent(Random.below(1_000_000_000)) else continue
       state.begin(:invented(surprise))
       on.begin()
+      @is_inventing = false
       return
     }
   }
