@@ -1,8 +1,13 @@
 import json
 import test_tabs { BrowserTab, css, open_tab, wait }
 import ./helpers { open_week, pass_day, pass_night, read, saved_week }
+import ./rules/herd { Herd }
 import ./rules/progress { Progress }
+import ./rules/resting { Care }
+import ./rules/samples { bonds_of }
 import ./rules/season { chapters }
+import ./rules/stalls { Stalls }
+import ./rules/week { Week }
 
 with test_tabs
 
@@ -135,6 +140,42 @@ test "following the hints wins a surprise week, which gives no set week a ribbon
   expect tab.count(css(".ending .ribbon-blue")) == 1
   tab.click("Weeks")
   expect tab.count(css(".chapter .ribbon-unearned")) == 8
+}
+
+test "the hints keep the blue ribbon after a good first day that isn't the solution's" {
+  set_time_limit(2m)
+  tab = open_week(4)
+  pass_day(tab, ["Brush Bramble", "Shade the pond"])
+  follow_hints(tab)
+  expect read(tab, ".verdict p") == "You cleared the road in 2 days, and earn a blue ribbon."
+}
+
+// This week came from `invent`. Its solution wins early, and the spare steps would win more slowly.
+test "the hints don't skip to a slower part of a surprise week's solution" {
+  set_time_limit(2m)
+  var progress = Progress()
+  progress.begin(:invented(Week {
+    herd: Herd.lying_in([:pond, :pond, :hay_lane, :crossroads, :hay_lane, :pond, :rickyard, :green])
+      else panic("they fit"),
+    friendships: bonds_of([
+      (:agnes, :bramble, 2), (:agnes, :fig, 2), (:bramble, :duchess, 1), (:bramble, :ember, 2),
+      (:bramble, :fig, 4), (:bramble, :hazel, 1), (:custard, :duchess, 4), (:custard, :ember, 3),
+      (:duchess, :hazel, 1),
+    ]).friendships(),
+    forecast: [:scorching, :scorching, :scorching, :cloudy],
+    solution: [
+      :day(Care { brushed: :gertie, shaded: :sandpit }),
+      :night(json.decode<Stalls>(`{"berths":[2,1,6,0,3,7,5,4]}`)),
+      :day(Care { brushed: :fig, shaded: :sandpit }),
+      :night(json.decode<Stalls>(`{"berths":[0,5,4,1,6,7,2,3]}`)),
+      :day(Care { brushed: :gertie, shaded: :green }),
+    ],
+  }))
+
+  tab = open_week(1)
+  tab.store(:local, "progress", json.encode(progress))
+  follow_hints(tab)
+  expect read(tab, ".verdict p") == "You cleared the road in 1 day, and earn a blue ribbon."
 }
 
 test "the hints find a new way after two wasted days, which is too slow for the blue" {
