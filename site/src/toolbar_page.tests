@@ -1,10 +1,12 @@
 import json
 import test_tabs { BrowserTab, css, open_tab, wait }
 import ./helpers { open_week, pass_day, pass_night, read, saved_week }
+import ./rules/cows { Cow }
+import ./rules/game { Step }
 import ./rules/herd { Herd }
 import ./rules/progress { Progress }
-import ./rules/resting { Care }
-import ./rules/samples { bonds_of }
+import ./rules/resting { Care, pastures }
+import ./rules/samples { bonds_of, every_pairing }
 import ./rules/season { chapters }
 import ./rules/stalls { Stalls }
 import ./rules/week { Week }
@@ -140,6 +142,20 @@ test "following the hints wins a surprise week, which gives no set week a ribbon
   expect tab.count(css(".ending .ribbon-blue")) == 1
   tab.click("Weeks")
   expect tab.count(css(".chapter .ribbon-unearned")) == 8
+}
+
+test "with a night and a day left for the blue ribbon, the hints earn it whenever any play could" {
+  set_time_limit(5m)
+  days = Cow.all.flat_map(brushed => pastures.map(shaded => Step.day(Care { brushed, shaded })))
+  first = days[each(0..days.size)]
+  evening = chapters[3].week.start().after([first])
+  can_win = every_pairing()
+    .any(stalls => days.any(day => evening.after([:night(stalls), day]).phase == :won))
+  if not can_win { return }
+  tab = open_week(4)
+  tab.store(:local, "progress", saved_week(4, [first]))
+  follow_hints(tab)
+  expect tab.count(css(".ending .ribbon-blue")) == 1
 }
 
 test "the hints keep the blue ribbon after a good first day that isn't the solution's" {

@@ -1,7 +1,8 @@
-// A herd that the tests of the rules share.
+// A herd, and choices for it, that the tests share.
 import ./bonds { Bond, Bonds, Hearts }
 import ./cows { Cow }
 import ./herd { Herd }
+import ./stalls { Stalls }
 
 // This is how strangers settle. Agnes and Hazel are on the green, and each of the other six is on
 // the stretch of road that has her favorite ground.
@@ -13,3 +14,17 @@ pub fn sample_herd() -> Herd {
 pub fn bonds_of(friends: [(Cow, Cow, Hearts)]) -> Bonds {
   Bonds(friends.map(((a, b, hearts)) => Bond { a, b, hearts }))
 }
+
+// Each of the 105 ways to pair off the herd.
+pub fn every_pairing() -> List<Stalls> { pairings(Stalls(), Cow.all) }
+
+fn pairings(stalls: Stalls, unpaired: [Cow]) -> List<Stalls> {
+  host = unpaired.first() else return [stalls]
+  unpaired[1..].flat_map(guest => {
+    var next = stalls
+    next.pair(host, guest)
+    pairings(next, unpaired[1..].filter(cow => cow != guest))
+  })
+}
+
+expect Set.of(every_pairing()).size == 105

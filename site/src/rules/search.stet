@@ -13,6 +13,7 @@ const patience = 120
 pub fn find_plan(game: Game, edit rng: Rng, tries: Int, spare_days: Int = 0) -> List<Step>? {
   claim terminates
   claim if result is some(steps) { game.after(steps).phase == :won }
+  claim if result is some(steps) { game.after(steps).day + spare_days < game.forecast.size }
 
   if game.is_over() { return none }
   var plan = List<Step>(), least = 0
