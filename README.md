@@ -15,7 +15,7 @@ It's a web page of HTML and SVG, written in Stet. Stet's pages are experimental,
 - **In the evening,** decide who shares a stall.
 - **Clear the road by Friday night** for a ribbon. It's blue if you're as quick as the week's own solution, which may not be the quickest there is.
 
-There are eight set weeks, and any number of surprise ones. Undo and Hint cost nothing, the Diary says why each cow moved, and the browser keeps your ribbons and one week's days, so it asks before you leave a week unfinished. Two tabs share one game. If a tab has missed the other's save, its next day, night, Undo or new week only catches it up.
+There are eight set weeks, and any number of surprise ones. Undo and Hint cost nothing, the Diary says why each cow moved, and the browser keeps your ribbons and one week's days, so it asks before you leave a week unfinished. A hint aims for the blue ribbon, and says so if its plan only earns the red. Two tabs share one game. If a tab has missed the other's save, its next day, night, Undo or new week only catches it up.
 
 ## The rules
 

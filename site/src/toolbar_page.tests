@@ -204,6 +204,17 @@ test "the hints find a new way after two wasted days, which is too slow for the 
   expect read(tab, ".verdict p").ends_with("and earn a red ribbon. Do it in 3 for the blue.")
 }
 
+test "a hint says so when its plan is too slow for the blue ribbon, and only then" {
+  set_time_limit(2m)
+  tab = open_week(4)
+  is_wasted = each(true, false)
+  pass_day(tab, if is_wasted { [] } else { ["Shade the pond"] })
+  tab.click("Hint")
+  wait(1s)
+  expect tab.is_visible("Set up tonight for me")
+  expect tab.has_text(css("dialog"), "His plan earns the red ribbon.") == is_wasted
+}
+
 test "the cowman admits it when he sees no way" {
   tab = open_week(3)
   pass_day(tab, [])

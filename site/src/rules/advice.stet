@@ -7,16 +7,19 @@ import ./village { Place }
 // He names the first cow that his plan gets off the road, and where and when she goes.
 pub data Clue { cow: Cow, place: Place, day: Int }
 
-// Returns the end of a known plan, if that still wins from here. Of those that do, it's the
-// shortest.
-pub fn resume(game: Game, known: [Step]) -> List<Step>? {
+// Returns the end of a known plan, if that still wins from here with `spare_days` left over. Of
+// those that do, it's the shortest.
+pub fn resume(game: Game, known: [Step], spare_days: Int = 0) -> List<Step>? {
   claim terminates
   claim never panics
   claim if result is some(steps) { game.after(steps).phase == :won }
+  claim if result is some(steps) { game.after(steps).day + spare_days < game.forecast.size }
 
   for from in reverse 0..known.size {
     is_due = (known[from] is :day(_)) == (game.phase == :morning)
-    if is_due and game.after(known[from..]).phase == :won { return known[from..] }
+    if not is_due { continue }
+    end = game.after(known[from..])
+    if end.phase == :won and spare_days < game.forecast.size - end.day { return known[from..] }
   }
 
   none

@@ -78,6 +78,15 @@ pub fn Game.weekday(self, day: Int) -> Text {
 
 pub fn Game.is_over(self) -> Bool { @phase is :won | :lost }
 
+// How many more days can be played.
+pub fn Game.days_left(self) -> Int {
+  match @phase {
+    :morning => @forecast.size - @day
+    :evening => @forecast.size - @day - 1
+    :won | :lost => 0
+  }
+}
+
 pub fn Game.weather(self) -> Weather { @forecast[@day] }
 
 pub fn Game.conditions(self, care: Care) -> Conditions {

@@ -15,7 +15,7 @@ pub fn find_plan(game: Game, edit rng: Rng, tries: Int, spare_days: Int = 0) -> 
   claim if result is some(steps) { game.after(steps).phase == :won }
   claim if result is some(steps) { game.after(steps).day + spare_days < game.forecast.size }
 
-  if game.is_over() { return none }
+  if game.days_left() <= spare_days { return none }
   var plan = List<Step>(), least = 0
   for attempt in 0..tries {
     is_fresh = attempt % patience == 0
@@ -26,7 +26,7 @@ pub fn find_plan(game: Game, edit rng: Rng, tries: Int, spare_days: Int = 0) -> 
     }
 
     end = game.after(candidate)
-    if end.phase == :won { return candidate }
+    if end.phase == :won and spare_days < game.forecast.size - end.day { return candidate }
     trouble = trouble_in(end)
     if is_fresh or trouble <= least { (plan, least) = (candidate, trouble) }
   }

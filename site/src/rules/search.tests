@@ -1,4 +1,5 @@
 import ./samples { bonds_of, sample_herd }
+import ./season { chapters }
 
 test "the search finds a plan that takes days, and can leave one to spare" {
   bonds = bonds_of([
@@ -14,4 +15,12 @@ test "the search finds a plan that takes days, and can leave one to spare" {
 test "the search gives up on a herd of strangers with one day left" {
   var rng = random.new(1)
   expect find_plan(Game(sample_herd(), bonds_of([]), [:cloudy]), edit rng, 200) is none
+}
+
+test "the search offers nothing once it's too late to leave the days to spare" {
+  week = chapters[3].week
+  var rng = random.new(1)
+  game = week.start().after(week.solution[..each(1, 2)])
+  expect find_plan(game, edit rng, 600, spare_days: 2) is none
+  expect find_plan(game, edit rng, 600, spare_days: 1) is not none
 }

@@ -2,6 +2,7 @@ import random
 import ../art/cow { Portrait }
 import ../rules/advice { clue_to, resume }
 import ../rules/game { Game, Step }
+import ../rules/progress { ribbon_for }
 import ../rules/search { find_plan }
 import ../state
 
@@ -13,20 +14,29 @@ type Answer = thinking | found(List<Step>) | stumped
 // This is kept so that one hint follows on from the last.
 var last_plan = List<Step>()
 
-// The search pauses between rounds, so that the page keeps moving.
+// He looks for a way to the blue ribbon first, if there's still time for that.
 fn think(game: Game) -> Answer {
-  if (resume(game, state.week.solution) else resume(game, @last_plan)) is some(plan) {
-    return :found(plan)
+  spare_days = game.forecast.size - state.week.par()
+  if 0 < spare_days < game.days_left() {
+    if await plan_for(game, spare_days) is some(plan) { return :found(plan) }
   }
+
+  if await plan_for(game, 0) is some(plan) { :found(plan) } else { :stumped }
+}
+
+// The search pauses between rounds, so that the page keeps moving.
+fn plan_for(game: Game, spare_days: Int) -> List<Step>? {
+  known = resume(game, state.week.solution, spare_days) else resume(game, @last_plan, spare_days)
+  if known is not none { return known }
 
   var rng = random.new(Random.below(1_000_000))
   for _ in 0..search_rounds {
     await sleep(10ms)
-    @last_plan = find_plan(game, edit rng, tries_per_round) else continue
-    return :found(@last_plan)
+    @last_plan = find_plan(game, edit rng, tries_per_round, spare_days) else continue
+    return @last_plan
   }
 
-  :stumped
+  none
 }
 
 pub view Hint(on.done) {
@@ -62,6 +72,9 @@ view Advice(plan: List<Step>, on.done) {
       <Portrait cow={clue.cow}/>
       "“Keep your eye on {clue.cow.title}. I'd have her at {clue.place.phrase} {time}.”"
     </p>
+  }
+  if ribbon_for(state.game.after(plan), state.week) == :red {
+    <p>"His plan earns the red ribbon. He can't see a way to the blue from here."</p>
   }
   <footer>
     <button on.click={accept()}>
