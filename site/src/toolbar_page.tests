@@ -224,6 +224,22 @@ test "the cowman admits it when he sees no way" {
   expect read(tab, ".saying").contains("I can't see a way")
 }
 
+test "a hint's stalls replace a half-made pair" {
+  tab = open_week(3)
+  pass_day(tab, [])
+  for label in ["Pair Duchess", "Hint", "Set up tonight for me"] { tab.click(label) }
+  expect read(tab, ".choice small").starts_with("Pick two cows")
+  expect read(tab, "[aria-label='Stall 2'] .tile") == "Hazel | Duchess"
+}
+
+test "a hint closes when another tab ends the week" {
+  tab = open_week(1)
+  tab.click("Hint")
+  pass_day(open_tab("/"), ["Brush Ember", each("Shade the green", "Shade the pond")])
+  wait(1s)
+  expect read(tab, "dialog") == ""
+}
+
 test "the diary tells each day and night, and forgets one that's undone" {
   tab = open_week(3)
   pass_day(tab, ["Brush Ember"])
