@@ -97,6 +97,27 @@ test "a week in progress outlasts a reload, and another tab follows it" {
   }
 }
 
+test "whatever a tab was in the middle of, it follows another's save as a fresh tab would" {
+  set_time_limit(2m)
+  tab = open_week(4)
+  fresh = open_tab("/")
+  is_evening = each(false, true)
+  if is_evening { pass_day(tab, []) }
+
+  // A tab keeps its selected cow, so this ends on the one that a fresh tab starts with.
+  for name in ["Agnes", "Fig", "Duchess"] {
+    tab.click(if is_evening { "Pair {name}" } else { "Brush {name}" })
+  }
+
+  has_hint = each(false, true)
+  if has_hint { tab.click("Hint") }
+  fresh.store(:local, "progress", saved_week(3, chapters[2].week.solution[..each(1, 2, 3)]))
+  fresh.reload()
+  if has_hint and fresh.is_enabled("Hint") { fresh.click("Hint") }
+  wait(1s)
+  expect tab.screen() == fresh.screen()
+}
+
 test "a tab that missed another's save catches up, and doesn't play or undo in that game" {
   tab = open_week(6)
   pass_day(tab, [])
