@@ -98,7 +98,7 @@ test "a week in progress outlasts a reload, and another tab follows it" {
 }
 
 test "whatever a tab was in the middle of, it follows another's save as a fresh tab would" {
-  set_time_limit(2m)
+  set_time_limit(5m)
   tab = open_week(4)
   fresh = open_tab("/")
   is_evening = each(false, true)

@@ -35,6 +35,9 @@ pub var jumps = 0
 pub var care = Care {}
 var new_stalls: Stalls? = none
 
+// The cow who's been picked in the barn, and is waiting for a stallmate.
+pub var host: Cow? = none
+
 // The cows keep last night's stalls unless the player changes them.
 pub live stalls = @new_stalls else @game.stalls
 
@@ -71,11 +74,17 @@ pub fn toggle_shade(pasture: Pasture) {
   @care.shaded = if @care.shaded == pasture { none } else { pasture }
 }
 
-pub fn pair(host: Cow, guest: Cow) {
-  var changed = @stalls
-  changed.pair(host, guest)
-  @new_stalls = changed
+pub fn pick_for_stall(cow: Cow) {
+  if @host.take() is some(first) {
+    var changed = @stalls
+    changed.pair(first, cow)
+    @new_stalls = changed
+  } else {
+    @host = cow
+  }
 }
+
+pub fn drop_host() { @host = none }
 
 // If the game that was shown isn't the saved one, this changes nothing, and the tab catches up.
 fn save(change: Change, shown: Progress) -> Bool { @saved.change(it => it.apply(change, shown)) }
@@ -105,6 +114,7 @@ pub fn go_back() {
 
 // Fills in the player's choices for a step, without playing it.
 pub fn prepare(step: Step) {
+  drop_host()
   match step {
     :day(chosen) => @care = chosen
     :night(chosen) => @new_stalls = chosen
@@ -142,4 +152,5 @@ fn finish_step() {
   @playback = none
   @care = Care {}
   @new_stalls = none
+  drop_host()
 }

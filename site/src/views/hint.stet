@@ -45,6 +45,12 @@ pub view Hint(on.done) {
   task ask {
     restart on state.game
 
+    // Another tab can end the week while this is open.
+    if state.game.is_over() {
+      on.done()
+      return
+    }
+
     @answer = :thinking
     @answer = await think(state.game)
   }

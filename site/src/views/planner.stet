@@ -76,20 +76,11 @@ view Morning() {
 }
 
 view Evening() {
-  var host: Cow? = none
-
-  fn pick(cow: Cow) {
-    match @host.take() {
-      some(first) => state.pair(first, cow)
-      none => @host = cow
-    }
-  }
-
-  <div class="choice" role="group" aria-label="Stalls" on.keydown.escape={@host = none}>
+  <div class="choice" role="group" aria-label="Stalls" on.keydown.escape={state.drop_host()}>
     <h3>
       <Icon name={icons.warehouse}/>"Who shares a stall?"
       <small role="status">
-        if @host is some(first) {
+        if state.host is some(first) {
           "Now pick a stallmate for {first.title}."
         } else {
           "Pick two cows to put them together. Stallmates gain {stall_hearts} hearts."
@@ -103,8 +94,8 @@ view Evening() {
             <button
               class="plain tile"
               aria-label="Pair {cow.title}"
-              aria-pressed={@host == cow}
-              on.click={pick(cow)}
+              aria-pressed={state.host == cow}
+              on.click={state.pick_for_stall(cow)}
             >
               <Portrait cow={cow}/>
               {cow.title}
