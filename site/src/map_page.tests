@@ -1,4 +1,4 @@
-import test_tabs { css }
+import test_tabs { css, wait }
 import ./helpers { open_week, pass_day, pass_night, read, style }
 
 with test_tabs
@@ -41,4 +41,16 @@ test "a tempted cow daydreams, but the friend who'd follow her doesn't yet" {
   tab.click("Shade the green")
   expect read(tab, ".daydream") == "Green?"
   expect tab.attribute(css(".trail path"), "d") == "M874 518L528 676"
+}
+
+test "a zoom button keeps the keyboard's focus when it can go no further" {
+  set_time_limit(2m)
+  tab = open_week(1)
+  tab.press_in("Zoom in", "enter")
+  button = each("Zoom in", "Zoom out", "Show all")
+  tab.press_in(button, "enter")
+  wait(1s)
+  expect tab.is_visible(button) and tab.is_focused(button)
+  tab.press("tab")
+  expect not tab.is_visible(button)
 }
