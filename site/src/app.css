@@ -24,8 +24,8 @@ aside {
 
 .frame { position: relative; overflow: hidden; border: 2px solid var(--ink); border-radius: 16px; }
 
-/* Zoom buttons that can't be used would only cover the map. */
-.frame :global(button:is(:disabled, [aria-disabled="true"])) { display: none; }
+/* Zoom buttons that can't be used would only cover the map, but hiding one would lose its focus. */
+.frame :global(button:is(:disabled, [aria-disabled="true"]):not(:focus-visible)) { display: none; }
 
 .road-report {
   position: absolute;
