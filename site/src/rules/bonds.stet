@@ -15,9 +15,22 @@ fn entry(a: Cow, b: Cow) -> Int { min(Int(a), Int(b)) * herd_size + max(Int(a), 
 
 // Any pair that isn't listed are strangers.
 pub fn Bonds.new(friendships: [Bond]) -> Bonds {
+  claim every a: Cow {
+    every b: Cow {
+      a == b or result.between(a, b) == hearts_listed(friendships, a, b)
+    }
+  }
+
   var bonds = Bonds { hearts: [0; herd_size * herd_size] }
   for bond in friendships { bonds.hearts[entry(bond.a, bond.b)] = bond.hearts }
   bonds
+}
+
+// A pair may be listed either way round, and its last listing counts.
+spec fn hearts_listed(friendships: [Bond], a: Cow, b: Cow) -> Int {
+  last = friendships.last() else return 0
+  if (last.a == a and last.b == b) or (last.a == b and last.b == a) { return last.hearts }
+  hearts_listed(friendships[..friendships.size - 1], a, b)
 }
 
 pub fn Bonds.between(self, a: Cow, b: Cow) -> Hearts {

@@ -5,7 +5,8 @@ import ./carts { Cart, Stop, cart_count, drives_over, is_held_up }
 import ./cows { Cow }
 import ./herd { Herd }
 import ./resting {
-  Care, Conditions, Move, Weather, after_moves, are_in_turn, chose_to_go, is_content, settle, wish,
+  Care, Conditions, Move, Weather, after_moves, are_in_turn, chose_to_go, has_friend_in, is_content,
+  only_company_keeps_duchess_away, settle, wish,
 }
 import ./stalls { Stalls }
 
@@ -157,6 +158,11 @@ pub fn Game.play(edit self, step: Step) -> ignorable Bool {
     }
   }
 
+  // A friend who moves on can't lure Duchess away, since she goes back if the crossroads is free.
+  claim if result and step is :day(_) and every cow: Cow { @herd.place(cow) != :crossroads } {
+    has_friend_in(@herd, old @bonds, :duchess, @herd.place(:duchess))
+  }
+
   // No cart drives over a cow. The carts go home for the night, and set out again each morning.
   claim every cart: Cart {
     every cow: Cow {
@@ -168,6 +174,11 @@ pub fn Game.play(edit self, step: Step) -> ignorable Bool {
           @herd.place(cow),
         )
     }
+  }
+
+  // Nor does a cart go back by day, over a cow who has lain down behind it.
+  claim if step is :day(_) {
+    every cart: Cart { Int(@carts[Int(cart)]) >= Int(old @carts[Int(cart)]) }
   }
 
   // A day wins the game just when it leaves the road clear, and then every cart is at the market.
@@ -224,6 +235,7 @@ fn Game.pass_day(edit self, care: Care) {
   today = @conditions(care)
   var herd = @herd
   _ = settle(edit herd, today)
+  proof only_company_keeps_duchess_away(herd, today)
   @bonds.grow((a, b) => hearts_from_day(herd, care, a, b))
   @carts = roll_carts(@carts, herd)
   @herd = herd

@@ -25,6 +25,17 @@ pub type Progress {
     every index in 0..chapter_count { Int(@ribbons[index]) >= Int(old @ribbons[index]) }
   }
 
+  // That goes by the order of Ribbon's cases, so this says it by their names.
+  claim every method {
+    every index in 0..chapter_count {
+      match old @ribbons[index] {
+        :blue => @ribbons[index] == :blue
+        :red => @ribbons[index] != :unearned
+        :unearned => true
+      }
+    }
+  }
+
 pub Progress is Json
 
 pub fn Progress.new() -> Progress { Progress {} }

@@ -266,6 +266,19 @@ spec fn friendless_sleeper_stayed(before: Herd, after: Herd, bonds: Bonds) -> Bo
   }
 }
 
+pub proof fn only_company_keeps_duchess_away(herd: Herd, today: Conditions) {
+  claim if is_content(herd, today, :duchess) and every cow: Cow { herd.place(cow) != :crossroads } {
+    has_friend_in(herd, today.bonds, :duchess, herd.place(:duchess))
+  }
+
+  spot = Spot { place: :crossroads, number: 0 }
+  prove if every cow: Cow { herd.place(cow) != :crossroads } {
+    is_open_to(herd, today.bonds, :duchess, spot)
+  }
+
+  prove score(herd, today, :duchess, spot.place) >= 5
+}
+
 // Comfort runs from -1 to 8, and no cow has more than 35 hearts for the other seven.
 const least_ease = herd_size * -2
 const most_ease = herd_size * (2 * 8 + 35)

@@ -22,12 +22,32 @@ pub fn Stalls.berth(self, cow: Cow) -> Berth { @berths[Int(cow)] }
 pub fn Stalls.are_shared(self, a: Cow, b: Cow) -> Bool { a != b and @berth(a) / 2 == @berth(b) / 2 }
 
 pub fn Stalls.cows_in(self, stall: Int) -> List<Cow> {
+  // The cows who are shown in one stall are the ones whose bond grows.
+  claim every cow in result {
+    every other: Cow {
+      @are_shared(cow, other) == (other != cow and result.has(other))
+    }
+  }
+
+  claim every cow: Cow {
+    result.has(cow) == (2 * stall <= @berth(cow) <= 2 * stall + 1)
+  }
+
   Cow.all.filter(cow => @berth(cow) / 2 == stall).sorted_by(cow => @berth(cow))
 }
 
 // Moves `guest` in with `host`. The cow who was there takes the guest's old berth.
 pub fn Stalls.pair(edit self, host: Cow, guest: Cow) {
   claim host == guest or @are_shared(host, guest)
+
+  // It parts no pair that has neither of them in it.
+  claim every a: Cow {
+    every b: Cow {
+      if old @are_shared(a, b) and a != host and a != guest and b != host and b != guest {
+        @are_shared(a, b)
+      }
+    }
+  }
 
   if host == guest { return }
   beside = if @berth(host) % 2 == 0 { @berth(host) + 1 } else { @berth(host) - 1 }
