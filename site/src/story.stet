@@ -15,6 +15,11 @@ const rolling_time = 700ms
 pub data Beat { scene: Scene, caption: Text, duration: Duration, bell: Cow? = none }
 
 pub fn retell(before: Game, step: Step) -> List<Beat> {
+  claim never panics
+
+  // A step that the game takes always has a story.
+  claim result.is_empty() == (before.phase != if step is :day(_) { :morning } else { :evening })
+
   // A cow is only ever drawn at a spot that the rules gave her, or at the barn for the night.
   claim every beat in result {
     match step {

@@ -10,8 +10,9 @@ import ./stalls { Stalls }
 const patience = 120
 
 // Returns steps that win from here, with `spare_days` left over. It plays at most `tries` plans.
-pub fn find_plan(game: Game, edit rng: Rng, tries: Int, spare_days: Int = 0) -> List<Step>? {
+pub fn find_plan(game: Game, edit rng: Rng, tries: Int, spare_days: Size = 0) -> List<Step>? {
   claim terminates
+  claim never panics
   claim if result is some(steps) { game.after(steps).phase == :won }
   claim if result is some(steps) { game.after(steps).day + spare_days < game.forecast.size }
 
@@ -66,10 +67,15 @@ fn random_care(edit rng: Rng) -> Care {
 
 // Scores a game by the cows in the road, and by how far each is from being tempted off it.
 fn trouble_in(game: Game) -> Int {
+  game.herd.in_the_road().sum(cow => 4 + reluctance(game, cow))
+}
+
+fn reluctance(game: Game, cow: Cow) -> Int {
+  // Scores run from -1 to 43.
+  claim 0 <= result <= 44
+
   today = game.conditions(game.care)
-  game.herd.in_the_road().sum(cow => {
-    here = appeal(game.herd, today, cow, game.herd.place(cow)).total()
-    best = pastures.map(pasture => appeal(game.herd, today, cow, pasture).total()).max() else 0
-    4 + max(here - best, 0)
-  })
+  here = appeal(game.herd, today, cow, game.herd.place(cow)).total()
+  best = pastures.map(pasture => appeal(game.herd, today, cow, pasture).total()).max() else 0
+  max(here - best, 0)
 }
