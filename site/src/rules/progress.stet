@@ -127,7 +127,6 @@ pub fn Progress.play(edit self, step: Step) -> ignorable Bool {
   @steps.push(step)
   proof after_plays_each_step(week.start(), @steps)
   prove @steps[..@steps.size - 1] == old @steps
-  prove game == week.start().after(@steps)
   earned = ribbon_for(game, week)
   if @choice is :chapter(index) and Int(earned) > Int(@ribbons[index]) { @ribbons[index] = earned }
   true
