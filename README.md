@@ -8,12 +8,21 @@ It's a web page of HTML and SVG, written in Stet. Stet's pages are experimental,
     stet test           # some of the tests need Chromium
     stet prove
 
+## Questions for the owner
+
+The spec doesn't settle these.
+
+1. **Does the road have to stay clear until Saturday?** A week is won on the first day that ends with it clear. After the solutions to weeks 2, 3 and 8, a cow would be back in her lane the next day. Asking for a lasting change of habit would need new solutions for those, and perhaps new weeks.
+2. **Is a week won if every cart gets through?** It isn't, if a cow has lain down behind one. In week 4, leave the stalls alone, and shade the green, then the sandpit, and then the rickyard with Bramble brushed. "The carts roll in to market", and then "The market will have to wait." That could count as a win, or a cart could stay out of its lane until its whole way is clear.
+3. **Should more be saved?** A reload forgets the brush, shade or stalls that haven't been played yet. A browser that's killed can lose its last minute of saves. A save that's damaged anywhere starts the season afresh, without its ribbons, though its text is kept as `progress.unread`. Keeping more would mean changing how or where it's saved.
+4. **Should a walking cow go around things?** She's drawn in a straight line, so she may pass in front of another, or of a waiting cart. Going around would need paths on the map.
+
 ## How to play
 
 - **Pick a cow,** on the map or in the diagram of friendships, to see what she thinks of each place.
 - **In the morning,** brush one cow and shade one place. A bubble shows who's tempted to move, but not who will follow her. Then let the day pass.
 - **In the evening,** decide who shares a stall.
-- **Clear the road by Friday night** for a ribbon. It's blue if you're as quick as the week's own solution, which may not be the quickest there is.
+- **Clear the road by Friday night** for a ribbon. It's blue if you're as quick as the week's own solution. In a surprise week, there may be a quicker one.
 
 There are eight set weeks, and any number of surprise ones. Undo and Hint cost nothing, the Diary says why each cow moved, and the browser keeps your ribbons and one week's days, so it asks before you leave a week unfinished. A hint aims for the blue ribbon, and says so if its plan only earns the red. Two tabs share one game. If a tab has missed the other's save, its next day, night, Undo or new week only catches it up.
 
@@ -36,37 +45,40 @@ Two cows gain a heart for a day in the same place, or two if one was brushed and
 
 These hold for any herd, friendships and weather. The claims are in `site/src/rules/`, and most are on `Game.play`, which every day and night goes through.
 
-- **Spots.** No two cows lie in one spot, and no stall holds more than two.
+- **Spots.** No two cows lie in one spot, and no stall holds more than two. The cows listed in a stall are the ones who share it, and pairing two cows parts no pair that has neither of them.
 - **Moves.** A day makes just the moves that the rules above give, by those scores, in that order and with both kinds of tie. It ends when no cow wants to move, by that morning's bonds. A night moves nobody.
-- **The crossroads.** A cow leaves it only for a place where a friend of hers is lying just then.
+- **The crossroads.** A cow leaves it only for a place where a friend of hers is lying just then. A day never ends with it empty unless Duchess has a friend beside her.
 - **The herd always stops moving,** and working out a day or a night never panics.
-- **Bonds.** A day or a night gives each pair exactly the hearts above, and none to a pair who spent it apart. Bonds are mutual.
-- **Carts.** No cart drives over a place where a cow lies. On every morning and evening, a cart that isn't at the market has a cow just ahead of it.
+- **Bonds.** A day or a night gives each pair exactly the hearts above, and none to a pair who spent it apart. Bonds are mutual, and start as they're listed.
+- **Carts.** No cart drives over a place where a cow lies, or goes back by day. On every morning and evening, a cart that isn't at the market has a cow just ahead of it.
 - **The week.** A day wins just when it leaves the road clear, and the week is lost just when Friday doesn't. A night brings the next morning, with no brushing or shade left over.
 - **Ribbons.** Winning a set week raises its ribbon to the color earned, and changes no other. Nothing in `Progress` costs a ribbon, whether it's a day, a night, Undo, a new week or a method that's added later.
+- **The saved week.** Only `save` in `state.stet` and the cowbells' switch write to the browser's storage. `save` is never asked to leave an unfinished week unless the player has agreed. It passes each change to `Progress.apply`, which changes nothing unless the saved game is the one that it's told was shown.
 
 These are in `story.stet` and `scenes.stet`, and are about the scenes that the map is given to draw.
 
 - Each cow is at a spot that the rules gave her, or on her way to it, and so never at another's. The exception is the barn door, where they all go at night.
 - A cart that's in sight has passed no cow since the day or the dawn that's being acted out began. At night the carts are hidden, starting where they stand.
+- Every day and night has at least one scene, and working them out never panics.
 
-The proofs stop at those values. No claim covers a view, a style sheet or `state.stet`, which passes on the player's choices and saves them. The claims take the tables of cows, places and carts as given, and those on scenes would allow a story that left scenes out, or that panicked.
+The proofs stop at those values. No claim covers what a view draws, a style sheet, or the values that `state.stet` passes on. The claims take the tables of cows, places and carts as given, and those on scenes would allow a story that left scenes out.
 
 ## What's checked as it runs
 
-- A surprise week has a solution, and the plan behind a hint wins, because each plan is played through before it's offered. It's proved that no plan skips that check, and that a search ends, but not that it finds anything.
+- A surprise week has a solution, and the plan behind a hint wins, because each plan is played through before it's offered. It's proved that `invent`, `find_plan` and `resume` return no plan that loses, that the last two leave the days to spare that they're asked to, and that `find_plan` ends without a panic. It isn't proved that they find anything, or that the page offers what they found.
 - A save is checked as it's read, so one with two cows in a spot or a berth is refused.
 
 ## What's only tested
 
 - That each set week can be won, and is lost by doing nothing.
 - That a surprise week or a hint's plan is found. The hint's search can miss a plan, and it says so when it gives up.
+- That the hints earn the blue ribbon. That's tested from the start of each set week, and after each way to brush and shade on week 4's first day that leaves it in reach.
 - That a story's scenes come in order and end as the game does. By day the cows walk one at a time, hearts appear while a pair is together, and a cart goes back only when it's out of sight.
 - That spots don't overlap on the map, and that a cart's track covers only its lane and the crossroads.
-- That the page keeps its ribbons. It could go around the claims by saving a new `Progress`.
+- That the page keeps its ribbons. The one line of `save` could go around the claims.
 - All that the page draws and says, with Undo, saving and a second tab.
 
-A page test finishes each CSS transition at once, so no test watches a walk, a roll or a fade. One compares their times in `figures.css` with the story's. A cow who's walking is drawn in a straight line, so she may pass in front of another, or of a cart. No test listens to the cowbells.
+A page test finishes each CSS transition at once, so no test watches a walk, a roll or a fade. One compares their times in `figures.css` with the story's. No test listens to the cowbells.
 
 ## The code
 
