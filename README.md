@@ -8,15 +8,6 @@ It's a web page of HTML and SVG, written in Stet. Stet's pages are experimental,
     stet test           # some of the tests need Chromium
     stet prove
 
-## Questions for the owner
-
-The spec doesn't settle these.
-
-1. **Does the road have to stay clear until Saturday?** A week is won on the first day that ends with it clear. After the solutions to weeks 2, 3 and 8, a cow would be back in her lane the next day. Asking for a lasting change of habit would need new solutions for those, and perhaps new weeks.
-2. **Is a week won if every cart gets through?** It isn't, if a cow has lain down behind one. In week 4, leave the stalls alone, and shade the green, then the sandpit, and then the rickyard with Bramble brushed. "The carts roll in to market", and then "The market will have to wait." That could count as a win, or a cart could stay out of its lane until its whole way is clear.
-3. **Should more be saved?** A reload forgets the brush, shade or stalls that haven't been played yet. A browser that's killed can lose its last minute of saves. A save that's damaged anywhere starts the season afresh, without its ribbons, though its text is kept as `progress.unread`. Keeping more would mean changing how or where it's saved.
-4. **Should a walking cow go around things?** She's drawn in a straight line, so she may pass in front of another, or of a waiting cart. Going around would need paths on the map.
-
 ## How to play
 
 - **Pick a cow,** on the map or in the diagram of friendships, to see what she thinks of each place.
@@ -37,9 +28,16 @@ A cow scores each place by adding up:
 | Shade | 1 if it's cloudy, 2 if it's sunny and 3 if it's scorching |
 | Company | her hearts for each cow who's already there |
 
-She moves if a place with room beats her own. The cow in the crossroads also needs a friend to be lying there as she gets up, though the friend may move on later. The cow with the most to gain goes first, and then they all think again. A tie between cows goes by name, and one between places goes by their order in `village.stet`, which has the pastures first. Each morning a cow goes back to yesterday's spot, and the carts set out afresh.
+She moves if a place with room beats her own. The cow in the crossroads also needs a friend to be lying there as she gets up, though the friend may move on later that day. The cow with the most to gain goes first, and then they all think again. A tie between cows goes by name, and one between places goes by their order in `village.stet`, which has the pastures first. Each morning a cow goes back to yesterday's spot, and the carts set out afresh.
 
 Two cows gain a heart for a day in the same place, or two if one was brushed and grooms the other. A night in one stall gives two. Bonds stop at five hearts, and never fade.
+
+A week is won on the first day that ends with no cow in the road, even if one would come back the next day. Carts getting through isn't a win, since a cow can lie down behind one and they have to come again.
+
+## Limits
+
+- A reload forgets the brush, shade or stalls that haven't been played yet. A browser that's killed can lose its last minute of saves. A save that's damaged anywhere starts the season afresh, without its ribbons, though its text is kept as `progress.unread`.
+- A walking cow is drawn in a straight line, so she may pass in front of another, or of a waiting cart.
 
 ## What's proved
 
