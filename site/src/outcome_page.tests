@@ -1,6 +1,11 @@
 // What the page says about how a day ended.
 import test_tabs { BrowserTab, css, wait }
-import ./helpers { open_week, pass_day, pass_night, read }
+import ./helpers { open_week, pass_night, read, saved_week }
+import ./rules/game { Game, Step }
+import ./rules/samples { every_care }
+import ./rules/season { chapters }
+import ./rules/stalls { Stalls }
+import ./story
 
 with test_tabs
 
@@ -65,4 +70,63 @@ test "a road that's empty for a moment isn't called clear" {
   reports = watch(tab, ".road-report")
   expect reports.has("0 cows in the road") and not reports.has("The road is clear")
   expect read(tab, ".verdict h3") == "The market will have to wait."
+}
+
+type Sign = carts_get_through | road_empties
+
+// Finds steps whose last day looks like a win in this way, and is one or not as asked.
+fn find_day(game: Game, sign: Sign, wins: Bool, days: Int) -> List<Step>? {
+  for care in every_care() {
+    after = game.after([:day(care)])
+    if (after.phase == :won) == wins and shows_sign(game, :day(care), sign) { return [:day(care)] }
+    if days == 1 or after.is_over() { continue }
+    rest = find_day(after.after([:night(Stalls())]), sign, wins, days - 1) else continue
+    return [Step.day(care), Step.night(Stalls())] + rest
+  }
+
+  none
+}
+
+fn shows_sign(game: Game, step: Step, sign: Sign) -> Bool {
+  story.retell(game, step).any(beat => match sign {
+    :carts_get_through => beat.scene.carts.all(stop => stop == :market)
+    :road_empties => beat.scene.herd.is_clear_of_the_road()
+  })
+}
+
+const winning_words: List<Text> = [
+  "The road is clear",
+  "The carts roll in to market.",
+  "The market can open!",
+  "You cleared",
+]
+
+test "however close a day comes, a win's words and colors show only if it wins" {
+  set_time_limit(3m)
+  (week, sign, wins) = each(
+    (2, Sign.road_empties, true),
+    (4, Sign.carts_get_through, true),
+    (each(4, 7, 8), each(Sign.carts_get_through, Sign.road_empties), false),
+  )
+  steps = find_day(chapters[week - 1].week.start(), sign, wins, 3) else panic("there's such a day")
+  tab = open_week(week)
+  tab.store(:local, "progress", saved_week(week, steps))
+
+  // Undo puts the last day's choices back, ready to be played.
+  for label in ["Undo", "Let the day pass"] { tab.click(label) }
+  var seen = Set<Text>()
+  for _ in 0..60 {
+    wait(500ms)
+    screen = tab.screen()
+    for words in winning_words {
+      if screen.contains(words) { seen.add(words) }
+    }
+
+    for mark in [".road-report.clear", ".festival"] {
+      if tab.count(css(mark)) > 0 { seen.add(mark) }
+    }
+  }
+
+  expect not tab.is_visible("Skip ahead")
+  expect seen.size == if wins { winning_words.size + 2 } else { 0 }
 }

@@ -36,6 +36,11 @@ pub fn retell(before: Game, step: Step) -> List<Beat> {
     }
   }
 
+  // Only a day that wins is told as one.
+  claim every beat in result {
+    if beat.caption == "The carts roll in to market." { before.after([step]).phase == :won }
+  }
+
   var after = copy before
   if not after.play(step) { return [] }
   match step {

@@ -2,6 +2,7 @@
 import ./bonds { Bond, Bonds, Hearts }
 import ./cows { Cow }
 import ./herd { Herd }
+import ./resting { Care, pastures }
 import ./stalls { Stalls }
 
 // This is how strangers settle. Agnes and Hazel are on the green, and each of the other six is on
@@ -14,6 +15,15 @@ pub fn sample_herd() -> Herd {
 pub fn bonds_of(friends: [(Cow, Cow, Hearts)]) -> Bonds {
   Bonds(friends.map(((a, b, hearts)) => Bond { a, b, hearts }))
 }
+
+// Each of the 45 ways to spend a morning, with the brush, the parasol, both or neither.
+pub fn every_care() -> List<Care> {
+  cows = Cow.all.map(cow => some(cow)) + [none]
+  places = pastures.map(pasture => some(pasture)) + [none]
+  cows.flat_map(brushed => places.map(shaded => Care { brushed, shaded }))
+}
+
+expect Set.of(every_care()).size == 45
 
 // Each of the 105 ways to pair off the herd.
 pub fn every_pairing() -> List<Stalls> { pairings(Stalls(), Cow.all) }
