@@ -34,6 +34,8 @@ Two cows gain a heart for a day in the same place, or two if one was brushed and
 
 A week is won on the first day that ends with no cow in the road, even if one would come back the next day. Carts getting through isn't a win, since a cow can lie down behind one and they have to come again.
 
+Only a day that wins is told with "The carts roll in to market." or "The road is clear". If the road is empty between two moves of any other day, the map says "0 cows in the road".
+
 ## Limits
 
 - A reload forgets the brush, shade or stalls that haven't been played yet. A browser that's killed can lose its last minute of saves. A save that's damaged anywhere starts the season afresh, without its ribbons, though its text is kept as `progress.unread`.

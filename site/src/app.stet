@@ -42,8 +42,8 @@ view Page() {
 }
 
 view RoadReport() {
-  <p class="road-report" class.clear={state.scene.herd.is_clear_of_the_road()}>
-    {words.road_report(state.scene.herd)}
+  <p class="road-report" class.clear={state.is_road_cleared}>
+    {words.road_report(state.scene.herd, state.is_road_cleared)}
   </p>
 }
 

@@ -24,10 +24,15 @@ data Playback { before: Game, beat: Beat }
 
 var playback: Playback? = none
 
-pub live game = @playback?.before else @week.start().after(@steps)
+live saved_game = @week.start().after(@steps)
+
+pub live game = @playback?.before else @saved_game
 pub live scene = @playback?.beat.scene else scenes.still(@game)
 pub live caption = @playback?.beat.caption
 pub live is_players_turn = @playback is none and not @game.is_over()
+
+// The road can be empty between two moves of a day that doesn't win.
+pub live is_road_cleared = @saved_game.phase == :won and @scene.herd.is_clear_of_the_road()
 
 // This counts the jumps in time, after which the figures are drawn afresh and don't slide about.
 pub var jumps = 0

@@ -38,7 +38,7 @@ pub fn retell(before: Game, step: Step) -> List<Beat> {
 
   // Only a day that wins is told as one.
   claim every beat in result {
-    if beat.caption == "The carts roll in to market." { before.after([step]).phase == :won }
+    if tells_a_win(beat) { before.after([step]).phase == :won }
   }
 
   var after = copy before
@@ -54,6 +54,8 @@ pub fn retell(before: Game, step: Step) -> List<Beat> {
 spec fn shows_some_of(scene: Scene, herd: Herd, moves: [Move]) -> Bool {
   any count in 0..=moves.size { scene.shows(after_moves(herd, moves[..count])) }
 }
+
+spec fn tells_a_win(beat: Beat) -> Bool { beat.caption == "The carts roll in to market." }
 
 spec fn is_at_the_barn(scene: Scene) -> Bool {
   every figure in scene.figures { figure.at == layout.barn_door }
@@ -85,6 +87,7 @@ pub fn captions(before: Game, step: Step) -> List<Text> {
 fn wandering(game: Game, care: Care) -> List<Beat> {
   claim every beat in result { shows_some_of(beat.scene, game.herd, game.moves(care)) }
   claim every beat in result { beat.scene.carts == game.carts[..] }
+  claim every beat in result { not tells_a_win(beat) }
 
   today = game.conditions(care)
   var scene = still(game), beats = List<Beat>()
@@ -114,6 +117,7 @@ fn wandering(game: Game, care: Care) -> List<Beat> {
 fn grazing(carts: [Stop], game: Game) -> List<Beat> {
   claim every beat in result { beat.scene.shows(game.herd) }
   claim every beat in result { beat.scene.carts == carts }
+  claim every beat in result { not tells_a_win(beat) }
 
   var scene = Scene { ..still(game), carts, light: :day }
   for edit figure in scene.figures {
@@ -126,6 +130,7 @@ fn grazing(carts: [Stop], game: Game) -> List<Beat> {
 
 // Each cart sets off one stop behind the last, so that they take turns at the crossroads.
 fn traffic(from: [Stop], game: Game) -> List<Beat> {
+  claim every beat in result { tells_a_win(beat) == (game.phase == :won) }
   claim every beat in result { beat.scene.shows(game.herd) }
   claim every beat in result {
     beat.scene.herd == game.herd
@@ -152,6 +157,7 @@ fn traffic(from: [Stop], game: Game) -> List<Beat> {
 
 fn night(evening: Game, morning: Game) -> List<Beat> {
   claim every beat in result { beat.scene.shows(morning.herd) or is_at_the_barn(beat.scene) }
+  claim every beat in result { not tells_a_win(beat) }
 
   // A cow may have lain down behind a cart. So it fades where it stands, and goes home unseen.
   claim result.first() is some(first) and first.scene.carts == evening.carts[..]

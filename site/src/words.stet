@@ -13,8 +13,8 @@ pub fn listed(items: [Text]) -> Text {
 
 pub fn names(cows: [Cow]) -> Text { listed(cows.map(cow => "{cow.title}")) }
 
-pub fn road_report(herd: Herd) -> Text {
-  if herd.is_clear_of_the_road() { return "The road is clear" }
+pub fn road_report(herd: Herd, is_cleared: Bool) -> Text {
+  if is_cleared { return "The road is clear" }
   "{herd.in_the_road().size.with_noun("cow", "cows")} in the road"
 }
 
@@ -29,7 +29,11 @@ pub fn cart_report(cart: Cart, stop: Stop, herd: Herd) -> Text {
 }
 
 pub fn traffic_report(game: Game) -> Text {
-  if game.carts.all(stop => stop == :market) { return "The carts roll in to market." }
+  if game.phase == :won { return "The carts roll in to market." }
+  if game.carts.all(stop => stop == :market) {
+    return "The carts get through today, but the road isn't clear."
+  }
+
   Cart.all.map(cart => cart_report(cart, game.carts[Int(cart)], game.herd)).join(" ")
 }
 
