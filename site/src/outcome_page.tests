@@ -1,5 +1,5 @@
 // What the page says about how a day ended.
-import test_tabs { BrowserTab, css, wait }
+import test_tabs { BrowserTab, css, role, wait }
 import ./helpers { open_week, pass_night, read, saved_week }
 import ./rules/game { Game, Step }
 import ./rules/samples { every_care }
@@ -57,8 +57,37 @@ test "a Friday when every cart gets through, with a cow behind one, isn't told a
     ["Shade the sandpit"],
     ["Shade the rickyard", "Brush Bramble"],
   ])
-  expect last_words(tab, 1) == ["The carts get through today, but the road isn't clear."]
+  expect last_words(tab, 2) == [
+    "The carts get through today, but the road isn't clear.",
+    "Ember has lain down at Mill Lane, behind the flour cart, and will block it tomorrow.",
+  ]
   expect read(tab, ".verdict h3") == "The market will have to wait."
+  expect read(tab, ".verdict p")
+    == "Friday is over, with Ember still in the road. "
+      + "The carts got through today, but they have to come again on Saturday."
+}
+
+test "each cart with cows behind it gets a sentence, and then the evening comes" {
+  tab = start_last_day(4, [
+    ["Brush Ember", "Shade the rickyard"],
+    ["Brush Bramble", "Shade the pond"],
+  ])
+  expect last_words(tab, 3) == [
+    "The carts get through today, but the road isn't clear.",
+    "Custard and Gertie have lain down at Hay Lane, behind the hay cart, and will block it tomorrow.",
+    "Ember has lain down at Mill Lane, behind the flour cart, and will block it tomorrow.",
+  ]
+  expect tab.is_visible("Say good night")
+}
+
+test "a cow behind a cart is named when no cart moves, and cows ahead of one aren't" {
+  tab = start_last_day(6, [["Brush Ember"], ["Brush Custard", "Shade the pond"]])
+  said = last_words(tab, 2)
+  expect said[1]
+    == "Ember has lain down at Mill Lane, behind the flour cart, and will block it tomorrow."
+  expect said[0].starts_with("Neighbors graze together")
+  expect tab.is_visible(role(:img, "The flour cart waits for Duchess."))
+  expect tab.is_visible(role(:img, "The hay cart waits for Custard and Gertie."))
 }
 
 test "a road that's empty for a moment isn't called clear" {
