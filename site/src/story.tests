@@ -1,5 +1,7 @@
+import ./rules/samples { every_care }
 import ./rules/season { chapter_count, chapters }
 import ./rules/stalls { Stalls }
+import ./rules/village { Place }
 
 test "the first week's winning day is told with each cow's reasons" {
   expect captions(chapters[0].week.start(), chapters[0].week.solution[0]) == [
@@ -8,6 +10,54 @@ test "the first week's winning day is told with each cow's reasons" {
     "Neighbors graze together, and grow fonder. Ember grooms Agnes, Duchess and Hazel.",
     "The carts roll in to market.",
   ]
+}
+
+// This doesn't go by the carts' stops. A cart passes its lane at dawn if nobody's there, and
+// otherwise not until the cows have settled.
+fn warnings_due(morning: Herd, evening: Herd) -> List<Text> {
+  var due = List<Text>()
+  for (lane, whereabouts) in [
+    (Place.hay_lane, "at Hay Lane, behind the hay cart"),
+    (Place.ford, "at the ford, behind the apple cart"),
+    (Place.mill_lane, "at Mill Lane, behind the flour cart"),
+  ] {
+    if Cow.all.any(cow => morning.place(cow) == lane) { continue }
+    who = match Cow.all.filter(cow => evening.place(cow) == lane) {
+      [] => continue
+      [only] => "{only.title} has"
+      [first, second] => "{first.title} and {second.title} have"
+      else => panic("a lane fits two")
+    }
+
+    due.push("{who} lain down {whereabouts}, and will block it tomorrow.")
+  }
+
+  due
+}
+
+test "any day ends with the right news of the carts, and then just the cows who are behind them" (
+  days: [Care; 5],
+) {
+  var game = chapters[each(0..chapter_count)].week.start()
+  for chosen in days {
+    for care in every_care() {
+      (said, after) = (captions(game, :day(care)), game.after([:day(care)]))
+      due = warnings_due(game.herd, after.herd)
+      news = said[..said.size - due.size]
+      expect said[news.size..] == due
+      expect not news.any(caption => caption.contains("behind"))
+
+      is_clear = Cow.all.all(cow => not after.herd.place(cow).is_road)
+      are_through = after.carts.all(stop => stop == :market)
+      expect (news.last() == "The carts roll in to market.") == is_clear
+      expect (news.last() == "The carts get through today, but the road isn't clear.")
+        == (are_through and not is_clear)
+    }
+
+    game.play(:day(chosen))
+    expect not captions(game, :night(Stalls())).any(caption => caption.contains("behind"))
+    if not game.play(:night(Stalls())) { break }
+  }
 }
 
 test "carts go forward a stop at a time, never share the crossroads, and end as the game does" (
