@@ -34,7 +34,7 @@ Two cows gain a heart for a day in the same place, or two if one was brushed and
 
 A week is won on the first day that ends with no cow in the road, even if one would come back the next day. Carts getting through isn't a win, since a cow can lie down behind one and they have to come again.
 
-Only a day that wins is told with "The carts roll in to market." or "The road is clear". If the road is empty between two moves of any other day, the map says "0 cows in the road".
+Only a day that wins is told with "The carts roll in to market." or "The road is clear". If the road is empty between two moves of any other day, the map says "0 cows in the road". A day's story ends by naming any cows who lie in a lane that its cart has passed. If a week is lost with every cart at the market, the verdict says that they have to come again.
 
 ## Limits
 

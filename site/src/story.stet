@@ -41,11 +41,19 @@ pub fn retell(before: Game, step: Step) -> List<Beat> {
     if tells_a_win(beat) { before.after([step]).phase == :won }
   }
 
+  // A day's story ends by pointing out the cows behind each cart.
+  claim if step is :day(_) and before.phase == :morning {
+    ends_with_warnings(result, before.after([step]))
+  }
+
   var after = copy before
   if not after.play(step) { return [] }
+  prove identical(after, before.after([step]))
   match step {
-    :day(care) =>
-      wandering(before, care) + grazing(before.carts, after) + traffic(before.carts, after)
+    :day(care) => wandering(before, care)
+      + grazing(before.carts, after)
+      + traffic(before.carts, after)
+      + warnings(after)
     :night(_) => night(before, after) + traffic([Stop.home; cart_count], after)
   }
 }
@@ -56,6 +64,12 @@ spec fn shows_some_of(scene: Scene, herd: Herd, moves: [Move]) -> Bool {
 }
 
 spec fn tells_a_win(beat: Beat) -> Bool { beat.caption == "The carts roll in to market." }
+
+spec fn ends_with_warnings(beats: [Beat], game: Game) -> Bool {
+  due = Cart.all.filter_map(cart => words.behind_report(cart, game))
+  beats.size >= due.size
+    and every at in 0..due.size { beats[beats.size - due.size + at].caption == due[at] }
+}
 
 spec fn is_at_the_barn(scene: Scene) -> Bool {
   every figure in scene.figures { figure.at == layout.barn_door }
@@ -153,6 +167,22 @@ fn traffic(from: [Stop], game: Game) -> List<Beat> {
   }
 
   beats
+}
+
+// Points out the cows who have lain down behind a cart.
+fn warnings(game: Game) -> List<Beat> {
+  claim ends_with_warnings(result, game)
+  claim every beat in result { beat.scene.shows(game.herd) }
+  claim every beat in result {
+    beat.scene.herd == game.herd and beat.scene.carts == game.carts[..]
+  }
+
+  claim every beat in result { not tells_a_win(beat) }
+
+  scene = Scene { ..still(game), light: :day }
+  Cart.all
+    .filter_map(cart => words.behind_report(cart, game))
+    .map(caption => Beat { scene, caption, duration: 3600ms })
 }
 
 fn night(evening: Game, morning: Game) -> List<Beat> {

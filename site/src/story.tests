@@ -52,6 +52,9 @@ test "any day ends with the right news of the carts, and then just the cows who 
       expect (news.last() == "The carts roll in to market.") == is_clear
       expect (news.last() == "The carts get through today, but the road isn't clear.")
         == (are_through and not is_clear)
+      if after.phase == :lost {
+        expect words.loss_report(after).ends_with("come again on Saturday.") == are_through
+      }
     }
 
     game.play(:day(chosen))

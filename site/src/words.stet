@@ -30,11 +30,31 @@ pub fn cart_report(cart: Cart, stop: Stop, herd: Herd) -> Text {
 
 pub fn traffic_report(game: Game) -> Text {
   if game.phase == :won { return "The carts roll in to market." }
-  if game.carts.all(stop => stop == :market) {
+  if game.are_carts_through() {
     return "The carts get through today, but the road isn't clear."
   }
 
   Cart.all.map(cart => cart_report(cart, game.carts[Int(cart)], game.herd)).join(" ")
+}
+
+pub fn behind_report(cart: Cart, game: Game) -> Text? {
+  spec behind = cart.cows_behind(game.carts[Int(cart)], game.herd)
+  claim match result {
+    none => behind.is_empty()
+    some(report) => not behind.is_empty() and report.starts_with("{names(behind)} ha")
+  }
+
+  cows = cart.cows_behind(game.carts[Int(cart)], game.herd)
+  if cows.is_empty() { return none }
+  have = if cows.size == 1 { "has" } else { "have" }
+  "{names(cows)} {have} lain down at {cart.lane.phrase}, behind the {cart.title}, "
+    + "and will block it tomorrow."
+}
+
+pub fn loss_report(game: Game) -> Text {
+  loss = "Friday is over, with {names(game.herd.in_the_road())} still in the road."
+  if not game.are_carts_through() { return loss }
+  "{loss} The carts got through today, but they have to come again on Saturday."
 }
 
 // `herd` is as it was before the move.

@@ -56,3 +56,15 @@ pub fn Cart.waits_for(self, stop: Stop, herd: Herd) -> List<Cow> {
     else => []
   }
 }
+
+// The cows who are lying in a cart's lane, if a cart at this stop has passed it.
+pub fn Cart.cows_behind(self, stop: Stop, herd: Herd) -> List<Cow> {
+  claim every cow: Cow {
+    result.has(cow) == (herd.place(cow) == @lane and drives_over(self, :home, stop, @lane))
+  }
+
+  match stop {
+    :home | :before_lane => []
+    :before_crossroads | :in_crossroads | :market => herd.cows_in(@lane)
+  }
+}

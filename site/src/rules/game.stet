@@ -88,6 +88,8 @@ pub fn Game.days_left(self) -> Int {
   }
 }
 
+pub fn Game.are_carts_through(self) -> Bool { @carts.all(stop => stop == :market) }
+
 pub fn Game.weather(self) -> Weather { @forecast[@day] }
 
 pub fn Game.conditions(self, care: Care) -> Conditions {
@@ -290,6 +292,29 @@ pub proof fn after_plays_each_step(game: Game, steps: [Step]) {
   claim game.after(steps) == match steps.last() {
     none => game
     some(last) => played(game.after(steps[..steps.size - 1]), last)
+  }
+}
+
+// A cow who's behind a cart in the evening does hold it up the next morning.
+pub proof fn a_cow_behind_blocks_tomorrow(evening: Game, stalls: Stalls, cart: Cart, cow: Cow) {
+  spec morning = played(evening, :night(stalls))
+
+  require evening.phase == :evening
+  require cart.cows_behind(evening.carts[Int(cart)], evening.herd).has(cow)
+
+  claim cart.waits_for(morning.carts[Int(cart)], morning.herd).has(cow)
+}
+
+// If the carts were held up in the morning and all get through, then any cow who's still in the
+// road is behind one of them. So there's always a cow to point out when such a day doesn't win.
+pub proof fn only_cows_behind_outlast_the_carts(morning: Game, care: Care, cow: Cow) {
+  spec evening = played(morning, :day(care))
+
+  require morning.phase == :morning and not morning.are_carts_through()
+  require evening.are_carts_through() and evening.herd.place(cow).is_road
+
+  claim any cart: Cart {
+    cart.cows_behind(evening.carts[Int(cart)], evening.herd).has(cow)
   }
 }
 

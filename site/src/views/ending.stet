@@ -33,7 +33,7 @@ view Won() {
 view Lost() {
   <div class="verdict">
     <h3>"The market will have to wait."</h3>
-    <p>"Friday is over, with {words.names(state.game.herd.in_the_road())} still in the road."</p>
+    <p>{words.loss_report(state.game)}</p>
   </div>
   if state.game.day > 0 {
     <button on.click={state.begin(state.choice)}>"Start the week again"</button>
