@@ -280,6 +280,13 @@ test "the page of rules gives the numbers that the claims do" {
   }
 }
 
+test "the page of rules says that the carts come every day, and what wins" {
+  tab = open_week(1)
+  tab.click("Rules")
+  expect read(tab, ".lesson p")
+    .starts_with("The carts come every day, and only a day that ends with no cow in the road wins.")
+}
+
 test "silenced cowbells stay silenced" {
   tab = open_tab("/")
   tab.click("Silence the cowbells")

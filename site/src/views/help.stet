@@ -6,6 +6,7 @@ import ../rules/resting { favorite_ground_worth }
 
 pub view Help() {
   <Lesson cow={:duchess} title="Clear the road by Friday night">
+    "The carts come every day, and only a day that ends with no cow in the road wins. "
     "Carts always wait for a cow, and you can't push one. "
     "Whoever is asleep in the crossroads gets up only for company she likes."
   </Lesson>
