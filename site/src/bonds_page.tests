@@ -1,4 +1,5 @@
 // Reads back the diagram, and what the selected cow thinks.
+import codec
 import test_tabs { css }
 import ./helpers { hearts, open_week, pass_day, pass_night, read, style }
 
@@ -48,4 +49,17 @@ test "in the evening, the figures are tomorrow's, and the night bears them out" 
   pass_night(tab, [])
   expect (hearts(tab, "Duchess and Hazel"), tab.count(css(".tie.tonight"))) == ("4", 0)
   expect hearts(tab, "Custard and Duchess") == ""
+}
+
+// A page test can't tell what's behind some text, so this reads the style sheet.
+const bar_styles: Str = embed "views/thoughts.css"
+
+test "every score is written on one plain, pale color" {
+  backgrounds = bar_styles.split_text("background")[1..].map(rest => rest.cut(';').0)
+  expect backgrounds.size >= 5
+  for background in backgrounds {
+    expect background.starts_with(": #")
+    color = codec.from_hex(background.trim_prefix(": #")) else []
+    expect color.size == 3 and color.all(channel => channel >= 120)
+  }
 }
