@@ -37,8 +37,9 @@ li b { text-align: end; }
 .friends { background: #f0a9b5; }
 
 /* A reason against a place is drawn over the end of the bar, so that what's left is the total. */
-.against { background: repeating-linear-gradient(135deg, var(--panel) 0 3px, #dcc9a0 3px 5px); }
+.against { background: #fffdf8; outline: 1px dashed #b39a66; outline-offset: -1px; font-weight: 700; }
 .part + .against { margin-inline-start: calc(-1 * var(--worth) * var(--unit)); }
+.part:has(+ .against) { padding-inline-end: var(--unit); }
 
 .key { display: flex; justify-content: space-around; font-size: 0.72rem; color: var(--faint-ink); }
 .key i { display: inline-block; margin-inline-end: 0.3em; padding: 0.4em; border-radius: 3px; }
