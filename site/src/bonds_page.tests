@@ -1,7 +1,14 @@
 // Reads back the diagram, and what the selected cow thinks.
 import codec
-import test_tabs { css }
-import ./helpers { hearts, open_week, pass_day, pass_night, read, style }
+import json
+import test_tabs { BrowserTab, css }
+import ./art/layout { Point }
+import ./helpers { hearts, open_week, pass_day, pass_night, position, read, saved_week, style }
+import ./rules/bonds { Bond }
+import ./rules/cows { Cow }
+import ./rules/progress { Progress }
+import ./rules/season { chapters }
+import ./rules/week { Week }
 
 with test_tabs
 
@@ -21,6 +28,72 @@ test "a line runs between the two cows whose bond it is" {
     cow => (tab.attribute(cow, "transform") else "").replace("translate(", "").replace(")", "")
   )
   expect tab.attribute(css(".tie.hers"), "d") == "M{ends[0]}L{ends[1]}"
+}
+
+fn distance(a: Point, b: Point) -> F64 { F64((a.x - b.x).pow(2) + (a.y - b.y).pow(2)).sqrt() }
+
+// Picks each cow in turn, and checks that the diagram shows these bonds and no others.
+fn expect_diagram(tab: BrowserTab, bonds: [Bond]) {
+  for picked in Cow.all {
+    tab.press_in("About {picked.title}", "enter")
+    expect (tab.count(css(".tie")), tab.count(css(".count"))) == (bonds.size, bonds.size)
+    expect read(tab, ".node[aria-pressed=true]") == picked.title
+    nodes = Cow.all.map(cow => position(tab, css(".node", text: cow.title)))
+    for bond in bonds {
+      (from, to) = (nodes[Int(bond.a)], nodes[Int(bond.b)])
+      whose = if picked == bond.a or picked == bond.b { ".hers" } else { ":not(.hers)" }
+      line = css(".tie{whose}[d='M{from.x} {from.y}L{to.x} {to.y}']")
+      expect tab.attribute(line, "stroke-width") == "{2 * bond.hearts}"
+
+      number = css(".count{whose}[aria-label^='{bond.a.title} and {bond.b.title}:']")
+      expect tab.texts(number) == ["{bond.hearts}"]
+      expect is_along(position(tab, number), from, to)
+    }
+  }
+}
+
+// Whether a point is on a line, give or take rounding, and outside the cow's circle at each end.
+fn is_along(at: Point, from: Point, to: Point) -> Bool {
+  area = (to.x - from.x) * (at.y - from.y) - (to.y - from.y) * (at.x - from.x)
+  length = distance(from, to)
+  F64(area.abs()) / length < 1.5 and [from, to].all(end => 25.0 < distance(at, end) < length)
+}
+
+test "the second week's numbers are on their own lines, whichever cow is picked" {
+  expect_diagram(open_week(2), [
+    Bond { a: :bramble, b: :fig, hearts: 3 },
+    Bond { a: :duchess, b: :gertie, hearts: 3 },
+    Bond { a: :ember, b: :gertie, hearts: 3 },
+    Bond { a: :ember, b: :hazel, hearts: 1 },
+  ])
+}
+
+test "every bond has its own line and number, by morning, by evening and after a win" {
+  set_time_limit(3m)
+  number = each(4, 7)
+  week = chapters[number - 1].week
+  steps = week.solution[..each(1, 2, week.solution.size)]
+  tab = open_week(number)
+  tab.store(:local, "progress", saved_week(number, steps))
+
+  // An evening's diagram shows the bonds as they'll be after the night.
+  game = week.start().after(steps)
+  expect_diagram(tab, game.after([:night(game.stalls)]).bonds.friendships())
+}
+
+test "all 28 bonds have their own lines and numbers, even those that cross the center" {
+  set_time_limit(2m)
+  friendships = Cow.all.flat_map(a => Cow.all[Int(a) + 1..].map(b => Bond {
+    a,
+    b,
+    hearts: 1 + (Int(a) + Int(b)) % 5,
+  }))
+
+  var progress = Progress()
+  progress.begin(:invented(Week { ..chapters[0].week, friendships }))
+  tab = open_week(1)
+  tab.store(:local, "progress", json.encode(progress))
+  expect_diagram(tab, friendships)
 }
 
 test "a cow's places are ranked, and follow the brush and the shade" {

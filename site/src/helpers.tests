@@ -1,6 +1,7 @@
 // Steps that the page tests share.
 import json
 import test_tabs { BrowserTab, css, open_tab }
+import ./art/layout { Point }
 import ./rules/game { Step }
 import ./rules/progress { ChapterIndex, Progress }
 
@@ -42,4 +43,12 @@ pub fn hearts(tab: BrowserTab, pair: Str) -> Text {
 
 pub fn style(tab: BrowserTab, selector: Str) -> Text {
   tab.attribute(css(selector), "style") else ""
+}
+
+// Where an element of a drawing has been put by its `transform`.
+pub fn position(tab: BrowserTab, target: Str) -> Point {
+  transform = tab.attribute(target, "transform") else ""
+  [x, y] = transform.trim_prefix("translate(").trim_suffix(")").words().list().filter_map(word => word.to_int())
+    else panic("{target} has the transform {transform}")
+  Point { x, y }
 }
