@@ -1,5 +1,12 @@
-import test_tabs { css, wait }
-import ./helpers { open_week, pass_day, pass_night, read, style }
+import test_tabs { BrowserTab, css, wait }
+import ./art/layout
+import ./helpers { open_week, pass_day, pass_night, position, read, saved_week, style }
+import ./rules/carts { Cart }
+import ./rules/cows { Cow }
+import ./rules/game { Game }
+import ./rules/resting { Care, pastures, wish }
+import ./rules/season { chapters }
+import ./rules/village { Place }
 
 with test_tabs
 
@@ -41,6 +48,74 @@ test "a tempted cow daydreams, but the friend who'd follow her doesn't yet" {
   tab.click("Shade the green")
   expect read(tab, ".daydream") == "Green?"
   expect tab.attribute(css(".trail path"), "d") == "M874 518L528 676"
+}
+
+test "the one bubble is over Ember at Mill Lane, and not over the sandpit that tempts her" {
+  set_time_limit(2m)
+  tab = open_week(1)
+  tab.click("Brush Ember")
+  wait(1s)
+  expect read(tab, ".daydream") == "Sandpit?"
+  (bubble, ember) =
+    (tab.bounding_box(css(".daydream rect")), tab.bounding_box("Ember, at Mill Lane"))
+  expect ember.x < bubble.x + bubble.width / 2.0 < ember.x + ember.width
+  expect bubble.y < ember.y < bubble.y + 2.0 * bubble.height
+  expect position(tab, css(".daydream")) == layout.Point { x: 874, y: 528 }
+}
+
+// Checks that each tempted cow, and no other, has a bubble at her spot and a trail to her wish.
+fn expect_temptations(tab: BrowserTab, morning: Game, care: Care) {
+  moves = Cow.all.filter_map(cow => wish(morning.herd, morning.conditions(care), cow))
+  expect (tab.count(css(".daydream")), tab.count(css(".trail"))) == (moves.size, moves.size)
+  for move in moves {
+    (from, to) = (layout.of_spot(morning.herd.spot(move.cow)), layout.of_spot(move.to))
+    bubble = css(".daydream[aria-label='{move.cow.title} is tempted by {move.to.place.phrase}']")
+    expect (position(tab, bubble), tab.texts(bubble)) == (from, ["{move.to.place.title}?"])
+    path = "path[d='M{from.x} {from.y - 10}L{to.x} {to.y - 10}']"
+    expect tab.count(css(".trail {path} + ellipse[cx='{to.x}'][cy='{to.y - 10}']")) == 1
+  }
+}
+
+test "each bubble, trail, shine and parasol is where it belongs, whatever is planned or picked" {
+  set_time_limit(3m)
+  number = each(4, 8)
+  week = chapters[number - 1].week
+  steps = week.solution[..each(0, 2)]
+  tab = open_week(number)
+  tab.store(:local, "progress", saved_week(number, steps))
+  for at, brushed in Cow.all {
+    shaded = pastures[at % pastures.size]
+    for label in ["Brush {brushed.title}", "Shade {shaded.phrase}"] { tab.click(label) }
+    tab.press_in("About {Cow.all[(at + 3) % Cow.all.size].title}", "enter")
+    expect_temptations(tab, week.start().after(steps), Care { brushed, shaded })
+    expect read(tab, ".cow:has(.shine) .name") == brushed.title
+    expect position(tab, css(".pasture.shaded > ellipse")) == layout.middle(shaded)
+    expect position(tab, css(".pasture > g")) == layout.parasol(shaded)
+  }
+}
+
+test "an evening's bubbles are tomorrow's, and each cow, cart and sign is at its own place" {
+  set_time_limit(3m)
+  (number, bubbles) = each((3, 1), (4, 0), (6, 0), (8, 1))
+  week = chapters[number - 1].week
+  tab = open_week(number)
+  tab.store(:local, "progress", saved_week(number, week.solution[..1]))
+  evening = week.start().after(week.solution[..1])
+  expect tab.count(css(".daydream")) == bubbles
+  expect_temptations(tab, evening.after([:night(evening.stalls)]), Care {})
+  for cow in Cow.all {
+    at = layout.of_spot(evening.herd.spot(cow))
+    expect style(tab, ".cow[aria-label^='{cow.title},']").contains(" {at.x}px {at.y}px")
+  }
+
+  for cart in Cart.all {
+    at = layout.of_cart(cart, evening.carts[Int(cart)])
+    expect style(tab, ".cart[aria-label^='The {cart.title}']").contains(" {at.x}px {at.y}px")
+  }
+
+  for place in Place.all {
+    expect position(tab, css(".sign", showing: place.title)) == layout.sign(place)
+  }
 }
 
 test "a zoom button keeps the keyboard's focus when it can go no further" {
