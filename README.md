@@ -51,17 +51,20 @@ These hold for any herd, friendships and weather. The claims are in `site/src/ru
 - **The herd always stops moving,** and working out a day or a night never panics.
 - **Bonds.** A day or a night gives each pair exactly the hearts above, and none to a pair who spent it apart. Bonds are mutual, and start as they're listed.
 - **Carts.** No cart drives over a place where a cow lies, or goes back by day. On every morning and evening, a cart that isn't at the market has a cow just ahead of it.
+- **Cows behind a cart.** The cows counted as behind a cart are just those in a lane that it has passed, and it waits for them the next morning. If a cart was held up in the morning and they all get through, every cow who's still in the road is behind one.
 - **The week.** A day wins just when it leaves the road clear, and the week is lost just when Friday doesn't. A night brings the next morning, with no brushing or shade left over.
 - **Ribbons.** Winning a set week raises its ribbon to the color earned, and changes no other. Nothing in `Progress` costs a ribbon, whether it's a day, a night, Undo, a new week or a method that's added later.
 - **The saved week.** Only `save` in `state.stet` and the cowbells' switch write to the browser's storage. `save` is never asked to leave an unfinished week unless the player has agreed. It passes each change to `Progress.apply`, which changes nothing unless the saved game is the one that it's told was shown.
 
-These are in `story.stet` and `scenes.stet`, and are about the scenes that the map is given to draw.
+These are in `story.stet` and `scenes.stet`, and are about the scenes that the map is given to draw, and their captions.
 
 - Each cow is at a spot that the rules gave her, or on her way to it, and so never at another's. The exception is the barn door, where they all go at night.
 - A cart that's in sight has passed no cow since the day or the dawn that's being acted out began. At night the carts are hidden, starting where they stand.
+- Only a day that wins has the caption "The carts roll in to market."
+- A day's story ends with a sentence for each cart that has cows behind it, in the carts' order. How it's worded, with the cows' names, is only tested.
 - Every day and night has at least one scene, and working them out never panics.
 
-The proofs stop at those values. No claim covers what a view draws, a style sheet, or the values that `state.stet` passes on. The claims take the tables of cows, places and carts as given, and those on scenes would allow a story that left scenes out.
+The proofs stop at those values. No claim covers what a view draws, a style sheet, or the values that `state.stet` passes on. The claims take the tables of cows, places and carts as given, and those on scenes would allow a story that left other scenes out.
 
 ## What's checked as it runs
 
@@ -74,6 +77,9 @@ The proofs stop at those values. No claim covers what a view draws, a style shee
 - That a surprise week or a hint's plan is found. The hint's search can miss a plan, and it says so when it gives up.
 - That the hints earn the blue ribbon. That's tested from the start of each set week, and after each way to brush and shade on week 4's first day that leaves it in reach.
 - That a story's scenes come in order and end as the game does. By day the cows walk one at a time, hearts appear while a pair is together, and a cart goes back only when it's out of sight.
+- That no other sentence says that a cow is behind a cart, and that the carts' news and the verdict say when they got through without a win. That's tested for every way to brush and shade, on each morning of set weeks that are played at random.
+- That the rest of the page shows a win's words and colors only on a day that wins.
+- That each bond's line and number are between its own two cows, that a bubble is over the cow who's tempted, and that the planner, the calendar and the scores go by the day's own weather.
 - That spots don't overlap on the map, and that a cart's track covers only its lane and the crossroads.
 - That the page keeps its ribbons. The one line of `save` could go around the claims.
 - All that the page draws and says, with Undo, saving and a second tab.
