@@ -48,7 +48,7 @@ pub fn style(tab: BrowserTab, selector: Str) -> Text {
 // Where an element of a drawing has been put by its `transform`.
 pub fn position(tab: BrowserTab, target: Str) -> Point {
   transform = tab.attribute(target, "transform") else ""
-  [x, y] = transform.trim_prefix("translate(").trim_suffix(")").words().list().filter_map(word => word.to_int())
-    else panic("{target} has the transform {transform}")
+  numbers = transform.trim_prefix("translate(").trim_suffix(")").split_text(" ")
+  [x, y] = numbers.filter_map(number => number.to_int()) else panic("{target} is at {transform}")
   Point { x, y }
 }
