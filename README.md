@@ -15,7 +15,9 @@ It's a web page of HTML and SVG, written in Stet. Stet's pages are experimental,
 - **In the evening,** decide who shares a stall.
 - **Clear the road by Friday night** for a ribbon. It's blue if you're as quick as the week's own solution. In a surprise week, there may be a quicker one.
 
-There are eight set weeks, and any number of surprise ones. Undo and Hint cost nothing, the Diary says why each cow moved, and the browser keeps your ribbons and one week's days, so it asks before you leave a week unfinished. A hint aims for the blue ribbon, and says so if its plan only earns the red. Two tabs share one game. If a tab has missed the other's save, its next day, night, Undo or new week only catches it up.
+There are eight set weeks, any number of surprise ones, and a summer of five weeks with one herd. Undo and Hint cost nothing, and the Diary says why each cow moved. In a set or surprise week, a hint aims for the blue ribbon, and says so if its plan only earns the red.
+
+The browser keeps your ribbons, one set or surprise week, and the summer. Going between those two loses nothing, and a reload returns to the one that was on show. The page asks before it throws either away unfinished, even if that one isn't on show. Two tabs share one game, and show the same one of the two. If a tab has missed the other's save, its next day, night, Undo or change of week only catches it up.
 
 ## The rules
 
@@ -28,13 +30,36 @@ A cow scores each place by adding up:
 | Shade | 1 if it's cloudy, 2 if it's sunny and 3 if it's scorching |
 | Company | her hearts for each cow who's already there |
 
+Her scores show every one of these parts, and a -1 comes after the others in a dashed box.
+
 She moves if a place with room beats her own. The cow in the crossroads also needs a friend to be lying there as she gets up, though the friend may move on later that day. The cow with the most to gain goes first, and then they all think again. A tie between cows goes by name, and one between places goes by their order in `village.stet`, which has the pastures first. Each morning a cow goes back to yesterday's spot, and the carts set out afresh.
 
-Two cows gain a heart for a day in the same place, or two if one was brushed and grooms the other. A night in one stall gives two. Bonds stop at five hearts, and never fade.
+Two cows gain a heart for a day in the same place, or two if one was brushed and grooms the other. A night in one stall gives two. Bonds stop at five hearts, and fade only on a summer's weekends.
 
 A week is won on the first day that ends with no cow in the road, even if one would come back the next day. Carts getting through isn't a win, since a cow can lie down behind one and they have to come again.
 
 Only a day that wins is told with "The carts roll in to market." or "The road is clear". If the road is empty between two moves of any other day, the map says "0 cows in the road". A day's story ends by naming any cows who lie in a lane that its cart has passed. If a week is lost with every cart at the market, the verdict says that they have to come again.
+
+## The summer
+
+It's in Weeks, and open from the start. One herd begins as strangers, and plays five weeks from Monday to Friday by the rules above.
+
+| Week | In the crossroads | Closed | Weather |
+|-|-|-|-|
+| 1 | Duchess | nothing | sunny, scorching, sunny, scorching, scorching |
+| 2 | Custard | the rickyard | scorching, sunny, scorching, sunny, scorching |
+| 3 | Fig | the pond | sunny, scorching, scorching, scorching, sunny |
+| 4 | Hazel | the sandpit | sunny, cloudy, scorching, sunny, scorching |
+| 5 | Duchess | the green | sunny, scorching, sunny, scorching, scorching |
+
+- **Mondays.** Except for the cow in the crossroads, Bramble and Fig start at the ford, Custard and Gertie at Hay Lane, Ember at Mill Lane, and the rest on the green, or in the sandpit when the green is closed.
+- **A closed pasture** can't be shaded all week, and no cow goes there or is tempted by it. Her scores mark it "closed", and the map shows why.
+- **Weekends.** After each of the first four weeks, won or lost, "Next week" halves every friendship, rounding down. Days left over after a win add no hearts, and the stalls stay as they were on the last night played.
+- **Looking ahead.** The page shows which week it is, which markets have opened or been missed, and who'll be in the crossroads and what will be closed next week. A market is marked as soon as its week's last day has been acted out.
+- **Going back.** Undo on a Monday morning returns to the end of the week before, and can go on to the summer's start. Playing a week again returns to its own Monday, and keeps the weeks before.
+- **The ribbon.** A summer's weeks have no ribbons or day counts of their own. When the fifth ends, five markets earn a blue ribbon, and three or four a red. Weeks shows the best ever earned.
+- **Hints** aim only to win the present week. A neglected herd may make a week impossible.
+- **Leaving.** A summer is unfinished from its first day until its fifth week ends. While it's on show, picking the saved set week goes back to that week as it was, even if it's over, and Weeks has a button to go back to a saved surprise week.
 
 ## Limits
 
