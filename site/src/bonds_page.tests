@@ -1,13 +1,16 @@
 // Reads back the diagram, and what the selected cow thinks.
 import codec
 import json
-import test_tabs { BrowserTab, css }
+import test_tabs { BrowserTab, css, wait }
 import ./art/layout { Point }
 import ./helpers { hearts, open_week, pass_day, pass_night, position, read, saved_week, style }
 import ./rules/bonds { Bond }
 import ./rules/cows { Cow }
+import ./rules/herd { Herd }
 import ./rules/progress { Progress }
+import ./rules/samples { bonds_of }
 import ./rules/season { chapters }
+import ./rules/village { Place }
 import ./rules/week { Week }
 
 with test_tabs
@@ -122,6 +125,46 @@ test "in the evening, the figures are tomorrow's, and the night bears them out" 
   pass_night(tab, [])
   expect (hearts(tab, "Duchess and Hazel"), tab.count(css(".tie.tonight"))) == ("4", 0)
   expect hearts(tab, "Custard and Duchess") == ""
+}
+
+// Checks that a row's parts are side by side and clear of its total, each with room for its number.
+fn expect_legible(tab: BrowserTab, row: Str) {
+  var edge = tab.bounding_box(css("{row} .bar")).x
+  for at, worth in tab.texts(css("{row} .part")) {
+    box = tab.bounding_box(css("{row} .part:nth-child({at + 1})"))
+    expect box.x >= edge - 0.1 and box.width >= 7.0 * F64(worth.size) + 2.0
+    edge = box.x + box.width
+  }
+
+  expect edge <= tab.bounding_box(css("{row} b")).x + 0.1
+}
+
+test "a -1 doesn't hide a friendship of one heart" {
+  set_time_limit(2m)
+  tab = open_week(2)
+  tab.click("Brush Hazel")
+  wait(1s)
+  expect read(tab, ".about-mill_lane :is(.friends, .road, b)") == "1 | -1 | 0"
+  expect_legible(tab, ".about-mill_lane")
+}
+
+test "the smallest parts can be read beside the longest bar, even on a phone" {
+  set_time_limit(2m)
+  friendships = bonds_of([
+    (:fig, :agnes, 5), (:fig, :hazel, 5), (:fig, :gertie, 5), (:fig, :ember, 1),
+    (:fig, :bramble, 5),
+  ]).friendships()
+  herd = Herd.lying_in([:green, :ford, :hay_lane, :crossroads, :mill_lane, :ford, :green, :green])
+    else panic("they fit")
+  var progress = Progress()
+  progress.begin(:invented(Week { herd, friendships, forecast: [:cloudy], solution: [] }))
+  tab = open_week(1)
+  tab.store(:local, "progress", json.encode(progress))
+  tab.resize(each(360, 1280), 740)
+  for label in ["Brush Fig", "Shade the green"] { tab.click(label) }
+  wait(1s)
+  expect tab.texts(css(".thoughts .part"))[..5] == ["1", "15", "3", "5", "-1"]
+  for place in Place.all { expect_legible(tab, ".about-{place.name}") }
 }
 
 // A page test can't tell what's behind some text, so this reads the style sheet.

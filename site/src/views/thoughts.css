@@ -22,6 +22,7 @@ li b { text-align: end; }
 
 .part {
   width: calc(var(--worth) * var(--unit));
+  min-width: 0.7rem;
   border-radius: 4px;
   box-shadow: 0 0 0 1px var(--panel);
   font-size: 0.7rem;
@@ -36,10 +37,10 @@ li b { text-align: end; }
 .shade { background: #93cbc6; }
 .friends { background: #f0a9b5; }
 
-/* A reason against a place is drawn over the end of the bar, so that what's left is the total. */
+/* A reason against a place stands apart, after the bar, so that it hides no reason for it. */
 .against { background: #fffdf8; outline: 1px dashed #b39a66; outline-offset: -1px; font-weight: 700; }
-.part + .against { margin-inline-start: calc(-1 * var(--worth) * var(--unit)); }
-.part:has(+ .against) { padding-inline-end: var(--unit); }
+.part.against { flex: none; width: 1.2rem; }
+.part + .against { margin-inline-start: 0.25rem; }
 
 .key { display: flex; justify-content: space-around; font-size: 0.72rem; color: var(--faint-ink); }
 .key i { display: inline-block; margin-inline-end: 0.3em; padding: 0.4em; border-radius: 3px; }
