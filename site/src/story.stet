@@ -18,7 +18,7 @@ pub fn retell(before: Game, step: Step) -> List<Beat> {
   claim never panics
 
   // A step that the game takes always has a story.
-  claim result.is_empty() == (before.phase != if step is :day(_) { :morning } else { :evening })
+  claim result.is_empty() == not before.allows(step)
 
   // A cow is only ever drawn at a spot that the rules gave her, or at the barn for the night.
   claim every beat in result {
@@ -42,7 +42,7 @@ pub fn retell(before: Game, step: Step) -> List<Beat> {
   }
 
   // A day's story ends by pointing out the cows behind each cart.
-  claim if step is :day(_) and before.phase == :morning {
+  claim if step is :day(_) and before.allows(step) {
     ends_with_warnings(result, before.after([step]))
   }
 

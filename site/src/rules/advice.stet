@@ -15,9 +15,14 @@ pub fn resume(game: Game, known: [Step], spare_days: Int = 0) -> List<Step>? {
   claim if result is some(steps) { game.after(steps).phase == :won }
   claim if result is some(steps) { game.after(steps).day + spare_days < game.forecast.size }
 
+  // A plan may be left over from a week when another pasture was closed, or none was.
+  claim if result is some(steps) {
+    every step in steps { not game.forbids(step) }
+  }
+
   for from in reverse 0..known.size {
     is_due = (known[from] is :day(_)) == (game.phase == :morning)
-    if not is_due { continue }
+    if not is_due or known[from..].any(step => game.forbids(step)) { continue }
     end = game.after(known[from..])
     if end.phase == :won and spare_days < game.forecast.size - end.day { return known[from..] }
   }

@@ -5,8 +5,8 @@ import ./carts { Cart, Stop, cart_count, drives_over, is_held_up }
 import ./cows { Cow }
 import ./herd { Herd }
 import ./resting {
-  Care, Conditions, Move, Weather, after_moves, are_in_turn, chose_to_go, has_friend_in, is_content,
-  only_company_keeps_duchess_away, settle, wish,
+  Care, Conditions, Move, Pasture, Weather, after_moves, are_in_turn, chose_to_go, has_friend_in,
+  is_content, only_company_keeps_duchess_away, pastures, settle, wish,
 }
 import ./stalls { Stalls }
 
@@ -27,6 +27,7 @@ pub Step is Json
 // Only `play` can change a game, so its claims cover all that can happen to one.
 pub type Game {
   pub readonly forecast: Forecast,
+  pub readonly closed: Pasture?,
   pub readonly day: Int,
   pub readonly phase: Phase,
   pub readonly herd: Herd,
@@ -38,6 +39,10 @@ pub type Game {
   claim 0 <= @day < @forecast.size
   claim if @phase == :evening { @day + 1 < @forecast.size }
 
+  // No cow ever lies in a closed pasture, and it's never shaded.
+  claim every cow: Cow { @closed != @herd.place(cow) }
+  claim @closed is none or @care.shaded != @closed
+
   // A week is never lost before Friday, or with the road clear.
   claim if @phase == :lost {
     @day + 1 == @forecast.size and any cow: Cow { @herd.place(cow).is_road }
@@ -48,8 +53,17 @@ pub type Game {
     @carts[Int(cart)] == :market or is_held_up(cart, @carts[Int(cart)], @herd)
   }
 
-pub fn Game.new(herd: Herd, bonds: Bonds, take forecast: Forecast) -> Game {
+pub fn Game.new(
+  herd: Herd,
+  bonds: Bonds,
+  take forecast: Forecast,
+  closed: Pasture? = none,
+  stalls: Stalls = Stalls(),
+) -> Game {
+  require Cow.all.all(cow => closed != herd.place(cow))
+
   claim result.herd == herd and result.bonds == bonds and result.forecast == forecast
+  claim result.closed == closed and result.stalls == stalls
   claim result.day == 0 and result.phase == :morning
 
   // The carts have set out on the first morning too, and haven't driven over a cow.
@@ -61,12 +75,13 @@ pub fn Game.new(herd: Herd, bonds: Bonds, take forecast: Forecast) -> Game {
 
   Game {
     forecast,
+    closed,
     day: 0,
     phase: :morning,
     herd,
     bonds,
     care: Care {},
-    stalls: Stalls(),
+    stalls,
     carts: morning_carts(herd),
   }
 }
@@ -93,9 +108,24 @@ pub fn Game.are_carts_through(self) -> Bool { @carts.all(stop => stop == :market
 pub fn Game.weather(self) -> Weather { @forecast[@day] }
 
 pub fn Game.conditions(self, care: Care) -> Conditions {
-  claim result == Conditions { bonds: @bonds, weather: @forecast[@day], care }
+  claim result == Conditions { bonds: @bonds, weather: @forecast[@day], care, closed: @closed }
 
-  Conditions { bonds: @bonds, weather: @weather(), care }
+  Conditions { bonds: @bonds, weather: @weather(), care, closed: @closed }
+}
+
+pub fn Game.open_pastures(self) -> List<Pasture> { pastures.filter(pasture => @closed != pasture) }
+
+// Whether a step would shade the pasture that's closed.
+pub fn Game.forbids(self, step: Step) -> Bool {
+  step is :day(care) and care.shaded is some(shaded) and @closed == shaded
+}
+
+// Whether it's the time for a step, and the step shades no closed pasture.
+pub spec fn Game.allows(self, step: Step) -> Bool {
+  match step {
+    :day(care) => @phase == :morning and (care.shaded is none or care.shaded != @closed)
+    :night(_) => @phase == :evening
+  }
 }
 
 // The moves that the cows would make today, given this care.
@@ -108,15 +138,11 @@ pub fn Game.moves(self, care: Care) -> List<Move> {
   settle(edit herd, @conditions(care))
 }
 
-// Passes a day or a night. Returns false if it isn't the time for that.
+// Passes a day or a night. Returns false if it isn't the time for that, or the step is forbidden.
 pub fn Game.play(edit self, step: Step) -> ignorable Bool {
   claim terminates
   claim never panics
-  claim result == match step {
-    :day(_) => old @phase == :morning
-    :night(_) => old @phase == :evening
-  }
-
+  claim result == old @allows(step)
   claim if not result { identical(self, old self) }
 
   // Bonds grow only through time spent together, and that time always counts until a bond is full.
@@ -198,7 +224,7 @@ pub fn Game.play(edit self, step: Step) -> ignorable Bool {
   }
 
   // Only a night turns the calendar. It brings the next morning, with no brushing or shade left.
-  claim @forecast == old @forecast
+  claim @forecast == old @forecast and @closed == old @closed
   claim if result {
     match step {
       :day(care) => @day == old @day and @care == care and @stalls == old @stalls
@@ -207,6 +233,7 @@ pub fn Game.play(edit self, step: Step) -> ignorable Bool {
     }
   }
 
+  if @forbids(step) { return false }
   match step {
     :day(care) if @phase == :morning => @pass_day(care)
     :night(stalls) if @phase == :evening => @pass_night(stalls)
@@ -234,6 +261,8 @@ spec fn hearts_due(herd: Herd, step: Step, a: Cow, b: Cow) -> Int {
 }
 
 fn Game.pass_day(edit self, care: Care) {
+  proved require @allows(:day(care))
+
   today = @conditions(care)
   var herd = @herd
   _ = settle(edit herd, today)
@@ -281,6 +310,7 @@ fn roll_carts(from: [Stop; cart_count], herd: Herd) -> [Stop; cart_count] {
 pub fn Game.after(self, steps: [Step]) -> Game {
   claim terminates
   claim never panics
+  claim result.closed == @closed
 
   var game = self
   for step in steps { game.play(step) }

@@ -44,3 +44,12 @@ test "the game is won when the last cow leaves the road" {
   expect game.after([:day(Care {})]).phase == :lost
   expect game.after([:day(Care { shaded: :green })]).phase == :won
 }
+
+test "a day that shades the closed pasture is refused" {
+  morning = Game(sample_herd(), bonds_of([]), [:scorching], closed: :pond)
+  var game = copy morning
+  expect not game.play(:day(Care { brushed: :fig, shaded: :pond }))
+  expect game == morning
+  expect game.play(:day(Care { brushed: :fig, shaded: :sandpit }))
+  expect game.herd.place(:fig) == :sandpit
+}

@@ -23,7 +23,7 @@ pub const pastures: List<Pasture> = Place.all.filter_map(place => Pasture.of(pla
 pub data Care is Json { brushed: Cow? = none, shaded: Pasture? = none }
 
 // All that the cows weigh up, apart from where the others are.
-pub data Conditions { bonds: Bonds, weather: Weather, care: Care }
+pub data Conditions { bonds: Bonds, weather: Weather, care: Care, closed: Pasture? = none }
 
 // Why a cow likes a place.
 pub data Appeal { ground: Int, road: Int, shade: Int, company: Int }
@@ -93,10 +93,12 @@ pub spec fn has_friend_in(herd: Herd, bonds: Bonds, cow: Cow, place: Place) -> B
   }
 }
 
-// Whether a spot is free, and is one that she'd get up for if it were better than her own.
-spec fn is_open_to(herd: Herd, bonds: Bonds, cow: Cow, spot: Spot) -> Bool {
+// Whether a spot is free and isn't closed, and is one that she'd get up for if it were better than
+// her own.
+spec fn is_open_to(herd: Herd, today: Conditions, cow: Cow, spot: Spot) -> Bool {
   herd.is_free(spot)
-    and (herd.place(cow) != :crossroads or has_friend_in(herd, bonds, cow, spot.place))
+    and today.closed != spot.place
+    and (herd.place(cow) != :crossroads or has_friend_in(herd, today.bonds, cow, spot.place))
 }
 
 spec fn gain_from(herd: Herd, today: Conditions, cow: Cow, place: Place) -> Int {
@@ -105,7 +107,7 @@ spec fn gain_from(herd: Herd, today: Conditions, cow: Cow, place: Place) -> Int 
 
 // Whether the move is to a spot that's open to the cow, and that she likes better than her own.
 spec fn is_wanted(herd: Herd, today: Conditions, move: Move) -> Bool {
-  is_open_to(herd, today.bonds, move.cow, move.to)
+  is_open_to(herd, today, move.cow, move.to)
     and move.gain == gain_from(herd, today, move.cow, move.to.place)
     and move.gain > 0
 }
@@ -118,7 +120,7 @@ pub spec fn is_next(herd: Herd, today: Conditions, move: Move) -> Bool {
 
 spec fn gives_way(herd: Herd, today: Conditions, cow: Cow, move: Move) -> Bool {
   every spot: Spot {
-    if is_open_to(herd, today.bonds, cow, spot) {
+    if is_open_to(herd, today, cow, spot) {
       outranks(move, cow, spot.place, gain_from(herd, today, cow, spot.place))
     }
   }
@@ -133,7 +135,7 @@ spec fn outranks(move: Move, cow: Cow, place: Place, gain: Int) -> Bool {
 // Whether no spot that's open to a cow beats her own.
 pub spec fn is_content(herd: Herd, today: Conditions, cow: Cow) -> Bool {
   every spot: Spot {
-    if is_open_to(herd, today.bonds, cow, spot) { gain_from(herd, today, cow, spot.place) <= 0 }
+    if is_open_to(herd, today, cow, spot) { gain_from(herd, today, cow, spot.place) <= 0 }
   }
 }
 
@@ -147,6 +149,9 @@ pub fn wish(herd: Herd, today: Conditions, cow: Cow) -> Move? {
       and move.gain > 0
   }
 
+  // A closed pasture never tempts her.
+  claim if result is some(move) { today.closed != move.to.place }
+
   // The cow in the crossroads moves only for company that she likes.
   claim if result is some(move) and herd.place(cow) == :crossroads {
     has_friend_in(herd, today.bonds, cow, move.to.place)
@@ -154,7 +159,7 @@ pub fn wish(herd: Herd, today: Conditions, cow: Cow) -> Move? {
 
   // She never passes over a better spot.
   claim every spot: Spot {
-    if is_open_to(herd, today.bonds, cow, spot) {
+    if is_open_to(herd, today, cow, spot) {
       gain_from(herd, today, cow, spot.place) <= (result?.gain else 0)
     }
   }
@@ -168,6 +173,7 @@ pub fn wish(herd: Herd, today: Conditions, cow: Cow) -> Move? {
   here = appeal(herd, today, cow, herd.place(cow)).total()
   var best: Move? = none
   for place in Place.all {
+    if today.closed == place { continue }
     there = appeal(herd, today, cow, place)
     if herd.place(cow) == :crossroads and there.company == 0 { continue }
     gain = there.total() - here
@@ -216,6 +222,11 @@ pub fn settle(edit herd: Herd, today: Conditions) -> List<Move> {
   // A cow ends up elsewhere only by a move of her own.
   claim every cow: Cow {
     herd.spot(cow) == old herd.spot(cow) or chose_to_go(old herd, today.bonds, result, cow)
+  }
+
+  // Nobody goes into a closed pasture.
+  claim every cow: Cow {
+    today.closed != herd.place(cow) or herd.spot(cow) == old herd.spot(cow)
   }
 
   // However the others move, nothing gets a cow who has no friends out of the crossroads.
@@ -273,7 +284,7 @@ pub proof fn only_company_keeps_duchess_away(herd: Herd, today: Conditions) {
 
   spot = Spot { place: :crossroads, number: 0 }
   prove if every cow: Cow { herd.place(cow) != :crossroads } {
-    is_open_to(herd, today.bonds, :duchess, spot)
+    is_open_to(herd, today, :duchess, spot)
   }
 
   prove score(herd, today, :duchess, spot.place) >= 5

@@ -92,3 +92,12 @@ test "every move leaves the whole herd more content, so it settles" (
 
   expect herd == settled
 }
+
+test "a cow passes over a closed pasture for the next best, or else stays put" {
+  today = Conditions { bonds: bonds_of([]), weather: :sunny, care: Care { brushed: :ember } }
+  expect wish(sample_herd(), today, :ember)?.to.place == :sandpit
+  closed = Conditions { ..today, closed: :sandpit }
+  expect wish(sample_herd(), closed, :ember) is none
+  hot = Conditions { ..closed, weather: :scorching, care: Care { brushed: :ember, shaded: :pond } }
+  expect wish(sample_herd(), hot, :ember)?.to.place == :pond
+}

@@ -3,7 +3,7 @@
 import random { Rng }
 import ./cows { Cow, herd_size }
 import ./game { Game, Step }
-import ./resting { Care, Pasture, appeal, pastures }
+import ./resting { Care, appeal }
 import ./stalls { Stalls }
 
 // A plan that has stopped improving is thrown away after this many tries.
@@ -23,7 +23,7 @@ pub fn find_plan(game: Game, edit rng: Rng, tries: Int, spare_days: Size = 0) ->
     candidate = if is_fresh {
       random_plan(game, spare_days, edit rng)
     } else {
-      varied(plan, edit rng)
+      varied(game, plan, edit rng)
     }
 
     end = game.after(candidate)
@@ -38,21 +38,21 @@ pub fn find_plan(game: Game, edit rng: Rng, tries: Int, spare_days: Size = 0) ->
 // A plan has a step for every day and night that it may use, though it may win before its end.
 fn random_plan(game: Game, spare_days: Int, edit rng: Rng) -> List<Step> {
   var steps = List<Step>()
-  if game.phase == :morning { steps.push(:day(random_care(edit rng))) }
+  if game.phase == :morning { steps.push(:day(random_care(game, edit rng))) }
   for _ in game.day + 1..game.forecast.size - spare_days {
     var stalls = Stalls()
     for cow in Cow.all { stalls.pair(cow, random_cow(edit rng)) }
     steps.push(:night(stalls))
-    steps.push(:day(random_care(edit rng)))
+    steps.push(:day(random_care(game, edit rng)))
   }
 
   steps
 }
 
-fn varied(take plan: List<Step>, edit rng: Rng) -> List<Step> {
+fn varied(game: Game, take plan: List<Step>, edit rng: Rng) -> List<Step> {
   at = rng.below(plan.size)
   match edit plan[at] {
-    :day(care) => care = random_care(edit rng)
+    :day(care) => care = random_care(game, edit rng)
     :night(stalls) => stalls.pair(random_cow(edit rng), random_cow(edit rng))
   }
 
@@ -61,8 +61,8 @@ fn varied(take plan: List<Step>, edit rng: Rng) -> List<Step> {
 
 pub fn random_cow(edit rng: Rng) -> Cow { Cow.all[rng.below(herd_size)] }
 
-fn random_care(edit rng: Rng) -> Care {
-  Care { brushed: random_cow(edit rng), shaded: rng.choice(pastures) }
+fn random_care(game: Game, edit rng: Rng) -> Care {
+  Care { brushed: random_cow(edit rng), shaded: rng.choice(game.open_pastures()) }
 }
 
 // Scores a game by the cows in the road, and by how far each is from being tempted off it.
@@ -76,6 +76,7 @@ fn reluctance(game: Game, cow: Cow) -> Int {
 
   today = game.conditions(game.care)
   here = appeal(game.herd, today, cow, game.herd.place(cow)).total()
-  best = pastures.map(pasture => appeal(game.herd, today, cow, pasture).total()).max() else 0
+  best =
+    game.open_pastures().map(pasture => appeal(game.herd, today, cow, pasture).total()).max() else 0
   max(here - best, 0)
 }

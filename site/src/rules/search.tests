@@ -1,3 +1,4 @@
+import ./resting { Pasture, Weather }
 import ./samples { bonds_of, sample_herd }
 import ./season { chapters }
 
@@ -23,4 +24,12 @@ test "the search offers nothing once it's too late to leave the days to spare" {
   game = week.start().after(week.solution[..each(1, 2)])
   expect find_plan(game, edit rng, 600, spare_days: 2) is none
   expect find_plan(game, edit rng, 600, spare_days: 1) is not none
+}
+
+test "the search never shades a closed pasture" {
+  closed = each(Pasture(:rickyard), Pasture(:pond), Pasture(:sandpit))
+  game = Game(sample_herd(), bonds_of([]), List.filled(5, Weather.scorching), closed: closed)
+  var rng = random.new(each(0..4))
+  plan = find_plan(game, edit rng, 3600) else panic("there is a plan")
+  expect plan.all(step => not game.forbids(step))
 }
