@@ -61,6 +61,17 @@ pub fn Bonds.grow(edit self, gain: pure fn(Cow, Cow) -> Hearts) {
   }
 }
 
+// The bonds as they are after a summer's weekend.
+pub fn Bonds.halved(self) -> Bonds {
+  claim every a: Cow {
+    every b: Cow { result.between(a, b) == @between(a, b) / 2 }
+  }
+
+  var hearts = @hearts
+  for at in 0..herd_size * herd_size { hearts[at] = @hearts[at] / 2 }
+  Bonds { hearts }
+}
+
 pub proof fn friendship_is_mutual(bonds: Bonds, a: Cow, b: Cow) {
   claim bonds.between(a, b) == bonds.between(b, a)
 }

@@ -2,8 +2,9 @@
 import ./bonds { Bond, Bonds, Hearts }
 import ./cows { Cow }
 import ./herd { Herd }
-import ./resting { Care, pastures }
+import ./resting { Care, Pasture, pastures }
 import ./stalls { Stalls }
+import ./summer { Summer }
 
 // This is how strangers settle. Agnes and Hazel are on the green, and each of the other six is on
 // the stretch of road that has her favorite ground.
@@ -38,3 +39,38 @@ fn pairings(stalls: Stalls, unpaired: [Cow]) -> List<Stalls> {
 }
 
 expect Set.of(every_pairing()).size == 105
+
+pub fn care(brushed: Cow?, shaded: Pasture?) -> Care { Care { brushed, shaded } }
+
+// These days win each week of a summer, if they're played in order with the stalls left alone.
+pub const good_weeks: List<List<Care>> = [
+  [care(none, none), care(:ember, :pond), care(:custard, :rickyard)],
+  [care(:custard, :green), care(:bramble, :pond), care(:gertie, :sandpit)],
+  [care(none, none), care(:fig, :sandpit), care(:custard, :rickyard)],
+  [care(:custard, :rickyard), care(none, none), care(:ember, :green), care(:fig, :rickyard)],
+  [care(none, :pond), care(:custard, :rickyard), care(:ember, :sandpit)],
+]
+
+pub const idle_week: List<Care> = List.filled(5, Care {})
+
+// Plays these days, and the nights between them with the stalls left alone.
+pub fn play_days(edit summer: Summer, days: [Care]) {
+  for day, chosen in days {
+    if day > 0 { expect summer.play(:night(summer.game().stalls)) }
+    expect summer.play(:day(chosen))
+  }
+}
+
+// A summer at the end of these weeks. If the last has no days, that's its Monday morning.
+pub fn summer_of(weeks: [List<Care>]) -> Summer {
+  var summer = Summer()
+  for week, days in weeks {
+    if week > 0 { expect summer.next_week() }
+    play_days(edit summer, days)
+  }
+
+  summer
+}
+
+// A summer on the Monday morning after these weeks.
+pub fn monday_following(weeks: [List<Care>]) -> Summer { summer_of(weeks + [List<Care>()]) }
