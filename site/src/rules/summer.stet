@@ -108,3 +108,57 @@ pub fn Summer.next_week(edit self) -> ignorable Bool {
   @past.push(replace(edit @steps, []))
   true
 }
+
+// Takes back the last day, night or weekend. Returns false at the summer's start.
+pub fn Summer.undo(edit self) -> ignorable Bool {
+  claim result == old @has_begun()
+  claim if not result { self == old self }
+  claim if result { comes_just_after(old self, self) }
+
+  if @steps.pop() is not none { return true }
+  @steps = @past.pop() else return false
+  true
+}
+
+// Whether one more day, night or weekend is all that `later` has.
+pub spec fn comes_just_after(later: Summer, earlier: Summer) -> Bool {
+  match later.steps.last() {
+    some(step) => later.past == earlier.past and later.steps == earlier.steps + [step]
+    none => later.past == earlier.past + [earlier.steps]
+  }
+}
+
+// Goes back to the Monday of a week that has ended. Returns false if it hasn't.
+pub fn Summer.replay(edit self) -> ignorable Bool {
+  claim result == (old @game().phase is :won | :lost)
+  claim if result { @past == old @past and @steps.is_empty() } else { self == old self }
+  claim if result { @game() == old @monday() }
+
+  if not @game().is_over() { return false }
+  @steps = []
+  true
+}
+
+// Undo gives back the very summer that there was, and so its hearts, stalls and markets too.
+pub proof fn undo_is_exact(summer: Summer, step: Step) {
+  claim if summer.game().allows(step) { undone(played(summer, step)) == summer }
+  claim if summer.game().is_over() and not summer.is_over() { undone(rested(summer)) == summer }
+}
+
+spec fn played(summer: Summer, step: Step) -> Summer {
+  var next = summer
+  next.play(step)
+  next
+}
+
+spec fn rested(summer: Summer) -> Summer {
+  var next = summer
+  next.next_week()
+  next
+}
+
+spec fn undone(summer: Summer) -> Summer {
+  var next = summer
+  next.undo()
+  next
+}

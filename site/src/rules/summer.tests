@@ -70,3 +70,102 @@ test "a saved summer is refused if it has a sixth week" {
   expect json.try_decode<Summer>(`{"past":[[],[],[],[]],"steps":[]}`) is not none
   expect json.try_decode<Summer>(`{"past":[[],[],[],[],[]],"steps":[]}`) is none
 }
+
+test "Undo on a Monday returns to the end of the week before, and can go on to the start" {
+  monday = monday_following(good_weeks[..2])
+  var summer = copy monday
+  expect summer.undo() and summer == summer_of(good_weeks[..2])
+  expect summer.next_week() and summer == monday
+  for _ in 0..12 { expect summer.undo() }
+  expect summer == Summer() and not summer.undo()
+}
+
+test "playing a week again returns to its own Monday, but not while it's unfinished" {
+  var summer = summer_of([good_weeks[0], idle_week])
+  expect summer.replay() and summer == monday_following(good_weeks[..1])
+  expect markets(summer) == [:opened, :to_come, :to_come, :to_come, :to_come]
+  summer.play(:day(Care {}))
+  expect not summer.replay() and summer.steps.size == 1
+}
+
+// A plain version, which counts the hearts and markets as it goes, and keeps a copy for each Undo.
+data Tally { hearts: List<Int>, stalls: Stalls, past: List<Market>, is_monday: Bool }
+
+fn Tally.add(edit self, gain: fn(Cow, Cow) -> Int) {
+  for a in Cow.all {
+    for b in Cow.all {
+      at = 8 * Int(a) + Int(b)
+      if a != b { @hearts[at] = min(@hearts[at] + gain(a, b), 5) }
+    }
+  }
+
+  @is_monday = false
+}
+
+type Whim = go_on(Care, Cow, Cow) | go_back | play_again | reload
+
+// Each whim is followed by the good weeks' next step, so that a summer gets far, and has some wins.
+test "however a summer is played, undone, replayed and reloaded, no heart or market goes astray" (
+  whims: [Whim; 60],
+) {
+  var summer = Summer()
+  var history: List<Tally> = [
+    Tally { hearts: List.filled(64, 0), stalls: Stalls(), past: [], is_monday: true },
+  ]
+  for whim in whims {
+    match whim {
+      :go_on(chosen, host, guest) => go_on(edit summer, edit history, chosen, host, guest)
+      :go_back => if summer.undo() { history.truncate(history.size - 1) }
+      :play_again => if summer.replay() {
+        while not history[history.size - 1].is_monday { history.truncate(history.size - 1) }
+      }
+      :reload => summer = json.decode<Summer>(json.encode(summer))
+    }
+
+    expect_tally(summer, history[history.size - 1])
+    good = good_weeks[summer.week()].get(summer.game().day) else Care {}
+    go_on(edit summer, edit history, good, :agnes, :agnes)
+    expect_tally(summer, history[history.size - 1])
+  }
+}
+
+fn go_on(edit summer: Summer, edit history: List<Tally>, chosen: Care, host: Cow, guest: Cow) {
+  var tally = history[history.size - 1]
+  match summer.game().phase {
+    :morning => {
+      if not summer.play(:day(chosen)) { return }
+      herd = summer.game().herd
+      tally.add((a, b) => match chosen.brushed {
+        _ if herd.place(a) != herd.place(b) => 0
+        some(cow) if cow == a or cow == b => 2
+        else => 1
+      })
+    }
+    :evening => {
+      tally.stalls.pair(host, guest)
+      stalls = copy tally.stalls
+      expect summer.play(:night(stalls))
+      tally.add((a, b) => if stalls.are_shared(a, b) { 2 } else { 0 })
+    }
+    :won | :lost => {
+      tally.past.push(if summer.game().herd.is_clear_of_the_road() { :opened } else { :missed })
+      expect summer.next_week() == (tally.past.size < 5)
+      if tally.past.size == 5 { return }
+      tally.hearts = tally.hearts.map(hearts => hearts / 2)
+      tally.is_monday = true
+    }
+  }
+
+  history.push(tally)
+}
+
+fn expect_tally(summer: Summer, tally: Tally) {
+  game = summer.game()
+  expect Cow.all.flat_map(a => Cow.all.map(b => Int(game.bonds.between(a, b)))) == tally.hearts
+  expect game.stalls == tally.stalls
+  expect markets(summer)[..summer.week()] == tally.past
+  expect summer.markets_opened()
+    == tally.past.count(market => market == :opened) + if game.phase == :won { 1 } else { 0 }
+  closed = ["nothing", "rickyard", "pond", "sandpit", "green"][tally.past.size]
+  expect Cow.all.all(cow => game.herd.place(cow).name != closed)
+}
