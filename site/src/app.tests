@@ -201,6 +201,21 @@ test "the game can be played when the browser won't save it" {
   expect read(tab, ".road-report") == "The road is clear"
 }
 
+test "a game that was saved before there were summers opens with its days and ribbons" {
+  tab = open_week(1)
+  saved = `{"choice":{"chapter":3},"steps":[{"day":{"brushed":"bramble","shaded":"rickyard"}},`
+    + `{"night":{"berths":[0,7,2,3,4,5,6,1]}}],"ribbons":["blue","unearned","red","unearned",`
+    + `"unearned","unearned","unearned","unearned"]}`
+  tab.store(:local, "progress", saved)
+  tab.reload()
+  expect read(tab, ".introduction h2, [aria-current=date] b") == "Thu | Week 4: Heat Wave"
+  pass_day(tab, [])
+  expect read(tab, "[aria-label='Stall 1'] .tile") == "Agnes | Hazel"
+  tab.click("Weeks")
+  expect read(tab, ".chapter:has(.ribbon-blue) b") == "1. Let Sleeping Cows Lie"
+  expect read(tab, ".chapter:has(.ribbon-red) b") == "3. Stallmates"
+}
+
 test "a damaged save starts the season afresh" {
   tab = open_week(3)
   tab.store(:local, "progress", each("moo", `{"choice":{"chapter":99}}`))

@@ -3,6 +3,7 @@
 import json { Json }
 import ./game { Game, Step, after_plays_each_step }
 import ./season { chapter_count, chapters }
+import ./summer { Summer, comes_just_after }
 import ./week { Week }
 
 pub type ChapterIndex = Int where 0 <= it < chapter_count
@@ -14,11 +15,15 @@ pub Choice is Json
 pub type Ribbon = unearned | red | blue
 pub Ribbon is Json
 
-// Other files can't write these fields, so the page changes them only by the methods below.
+// Other files can't write these fields, so the page changes them only by the methods below. The
+// first three are about the set or surprise week, and the summer is kept beside it.
 pub type Progress {
   pub readonly choice: Choice = :chapter(0),
   pub readonly steps: List<Step> = [],
   pub readonly ribbons: [Ribbon; chapter_count] = [Ribbon.unearned; chapter_count],
+  pub readonly summer: Summer = Summer(),
+  pub readonly summer_ribbon: Ribbon = :unearned,
+  pub readonly shows_summer: Bool = false,
 }
   // Nothing that the player does costs a ribbon.
   claim every method {
@@ -33,6 +38,14 @@ pub type Progress {
         :red => @ribbons[index] != :unearned
         :unearned => true
       }
+    }
+  }
+
+  claim every method {
+    match old @summer_ribbon {
+      :blue => @summer_ribbon == :blue
+      :red => @summer_ribbon != :unearned
+      :unearned => true
     }
   }
 
@@ -56,6 +69,19 @@ pub fn ribbon_for(game: Game, week: Week) -> Ribbon {
   if game.phase != :won { :unearned } else if game.day < week.par() { :blue } else { :red }
 }
 
+pub fn ribbon_for_summer(summer: Summer) -> Ribbon {
+  spec has_ended = summer.past.size == 4 and summer.game().phase is :won | :lost
+  claim (result == :blue) == (has_ended and summer.markets_opened() == 5)
+  claim (result == :red) == (has_ended and 3 <= summer.markets_opened() <= 4)
+
+  if not summer.is_over() { return :unearned }
+  match summer.markets_opened() {
+    5 => :blue
+    3 | 4 => :red
+    else => :unearned
+  }
+}
+
 fn Progress.game(self) -> Game { @choice.week().start().after(@steps) }
 
 // Whether there are days played that a new week would throw away unfinished.
@@ -65,37 +91,117 @@ pub fn Progress.is_under_way(self) -> Bool {
   not @steps.is_empty() and not @game().is_over()
 }
 
-pub type Change = play(Step) | undo | begin(Choice)
+// `play` and `undo` are for whichever game is on show, and the last two only for a summer that is.
+pub type Change =
+  | play(Step)
+  | undo
+  | begin(Choice)
+  | begin_summer
+  | show_week
+  | show_summer
+  | next_week
+  | replay_week
+
+// Whether a change would throw away a week or a summer that's unfinished.
+pub fn Progress.would_abandon(self, change: Change) -> Bool {
+  claim result == match change {
+    :begin(_) => @is_under_way()
+    :begin_summer => (@summer.past.size > 0 or @summer.steps.size > 0)
+      and (@summer.past.size < 4 or @summer.game().phase is :morning | :evening)
+    else => false
+  }
+
+  match change {
+    :begin(_) => @is_under_way()
+    :begin_summer => @summer.has_begun() and not @summer.is_over()
+    else => false
+  }
+}
 
 // A tab can miss another's save, and a change is only meant for the game that the player was shown.
 // Returns false if it wasn't made.
 pub fn Progress.apply(edit self, change: Change, shown: Progress) -> Bool {
-  spec is_shown = old @choice == shown.choice and old @steps == shown.steps
+  spec is_shown = has_same_week(old self, shown)
+    and old @summer == shown.summer
+    and old @shows_summer == shown.shows_summer
   claim result
     == (is_shown and match change {
+      :play(step) if shown.shows_summer => old @summer.game().allows(step)
       :play(step) => old @game().phase == if step is :day(_) { :morning } else { :evening }
+      :undo if shown.shows_summer => shown.summer.has_begun()
       :undo => not shown.steps.is_empty()
-      :begin(_) => true
+      :next_week => shown.shows_summer and old @summer.game().is_over() and shown.summer.week() < 4
+      :replay_week => shown.shows_summer and old @summer.game().is_over()
+      :begin(_) | :begin_summer | :show_week | :show_summer => true
     })
 
   claim if not result { self == old self }
+
+  // The week changes only if it's on show, or another is begun.
   claim if result {
     match change {
-      :play(step) => @choice == shown.choice and @steps == shown.steps + [step]
-      :undo => @choice == shown.choice and @steps == shown.steps[..shown.steps.size - 1]
+      :play(step) if not shown.shows_summer =>
+        @choice == shown.choice and @steps == shown.steps + [step]
+      :undo if not shown.shows_summer =>
+        @choice == shown.choice and @steps == shown.steps[..shown.steps.size - 1]
       :begin(choice) => @choice == choice and @steps.is_empty()
+      else => has_same_week(self, shown) and @ribbons == old @ribbons
     }
   }
 
-  if @choice != shown.choice or @steps != shown.steps { return false }
-  match change {
-    :play(step) => @play(step)
-    :undo => @undo() is not none
-    :begin(choice) => {
-      @begin(choice)
-      true
+  // So does the summer.
+  claim if result {
+    match change {
+      :play(step) if shown.shows_summer =>
+        @summer.past == shown.summer.past and @summer.steps == shown.summer.steps + [step]
+      :undo if shown.shows_summer => comes_just_after(shown.summer, @summer)
+      :next_week => @summer.steps.is_empty() and comes_just_after(@summer, shown.summer)
+      :replay_week => @summer.past == shown.summer.past and @summer.steps.is_empty()
+      :begin_summer => not @summer.has_begun()
+      else => @summer == shown.summer
     }
   }
+
+  claim if result {
+    @shows_summer == match change {
+      :begin(_) | :show_week => false
+      :begin_summer | :show_summer => true
+      else => shown.shows_summer
+    }
+  }
+
+  // The summer's ribbon rises to the one that a day of it earns, and nothing else changes it.
+  claim if result and shown.shows_summer and change is :play(_) {
+    Int(@summer_ribbon) == max(Int(old @summer_ribbon), Int(ribbon_for_summer(@summer)))
+  } else {
+    @summer_ribbon == old @summer_ribbon
+  }
+
+  if @choice != shown.choice or @steps != shown.steps { return false }
+  if @summer != shown.summer or @shows_summer != shown.shows_summer { return false }
+  match change {
+    :play(step) => return if @shows_summer { @play_summer(step) } else { @play(step) }
+    :undo => return if @shows_summer { @summer.undo() } else { @undo() is not none }
+    :next_week => return @shows_summer and @summer.next_week()
+    :replay_week => return @shows_summer and @summer.replay()
+    :begin(choice) => @begin(choice)
+    :begin_summer => (@summer, @shows_summer) = (Summer(), true)
+    :show_week => @shows_summer = false
+    :show_summer => @shows_summer = true
+  }
+
+  true
+}
+
+spec fn has_same_week(a: Progress, b: Progress) -> Bool {
+  a.choice == b.choice and a.steps == b.steps
+}
+
+fn Progress.play_summer(edit self, step: Step) -> Bool {
+  if not @summer.play(step) { return false }
+  earned = ribbon_for_summer(@summer)
+  if Int(earned) > Int(@summer_ribbon) { @summer_ribbon = earned }
+  true
 }
 
 // Returns false, and changes nothing, if it isn't the time for this step.
@@ -137,6 +243,7 @@ pub fn Progress.begin(edit self, choice: Choice) {
 
   @choice = choice
   @steps = []
+  @shows_summer = false
 }
 
 // Takes back the last step, and returns it.
