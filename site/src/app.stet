@@ -1,6 +1,7 @@
 import extra/zoomable { Zoomable }
 import widgets/dialog
 import ./bells
+import ./rules/almanac { week_count }
 import ./rules/season { chapters }
 import ./state
 import ./views/calendar { Calendar }
@@ -17,6 +18,13 @@ claim never uses Storage.set except [state.save, bells.toggle]
 // A week that's under way is only thrown away if the player has said so.
 claim before state.save(change, shown) {
   if change is :begin(_) and shown.is_under_way() { dialog.confirm returned true }
+}
+
+// So is a summer, whether or not it's on show.
+claim before state.save(change, shown) {
+  if change == :begin_summer and shown.summer.has_begun() and not shown.summer.is_over() {
+    dialog.confirm returned true
+  }
 }
 
 view Page() {
@@ -49,7 +57,9 @@ view RoadReport() {
 
 view Introduction() {
   <div class="introduction">
-    if state.choice is :chapter(index) {
+    if state.is_summer {
+      <h2>"Summer, Week {state.summer.week() + 1} of {week_count}"</h2>
+    } else if state.choice is :chapter(index) {
       <h2>"Week {index + 1}: {chapters[index].title}"</h2>
       <p>{chapters[index].clue}</p>
     } else {

@@ -4,6 +4,8 @@ import test_tabs { BrowserTab, css, open_tab }
 import ./art/layout { Point }
 import ./rules/game { Step }
 import ./rules/progress { ChapterIndex, Progress }
+import ./rules/resting { Care }
+import ./rules/summer { Summer }
 
 // Opens the page at the start of a week, counting from 1 as the page does. The bells are off, since
 // sound needs a real browser, which is slower.
@@ -20,6 +22,27 @@ pub fn saved_week(number: Int, steps: [Step]) -> Text {
   progress.begin(:chapter(ChapterIndex(number - 1)))
   for step in steps { progress.play(step) }
   json.encode(progress)
+}
+
+// Opens the page with this summer on show.
+pub fn open_summer(summer: Summer) -> BrowserTab {
+  tab = open_week(1)
+  tab.store(:local, "progress", saved_summer(summer))
+  tab
+}
+
+pub fn saved_summer(summer: Summer) -> Text {
+  "\{\"summer\":{json.encode(summer)},\"shows_summer\":true}"
+}
+
+// Plays these days, and the nights between them with the stalls left alone.
+pub fn pass_days(tab: BrowserTab, days: [Care]) {
+  for day, care in days {
+    if day > 0 { pass_night(tab, []) }
+    if care.brushed is some(cow) { tab.click("Brush {cow.title}") }
+    if care.shaded is some(pasture) { tab.click("Shade {pasture.phrase}") }
+    pass_day(tab, [])
+  }
 }
 
 pub fn pass_day(tab: BrowserTab, choices: [Str]) {

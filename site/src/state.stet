@@ -2,21 +2,30 @@
 import storage
 import widgets/dialog
 import ./bells
+import ./rules/almanac { almanac }
 import ./rules/cows { Cow }
 import ./rules/game { Game, Step }
-import ./rules/progress { Change, Choice, Progress }
+import ./rules/progress { Change, Progress }
 import ./rules/resting { Appeal, Care, Conditions, Move, Pasture, appeal, wish }
 import ./rules/stalls { Stalls }
 import ./rules/village { Place }
 import ./scenes
 import ./story { Beat }
+import ./words
 
 live saved = storage.slot("progress", Progress(), on.outside_change: jump_to_present())
 
 pub live choice = @saved.value.choice
 pub live week = @choice.week()
 pub live ribbons = @saved.value.ribbons
-pub live steps = @saved.value.steps
+pub live summer = @saved.value.summer
+pub live summer_ribbon = @saved.value.summer_ribbon
+pub live is_summer = @saved.value.shows_summer
+
+// The first morning of the week that's on show, and the steps since.
+pub live start = if @is_summer { @summer.monday() } else { @week.start() }
+pub live steps = if @is_summer { @summer.steps } else { @saved.value.steps }
+pub live can_go_back = if @is_summer { @summer.has_begun() } else { not @steps.is_empty() }
 
 // A step is saved at once, and then acted out. Until that's over, the page has the game from before
 // it.
@@ -24,7 +33,7 @@ data Playback { before: Game, beat: Beat }
 
 var playback: Playback? = none
 
-live saved_game = @week.start().after(@steps)
+live saved_game = @start.after(@steps)
 
 pub live game = @playback?.before else @saved_game
 pub live scene = @playback?.beat.scene else scenes.still(@game)
@@ -109,12 +118,12 @@ pub action play(step: Step) {
   finish_step()
 }
 
-// Takes back the last day or night, and restores the choices that were made for it.
+// Takes back the last day, night or weekend, and restores any choices that were made for it.
 pub fn go_back() {
-  undone = @steps.last() else return
+  undone = @steps.last()
   if not save(:undo, @saved.value) { return }
   jump_to_present()
-  prepare(undone)
+  if undone is some(step) { prepare(step) }
 }
 
 // Fills in the player's choices for a step, without playing it.
@@ -126,15 +135,17 @@ pub fn prepare(step: Step) {
   }
 }
 
-pub action begin(next: Choice) {
+// Goes to another week, or between the saved week and the summer.
+pub action go(change: Change) {
   skip if running
 
   // The answer is about this game, and not one that another tab saves while the question is up.
   shown = @saved.value
-  if shown.is_under_way() {
+  if shown.would_abandon(change) {
+    (question, lost) = words.leaving(shown, change)
     agrees = await dialog.confirm(
-      "Leave this week?",
-      detail: "You'll lose the days that you've played in it, but not your ribbons.",
+      question,
+      detail: "You'll lose {lost}, but not your ribbons.",
       accept: "Leave it",
       decline: "Keep playing",
       is_destructive: true,
@@ -142,8 +153,8 @@ pub action begin(next: Choice) {
     if not agrees { return }
   }
 
-  if not save(:begin(next), shown) { return }
-  select(:duchess)
+  if not save(change, shown) { return }
+  select(if @is_summer { almanac[@summer.week()].sleeper } else { :duchess })
   jump_to_present()
 }
 

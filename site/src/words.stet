@@ -3,6 +3,7 @@ import ./rules/carts { Cart, Stop }
 import ./rules/cows { Cow }
 import ./rules/game { Game, Phase }
 import ./rules/herd { Herd }
+import ./rules/progress { Change, Progress }
 import ./rules/resting { Care, Conditions, Move, appeal, wish }
 import ./rules/stalls { Stalls, stall_count }
 
@@ -49,6 +50,10 @@ pub fn behind_report(cart: Cart, game: Game) -> Text? {
   have = if cows.size == 1 { "has" } else { "have" }
   "{names(cows)} {have} lain down at {cart.lane.phrase}, behind the {cart.title}, "
     + "and will block it tomorrow."
+}
+
+pub fn market_report(game: Game) -> Text {
+  if game.phase == :won { "The market can open!" } else { "The market will have to wait." }
 }
 
 pub fn loss_report(game: Game) -> Text {
@@ -103,6 +108,18 @@ pub fn thought(herd: Herd, outlook: Conditions, cow: Cow, phase: Phase) -> Text 
     none if here == :crossroads =>
       "{she_is} fast asleep, and will get up only for company she likes."
     none => "{she_is} content at {here.phrase}, unless another cow moves."
+  }
+}
+
+// The question before something unfinished is thrown away, and what would be lost.
+pub fn leaving(shown: Progress, change: Change) -> (Text, Text) {
+  days = "the days that you've played in it"
+  match shown.choice {
+    _ if change == :begin_summer =>
+      ("Leave your summer for a new one?", "its weeks and friendships")
+    _ if not shown.shows_summer => ("Leave this week?", days)
+    :chapter(index) => ("Leave set week {index + 1} unfinished?", days)
+    :invented(_) => ("Leave your surprise week unfinished?", days)
   }
 }
 

@@ -9,7 +9,7 @@ import ../rules/cows { Cow, herd_size }
 import ../state
 
 // The ring is ordered by the week's first friendships, so that no cow jumps about as bonds grow.
-live points = ring.positions(state.week.friendships).map(position => on_ring(position))
+live points = ring.positions(state.start.bonds.friendships()).map(position => on_ring(position))
 
 fn on_ring(position: Int) -> Point {
   angle = tau * (F64(position) + 0.5) / F64(herd_size)

@@ -3,11 +3,13 @@ import ../state
 import ../story
 
 pub view Diary() {
-  if state.steps.is_empty() {
+  if state.is_summer and state.summer.week() > 0 {
+    <p>"Over the weekend, every friendship fades by half."</p>
+  } else if state.steps.is_empty() {
     <p>"Nothing has happened yet. Let a day pass, and it'll be written here."</p>
   }
   for at, step in state.steps key at {
-    before = state.week.start().after(state.steps[..at])
+    before = state.start.after(state.steps[..at])
     <article class="diary">
       <h3>
         {before.weekday(before.day)} if step is :night(_) { " night" }

@@ -14,9 +14,10 @@ type Answer = thinking | found(List<Step>) | stumped
 // This is kept so that one hint follows on from the last.
 var last_plan = List<Step>()
 
-// He looks for a way to the blue ribbon first, if there's still time for that.
+// He looks for a way to the blue ribbon first, if there's still time for that. A summer's week
+// has no ribbon, and no solution to start from.
 fn think(game: Game) -> Answer {
-  spare_days = game.forecast.size - state.week.par()
+  spare_days = if state.is_summer { 0 } else { game.forecast.size - state.week.par() }
   if 0 < spare_days < game.days_left() {
     if await plan_for(game, spare_days) is some(plan) { return :found(plan) }
   }
@@ -26,7 +27,8 @@ fn think(game: Game) -> Answer {
 
 // The search pauses between rounds, so that the page keeps moving.
 fn plan_for(game: Game, spare_days: Int) -> List<Step>? {
-  known = resume(game, state.week.solution, spare_days) else resume(game, @last_plan, spare_days)
+  solution = if state.is_summer { [] } else { state.week.solution }
+  known = resume(game, solution, spare_days) else resume(game, @last_plan, spare_days)
   if known is not none { return known }
 
   var rng = random.new(Random.below(1_000_000))
@@ -79,7 +81,7 @@ view Advice(plan: List<Step>, on.done) {
       "“Keep your eye on {clue.cow.title}. I'd have her at {clue.place.phrase} {time}.”"
     </p>
   }
-  if ribbon_for(state.game.after(plan), state.week) == :red {
+  if not state.is_summer and ribbon_for(state.game.after(plan), state.week) == :red {
     <p>"His plan earns the red ribbon. He can't see a way to the blue from here."</p>
   }
   <footer>

@@ -7,7 +7,7 @@ ol {
   list-style: none;
 }
 
-.chapter {
+.chapter, .summer {
   --rosette: 2rem;
   display: flex;
   align-items: center;
@@ -20,9 +20,10 @@ ol {
 }
 
 .chapter:hover { background: var(--paper); }
-.chapter[aria-current="true"] { border-color: var(--primary); background: #e7efd3; }
-.chapter b { display: block; font: 700 1.05rem var(--font-heading); }
-.chapter small { color: var(--faint-ink); }
+:is(.chapter, .summer)[aria-current="true"] { border-color: var(--primary); background: #e7efd3; }
+:is(.chapter, .summer) b { display: block; font: 700 1.05rem var(--font-heading); }
+:is(.chapter, .summer) small { color: var(--faint-ink); }
+.summer .row { margin-block: 0.4rem 0.2rem; }
 
 .surprise { display: flex; align-items: center; justify-content: space-between; gap: 1rem; }
 .surprise button { flex: none; }

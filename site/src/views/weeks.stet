@@ -1,12 +1,17 @@
 // The list of weeks, with the ribbons won so far.
 import icons { Icon }
-import ../rules/progress { ChapterIndex }
+import ../rules/progress { Change, ChapterIndex }
 import ../rules/season { chapter_count, chapters }
 import ../rules/week { invent }
 import ../state
 import ./rosette { Rosette }
 
 pub view Weeks(on.choose) {
+  fn choose(change: Change) {
+    state.go(change)
+    on.choose()
+  }
+
   <ol>
     for index in 0..chapter_count {
       <li><ChapterButton index={index} on.choose={on.choose()}/></li>
@@ -16,19 +21,48 @@ pub view Weeks(on.choose) {
     <p>"Or meet the herd with new friendships. Every surprise week can be won."</p>
     <SurpriseButton on.begin={on.choose()}/>
   </div>
+  if state.is_summer and state.choice is :invented(_) {
+    <button on.click={choose(:show_week)}>"Go back to your surprise week"</button>
+  }
+  <section class="summer" aria-label="The summer" aria-current={state.is_summer}>
+    <div>
+      <b>"A Whole Summer"</b>
+      <small>"Keep one herd for five weeks, from strangers to old friends."</small>
+      <div class="row">
+        if state.is_summer or state.summer.has_begun() {
+          <button on.click={if state.is_summer { on.choose() } else { choose(:show_summer) }}>
+            "Go on with the summer"
+          </button>
+          <button on.click={choose(:begin_summer)}>"Start afresh"</button>
+        } else {
+          <button on.click={choose(:show_summer)}>"Start a summer"</button>
+        }
+      </div>
+    </div>
+    <Rosette ribbon={state.summer_ribbon}/>
+  </section>
 }
 
 view ChapterButton(index: ChapterIndex, on.choose) {
   live week = chapters[index].week
-  live is_current = state.choice == :chapter(index)
+  live is_saved = state.choice == :chapter(index)
 
   fn choose() {
     // Picking the week that's under way goes back to it, and doesn't throw it away.
-    if not @is_current or state.game.is_over() { state.begin(:chapter(index)) }
+    if @is_saved and state.is_summer {
+      state.go(:show_week)
+    } else if not @is_saved or state.game.is_over() {
+      state.go(:begin(:chapter(index)))
+    }
+
     on.choose()
   }
 
-  <button class="plain chapter" aria-current={@is_current} on.click={choose()}>
+  <button
+    class="plain chapter"
+    aria-current={@is_saved and not state.is_summer}
+    on.click={choose()}
+  >
     <span>
       <b>"{index + 1}. {chapters[index].title}"</b>
       <small>
@@ -49,7 +83,7 @@ pub view SurpriseButton(on.begin) {
     loop {
       await sleep(10ms)
       surprise = invent(Random.below(1_000_000_000)) else continue
-      state.begin(:invented(surprise))
+      state.go(:begin(:invented(surprise)))
       on.begin()
       @is_inventing = false
       return

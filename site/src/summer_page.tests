@@ -1,0 +1,141 @@
+// Plays a summer on the page.
+import test_tabs { BrowserTab, css, wait }
+import ./helpers { hearts, open_summer, open_week, pass_day, pass_days, pass_night, read }
+import ./rules/samples { good_weeks, idle_week, monday_following, summer_of }
+
+with test_tabs
+
+fn friendships(tab: BrowserTab) -> Text { read(tab, ".count text").replace(" | ", " ") }
+
+test "a summer begins with strangers, and Undo and Next week cross its first weekend exactly" {
+  set_time_limit(2m)
+  tab = open_week(1)
+  for label in ["Weeks", "Start a summer"] { tab.click(label) }
+  expect read(tab, ".introduction h2") == "Summer, Week 1 of 5"
+  expect (friendships(tab), read(tab, ".road-report")) == ("", "6 cows in the road")
+  expect tab.is_disabled("Undo")
+  pass_days(tab, good_weeks[0])
+  expect read(tab, ".verdict > *") == "The market can open! | You cleared the road on Wednesday."
+  expect tab.count(css(".ending .rosette")) == 0
+  expect friendships(tab) == "4 3 3 3 5 4 1 5 4"
+  won = tab.screen()
+
+  tab.click("Next week")
+  expect read(tab, ".introduction h2") == "Summer, Week 2 of 5"
+  expect friendships(tab) == "2 1 1 1 2 2 2 2" and hearts(tab, "Duchess and Gertie") == ""
+  expect tab.is_visible("Custard, at the crossroads")
+  expect read(tab, ".cow[aria-label$='Hay Lane'] .name") == "Gertie"
+  expect read(tab, ".cow[aria-label$='the green'] .name") == "Agnes | Duchess | Hazel"
+  monday = tab.screen()
+
+  tab.click("Undo")
+  expect tab.screen() == won
+  tab.click("Next week")
+  expect tab.screen() == monday
+  pass_days(tab, idle_week)
+  expect read(tab, ".verdict h3") == "The market will have to wait."
+  tab.click("Start the week again")
+  expect tab.screen() == monday
+}
+
+test "Undo goes back through every week to the summer's start" {
+  set_time_limit(2m)
+  tab = open_summer(monday_following(good_weeks[..2]))
+  for _ in 0..12 { tab.click("Undo") }
+  expect tab.is_disabled("Undo") and friendships(tab) == ""
+  expect read(tab, ".introduction h2, [aria-current=date] b") == "Mon | Summer, Week 1 of 5"
+}
+
+test "a week that was won can be played again from its own Monday" {
+  tab = open_summer(summer_of(good_weeks[..2]))
+  tab.click("Play the week again")
+  expect read(tab, ".introduction h2, [aria-current=date] b") == "Mon | Summer, Week 2 of 5"
+  expect friendships(tab) == "2 1 1 1 2 2 2 2"
+}
+
+test "the barn is as it was on the last night of the week before" {
+  tab = open_summer(summer_of([good_weeks[0][..2]]))
+  pass_night(tab, ["Agnes", "Hazel"])
+  pass_days(tab, good_weeks[0][2..])
+  tab.click("Next week")
+  expect ["Agnes and Hazel", "Agnes and Bramble", "Bramble and Gertie"].map(
+    pair => hearts(tab, pair)
+  ) == ["2", "1", "1"]
+  pass_day(tab, [])
+  expect read(tab, "[aria-label='Stall 1'] .tile") == "Agnes | Hazel"
+  expect read(tab, "[aria-label='Stall 4'] .tile") == "Gertie | Bramble"
+}
+
+test "the fifth week's verdict counts the markets, gives the ribbon and offers a new summer" {
+  set_time_limit(3m)
+  (good, ribbon) = each((5, "blue"), (4, "red"), (3, "red"), (2, "unearned"))
+  weeks = good_weeks[..good] + List.filled(5 - good, idle_week)
+  tab = open_summer(monday_following(weeks[..4]))
+  expect read(tab, ".cow[aria-label$='the sandpit'] .name") == "Agnes | Hazel"
+  pass_days(tab, weeks[4])
+  expect read(tab, ".verdict h3") == "You opened {good} of 5 markets."
+  expect read(tab, ".verdict p").ends_with("The summer earns a {ribbon} ribbon.") == (good > 2)
+  expect tab.count(css(".ending .ribbon-{ribbon}")) == if good > 2 { 1 } else { 0 }
+  expect not tab.is_visible("Next week")
+  tab.click("Start a new summer")
+  expect read(tab, ".introduction h2") == "Summer, Week 1 of 5" and friendships(tab) == ""
+  tab.reload()
+  tab.click("Weeks")
+  expect tab.count(css(".summer .ribbon-{ribbon}")) == 1
+  expect tab.count(css(".chapter .ribbon-unearned")) == 8
+}
+
+test "Weeks still shows a blue ribbon after a summer that earns none" {
+  set_time_limit(3m)
+  tab = open_week(1)
+  for label in ["Weeks", "Start a summer"] { tab.click(label) }
+  for weeks in [good_weeks, good_weeks[..2] + List.filled(3, idle_week)] {
+    if tab.is_visible("Start a new summer") { tab.click("Start a new summer") }
+    for week, days in weeks {
+      if week > 0 { tab.click("Next week") }
+      pass_days(tab, days)
+    }
+  }
+
+  expect read(tab, ".verdict h3") == "You opened 2 of 5 markets."
+  expect tab.count(css(".ending .rosette")) == 0
+  tab.click("Weeks")
+  expect tab.count(css(".summer .ribbon-blue")) == 1
+}
+
+test "the Diary begins with the weekend, except in the first week, and tells only this week" {
+  weeks = each(0, 1, 4)
+  tab = open_summer(monday_following(good_weeks[..weeks]))
+  for days in ["", "Monday"] {
+    if days != "" { pass_day(tab, []) }
+    tab.click("Diary")
+    expect (tab.texts(css("dialog :is(h3, p)"))[0]
+        == "Over the weekend, every friendship fades by half.")
+      == (weeks > 0)
+    expect read(tab, ".diary h3") == days
+    tab.click("Close")
+  }
+}
+
+test "following the hints wins a summer's week, and they say nothing of ribbons" {
+  set_time_limit(3m)
+  tab = open_summer(monday_following(good_weeks[..each(0..5)]))
+  while not tab.is_disabled("Hint") {
+    is_morning = tab.is_visible("Let the day pass")
+    tab.click("Hint")
+    wait(1s)
+    expect not tab.has_text(css("dialog"), "ribbon")
+    tab.click(if is_morning { "Set up today for me" } else { "Set up tonight for me" })
+    if is_morning { pass_day(tab, []) } else { pass_night(tab, []) }
+  }
+
+  expect read(tab, ".verdict p").starts_with("You cleared the road on")
+}
+
+test "a double click on Next week passes one weekend, and no day" {
+  set_time_limit(2m)
+  tab = open_summer(summer_of(good_weeks[..1]))
+  tab.double_click("Next week")
+  wait(30s)
+  expect friendships(tab) == "2 1 1 1 2 2 2 2" and tab.is_visible("Let the day pass")
+}
