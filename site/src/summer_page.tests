@@ -1,6 +1,8 @@
 // Plays a summer on the page.
 import test_tabs { BrowserTab, css, wait }
-import ./helpers { hearts, open_summer, open_week, pass_day, pass_days, pass_night, read }
+import ./art/layout
+import ./helpers { hearts, open_summer, open_week, pass_day, pass_days, pass_night, position, read }
+import ./rules/resting { pastures }
 import ./rules/samples { good_weeks, idle_week, monday_following, summer_of }
 
 with test_tabs
@@ -138,4 +140,45 @@ test "a double click on Next week passes one weekend, and no day" {
   tab.double_click("Next week")
   wait(30s)
   expect friendships(tab) == "2 1 1 1 2 2 2 2" and tab.is_visible("Let the day pass")
+}
+
+test "each week's closed pasture says why, can't be shaded, and is marked in a cow's scores" {
+  set_time_limit(2m)
+  (week, name, why) = each(
+    (1, "", ""),
+    (2, "rickyard", "haymaking"),
+    (3, "pond", "the duck show"),
+    (4, "sandpit", "sandcastles"),
+    (5, "green", "the fête"),
+  )
+  tab = open_summer(monday_following(good_weeks[..week - 1]))
+  for _ in ["Monday", "Tuesday"] {
+    expect tab.count(css(".closure")) == if week == 1 { 0 } else { 1 }
+    for pasture in pastures {
+      is_closed = pasture.name == name
+      expect tab.is_disabled("Shade {pasture.phrase}") == is_closed
+      expect tab.count(css(".pasture-{pasture.name}.open")) == if is_closed { 0 } else { 1 }
+      expect (read(tab, ".about-{pasture.name} small") == "closed") == is_closed
+      if not is_closed { continue }
+      expect read(tab, ".closure text") == "Closed for | {why}"
+      expect position(tab, css(".closure")) == layout.middle(pasture)
+    }
+
+    pass_day(tab, [])
+    pass_night(tab, [])
+  }
+}
+
+test "a brushed Ember isn't tempted by the closed sandpit, and stays at Mill Lane" {
+  tab = open_summer(monday_following(good_weeks[..3]))
+  tab.click("Brush Ember")
+  expect tab.count(css(".daydream[aria-label^=Ember]")) == 0
+  expect tab.count(css(".daydream[aria-label^=Hazel]")) == 1
+  expect read(tab, ".thoughts h2, .about-sandpit .place") == "Ember loves sand | Sandpit closed"
+  pass_day(tab, [])
+  expect tab.is_visible("Ember, at Mill Lane")
+  tab.click("Diary")
+  moves = tab.texts(css(".diary p")).filter(line => line.contains(" leaves "))
+  expect moves.map(line => "{line.cut(',').0}")
+    == ["Hazel leaves the crossroads for the green", "Duchess leaves the green for the crossroads"]
 }

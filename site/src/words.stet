@@ -4,7 +4,7 @@ import ./rules/cows { Cow }
 import ./rules/game { Game, Phase }
 import ./rules/herd { Herd }
 import ./rules/progress { Change, Progress }
-import ./rules/resting { Care, Conditions, Move, appeal, wish }
+import ./rules/resting { Care, Conditions, Move, Pasture, appeal, wish }
 import ./rules/stalls { Stalls, stall_count }
 
 pub fn listed(items: [Text]) -> Text {
@@ -13,6 +13,14 @@ pub fn listed(items: [Text]) -> Text {
 }
 
 pub fn names(cows: [Cow]) -> Text { listed(cows.map(cow => "{cow.title}")) }
+
+// Why a pasture is closed, in the week when it is.
+pub table closed_for(pasture: Pasture) -> Str {
+  :green    => "the fête"
+  :rickyard => "haymaking"
+  :pond     => "the duck show"
+  else      => "sandcastles"
+}
 
 pub fn road_report(herd: Herd, is_cleared: Bool) -> Text {
   if is_cleared { return "The road is clear" }

@@ -28,6 +28,9 @@ text { fill: var(--ink); stroke: none; text-anchor: middle; }
   .pasture.open:not(.shaded):hover ellipse { fill: #14424a18; }
 }
 
+.closure rect { fill: var(--panel); }
+.closure text { fill: var(--warning-ink); font-size: 17px; font-weight: 700; }
+
 .trail { fill: #fffaf055; stroke: var(--heart); stroke-width: 4; stroke-dasharray: 1 10; stroke-linecap: round; }
 .trail path { animation: march 0.7s linear infinite; }
 .daydream { fill: white; font-size: 16px; }

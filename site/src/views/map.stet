@@ -1,12 +1,14 @@
 // The village as it is now. The player can pick a cow on it, or a place to shade.
+import ../art/closures { Closure }
 import ../art/festival { Festival }
 import ../art/layout
 import ../art/props { Parasol }
 import ../art/scenery { Scenery }
 import ../rules/carts { Cart }
-import ../rules/resting { Move, Pasture, pastures }
+import ../rules/resting { Move, Pasture }
 import ../rules/village { Place }
 import ../state
+import ../words
 import ./figures { CartOnMap, CowOnMap, Fondness }
 
 pub view VillageMap() {
@@ -17,7 +19,8 @@ pub view VillageMap() {
     aria-label="The village"
   >
     <Scenery/>
-    for pasture in pastures { <Shade pasture={pasture}/> }
+    for pasture in state.game.open_pastures() { <Shade pasture={pasture}/> }
+    if state.game.closed is some(pasture) { <Closed pasture={pasture}/> }
     for move in state.temptations key move.cow { <Trail move={move}/> }
     <g class="sign" transform="translate(1140 160)"><text>"Market"</text></g>
     for place in Place.all { <Sign place={place}/> }
@@ -51,6 +54,20 @@ view Shade(pasture: Pasture) {
     if @is_shaded {
       <g transform={layout.parasol(pasture).translation()}><g class="pop"><Parasol/></g></g>
     }
+  </g>
+}
+
+view Closed(pasture: Pasture) {
+  <g
+    class="closure"
+    transform={layout.middle(pasture).translation()}
+    role="img"
+    aria-label="Closed for {words.closed_for(pasture)}: {pasture.phrase}"
+  >
+    <Closure pasture={pasture}/>
+    <rect class="inked" x="-68" y="14" width="136" height="48" rx="6"/>
+    <text y="35">"Closed for"</text>
+    <text y="54">{words.closed_for(pasture)}</text>
   </g>
 }
 

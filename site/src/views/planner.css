@@ -21,7 +21,8 @@ h3 small { font: 0.78rem var(--font-sans); color: var(--faint-ink); }
   transition: background 0.15s;
 }
 
-.tile:hover { background: #f3e8cd; }
+.tile:enabled:hover { background: #f3e8cd; }
+.tile small { height: 0; font-size: 0.7rem; font-style: italic; line-height: 0.6; }
 .tile[aria-pressed="true"] { border-color: var(--primary); background: #e7efd3; }
 
 .favorite { width: 2rem; height: 5px; border-radius: 3px; box-shadow: 0 0 0 1px #43342a44; }

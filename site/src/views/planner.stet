@@ -62,10 +62,12 @@ view Morning() {
           class="plain tile"
           aria-label="Shade {pasture.phrase}"
           aria-pressed={state.care.shaded == pasture}
+          disabled={state.game.closed == pasture}
           on.click={state.toggle_shade(pasture)}
         >
           <span class="patch ground-{pasture.ground.name}"></span>
           {pasture.title}
+          if state.game.closed == pasture { <small>"closed"</small> }
         </button>
       }
     </div>

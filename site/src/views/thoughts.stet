@@ -46,6 +46,8 @@ view Row(place: Place, appeal: Appeal, scale: Int) {
       {place.title}
       if @is_here {
         <small>" here"</small>
+      } else if state.game.closed == place {
+        <small>" closed"</small>
       } else if state.scene.herd.free_spot(place) is none {
         <small>" full"</small>
       }
