@@ -1,12 +1,12 @@
 import extra/zoomable { Zoomable }
 import widgets/dialog
 import ./bells
-import ./rules/almanac { week_count }
 import ./rules/season { chapters }
 import ./state
 import ./views/calendar { Calendar }
 import ./views/diagram { Diagram }
 import ./views/map { VillageMap }
+import ./views/markets { SummerSoFar }
 import ./views/planner { Planner }
 import ./views/thoughts { Thoughts }
 import ./views/toolbar { Toolbar }
@@ -58,7 +58,7 @@ view RoadReport() {
 view Introduction() {
   <div class="introduction">
     if state.is_summer {
-      <h2>"Summer, Week {state.summer.week() + 1} of {week_count}"</h2>
+      <SummerSoFar/>
     } else if state.choice is :chapter(index) {
       <h2>"Week {index + 1}: {chapters[index].title}"</h2>
       <p>{chapters[index].clue}</p>

@@ -8,6 +8,7 @@ import ./rules/game { Game, Step }
 import ./rules/progress { Change, Progress }
 import ./rules/resting { Appeal, Care, Conditions, Move, Pasture, appeal, wish }
 import ./rules/stalls { Stalls }
+import ./rules/summer { Market }
 import ./rules/village { Place }
 import ./scenes
 import ./story { Beat }
@@ -75,6 +76,11 @@ pub live can_give_care = @is_players_turn and @game.phase == :morning
 pub live shown_care = @outlook.care
 
 pub fn appeal_of(place: Place) -> Appeal { appeal(@scene.herd, @outlook, @selected, place) }
+
+// This week's market isn't given away while its last day is still being acted out.
+pub fn market(number: Int) -> Market {
+  if @playback is not none and number == @summer.week() { :to_come } else { @summer.market(number) }
+}
 
 pub fn select(cow: Cow) { @selected = cow }
 

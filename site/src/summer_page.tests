@@ -2,8 +2,8 @@
 import test_tabs { BrowserTab, css, wait }
 import ./art/layout
 import ./helpers { hearts, open_summer, open_week, pass_day, pass_days, pass_night, position, read }
-import ./rules/resting { pastures }
-import ./rules/samples { good_weeks, idle_week, monday_following, summer_of }
+import ./rules/resting { Care, pastures }
+import ./rules/samples { care, good_weeks, idle_week, monday_following, summer_of }
 
 with test_tabs
 
@@ -181,4 +181,52 @@ test "a brushed Ember isn't tempted by the closed sandpit, and stays at Mill Lan
   moves = tab.texts(css(".diary p")).filter(line => line.contains(" leaves "))
   expect moves.map(line => "{line.cut(',').0}")
     == ["Hazel leaves the crossroads for the green", "Duchess leaves the green for the crossroads"]
+}
+
+test "the page says which week it is, how each market went and what next week brings" {
+  set_time_limit(2m)
+  rally: List<Care> = [care(:custard, :pond), care(:custard, :green), care(:fig, :sandpit)]
+  weeks = [idle_week, rally, idle_week, idle_week]
+  (week, markets, next) = each(
+    (
+      1,
+      "to come | to come | to come | to come",
+      "Custard will be in the crossroads, and the rickyard",
+    ),
+    (2, "missed | to come | to come | to come", "Fig will be in the crossroads, and the pond"),
+    (3, "missed | opened | to come | to come", "Hazel will be in the crossroads, and the sandpit"),
+    (4, "missed | opened | missed | to come", "Duchess will be in the crossroads, and the green"),
+    (5, "missed | opened | missed | missed", ""),
+  )
+  tab = open_summer(monday_following(weeks[..week - 1]))
+  expect read(tab, ".introduction h2") == "Summer, Week {week} of 5"
+  expect read(tab, ".markets [aria-current=step] b") == "{week}"
+  expect read(tab, ".markets small") == "{markets} | to come"
+  expect read(tab, ".next-week") == if week == 5 { "" } else { "Next week, {next} will be closed." }
+}
+
+test "a market is marked once its last day has been acted out, and only while that day stands" {
+  (days, outcome) = each((good_weeks[0], "opened"), (idle_week, "missed"))
+  tab = open_summer(summer_of([days]))
+  for label in ["Undo", "Let the day pass"] {
+    tab.click(label)
+    wait(1s)
+    expect read(tab, ".markets li:not(.market-to_come)") == ""
+  }
+
+  for label in ["Skip ahead", "Next week", "Undo", "Next week"] {
+    tab.click(label)
+    expect read(tab, ".markets li:not(.market-to_come) :is(b, small)") == "1 | {outcome}"
+  }
+}
+
+test "a summer fits a phone, on a Monday, at a verdict and in Weeks" {
+  set_time_limit(2m)
+  tab = open_summer(summer_of([good_weeks[0], idle_week]))
+  tab.resize(360, 740)
+  expect not tab.overflows_horizontally(css("html"))
+  tab.click("Next week")
+  expect not tab.overflows_horizontally(css("html"))
+  tab.click("Weeks")
+  expect not tab.overflows_horizontally(css("dialog"))
 }

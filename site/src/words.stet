@@ -1,4 +1,5 @@
 // The sentences that the page makes out of a game.
+import ./rules/almanac { SummerWeek }
 import ./rules/carts { Cart, Stop }
 import ./rules/cows { Cow }
 import ./rules/game { Game, Phase }
@@ -20,6 +21,11 @@ pub table closed_for(pasture: Pasture) -> Str {
   :rickyard => "haymaking"
   :pond     => "the duck show"
   else      => "sandcastles"
+}
+
+pub fn next_week_report(next: SummerWeek) -> Text {
+  "Next week, {next.sleeper.title} will be in the crossroads, "
+    + "and {next.closed?.phrase else "nothing"} will be closed."
 }
 
 pub fn road_report(herd: Herd, is_cleared: Bool) -> Text {
