@@ -32,7 +32,7 @@ pub fn open_summer(summer: Summer) -> BrowserTab {
 }
 
 pub fn saved_summer(summer: Summer) -> Text {
-  "\{\"summer\":{json.encode(summer)},\"shows_summer\":true}"
+  json.encode(json.decode<Progress>("\{\"summer\":{json.encode(summer)},\"shows_summer\":true}"))
 }
 
 // Plays these days, and the nights between them with the stalls left alone.

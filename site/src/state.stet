@@ -50,6 +50,11 @@ pub var jumps = 0
 pub var care = Care {}
 var new_stalls: Stalls? = none
 
+// The choices that were being made for a game when it went off show.
+data Draft { game: Game, step: Step }
+
+var set_aside: Draft? = none
+
 // The cow who's been picked in the barn, and is waiting for a stallmate.
 pub var host: Cow? = none
 
@@ -159,9 +164,14 @@ pub action go(change: Change) {
     if not agrees { return }
   }
 
+  draft = Draft { game: @game, step: if @game.phase == :morning { :day(@care) } else { :night(@stalls) } }
   if not save(change, shown) { return }
   select(if @is_summer { almanac[@summer.week()].sleeper } else { :duchess })
   jump_to_present()
+  if @is_summer == shown.shows_summer { return }
+  is_return = change is :show_week | :show_summer
+  if is_return and @set_aside is some(earlier) and earlier.game == @game { prepare(earlier.step) }
+  @set_aside = draft
 }
 
 pub fn jump_to_present() {

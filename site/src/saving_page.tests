@@ -1,0 +1,152 @@
+// Goes between a summer and the week that's saved beside it, in one tab and in two.
+import test_tabs { BrowserTab, css, open_tab, wait }
+import ./helpers { open_summer, open_week, pass_day, pass_days, pass_night, read, saved_summer }
+import ./rules/samples { good_weeks, idle_week, monday_following, summer_of }
+
+with test_tabs
+
+fn pick(tab: BrowserTab, target: Str) {
+  tab.click("Weeks")
+  tab.click(target)
+  wait(2s)
+}
+
+fn set_week(number: Int) -> Text { css("li:nth-child({number}) > .chapter") }
+
+// What's on show, or the question that's being asked.
+fn showing(tab: BrowserTab) -> Text {
+  if tab.is_visible("Leave it") { return read(tab, "[role=alertdialog] h2") }
+  time = if tab.is_visible("Say good night") { "evening" } else { "morning" }
+  "{read(tab, ".introduction h2")}, {read(tab, "[aria-current=date] b")} {time}"
+}
+
+test "going between a week and the summer asks nothing, but throwing either away does" {
+  set_time_limit(2m)
+  tab = open_week(4)
+  pass_day(tab, [])
+  pick(tab, "Start a summer")
+  pass_day(tab, [])
+  tab.reload()
+  expect showing(tab) == "Summer, Week 1 of 5, Mon evening"
+  for (target, question) in [
+    (set_week(2), "Leave set week 4 unfinished?"),
+    ("Surprise me", "Leave set week 4 unfinished?"),
+    ("Start afresh", "Leave your summer for a new one?"),
+  ] {
+    pick(tab, target)
+    expect showing(tab) == question
+    tab.click("Keep playing")
+    expect showing(tab) == "Summer, Week 1 of 5, Mon evening"
+  }
+
+  pick(tab, set_week(4))
+  expect showing(tab) == "Week 4: Heat Wave, Wed evening"
+  tab.reload()
+  expect showing(tab) == "Week 4: Heat Wave, Wed evening"
+  pick(tab, "Start afresh")
+  expect showing(tab) == "Leave your summer for a new one?"
+  tab.click("Keep playing")
+  pick(tab, "Go on with the summer")
+  expect showing(tab) == "Summer, Week 1 of 5, Mon evening"
+}
+
+test "agreeing to throw away the one that isn't on show keeps the other" {
+  set_time_limit(2m)
+  tab = open_summer(monday_following(good_weeks[..1]))
+  pick(tab, set_week(4))
+  pass_day(tab, [])
+  pick(tab, "Go on with the summer")
+  pick(tab, set_week(6))
+  tab.click("Leave it")
+  pass_day(tab, [])
+  pick(tab, "Go on with the summer")
+  expect showing(tab) == "Summer, Week 2 of 5, Mon morning"
+  pick(tab, set_week(6))
+  pick(tab, "Start afresh")
+  tab.click("Leave it")
+  expect showing(tab) == "Summer, Week 1 of 5, Mon morning"
+  pick(tab, set_week(6))
+  expect showing(tab) == "Week 6: Gray Skies, Tue evening"
+}
+
+test "a summer is unfinished at the end of its fourth week, but not of its fifth" {
+  weeks = each(4, 5)
+  tab = open_summer(summer_of(good_weeks[..weeks]))
+  pick(tab, "Start afresh")
+  expect tab.is_visible("Leave it") == (weeks == 4)
+}
+
+test "a surprise week, or a set week that's over, is as it was after a visit to the summer" {
+  set_time_limit(2m)
+  tab = open_week(1)
+  is_surprise = each(true, false)
+  if is_surprise { pick(tab, "Surprise me") }
+  pass_day(tab, [])
+  before = tab.screen()
+  pick(tab, "Start a summer")
+  pass_day(tab, [])
+  pick(tab, if is_surprise { "Go back to your surprise week" } else { set_week(1) })
+  expect tab.screen() == before
+}
+
+test "a half-made plan waits for its own game, and is dropped if that's left for another" {
+  set_time_limit(2m)
+  tab = open_week(4)
+  for label in ["Brush Fig", "Shade the rickyard"] { tab.click(label) }
+  pick(tab, "Start a summer")
+  expect read(tab, ".tile[aria-pressed=true]") == ""
+  pass_day(tab, [])
+  for label in ["Pair Agnes", "Pair Hazel"] { tab.click(label) }
+  pick(tab, set_week(4))
+  expect read(tab, ".tile[aria-pressed=true]") == "Fig | Rickyard"
+  pick(tab, "Go on with the summer")
+  expect read(tab, "[aria-label='Stall 1'] .tile") == "Agnes | Hazel"
+  pick(tab, set_week(6))
+  expect read(tab, ".tile[aria-pressed=true]") == ""
+}
+
+test "two tabs take turns at one summer, and each shows what a reload would" {
+  set_time_limit(2m)
+  tabs = [open_week(1), open_tab("/")]
+  pick(tabs[0], "Start a summer")
+  for day in 0..3 {
+    if day > 0 { pass_night(tabs[0], []) }
+    pass_days(tabs[1], good_weeks[0][day..day + 1])
+  }
+
+  tabs[0].click("Next week")
+  tabs[1].click("Undo")
+  tabs[0].click("Next week")
+  for tab in [tabs[0], tabs[1], open_tab("/")] {
+    expect read(tab, ".count text") == "2 | 1 | 1 | 1 | 2 | 2 | 2 | 2"
+    expect read(tab, ".market-opened b") == "1"
+  }
+
+  pick(tabs[1], set_week(3))
+  expect showing(tabs[0]) == "Week 3: Stallmates, Thu morning"
+}
+
+test "a tab that missed a save only catches up, even if the other has ended the next week too" {
+  set_time_limit(2m)
+  tab = open_summer(summer_of([idle_week]))
+  theirs = saved_summer(each(monday_following([idle_week]), summer_of([idle_week, idle_week])))
+  tab.store(:local, "progress", theirs, is_heard: false)
+  tab.click(each("Next week", "Undo", "Start the week again"))
+  expect read(tab, ".introduction h2") == "Summer, Week 2 of 5"
+  expect tab.screen() == open_tab("/").screen()
+  expect tab.stored(:local, "progress") == theirs
+}
+
+test "agreeing to start afresh doesn't throw away what another tab has played since" {
+  tab = open_summer(summer_of([idle_week]))
+  pick(tab, "Start afresh")
+  theirs = saved_summer(monday_following(good_weeks[..2]))
+  tab.store(:local, "progress", theirs, is_heard: each(true, false))
+  tab.click("Leave it")
+  expect tab.stored(:local, "progress") == theirs
+}
+
+test "random clicks never break a summer" {
+  set_time_limit(3m)
+  open_summer(summer_of(good_weeks[..3])).run_random_steps(60)
+}
