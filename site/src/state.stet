@@ -164,7 +164,11 @@ pub action go(change: Change) {
     if not agrees { return }
   }
 
-  draft = Draft { game: @game, step: if @game.phase == :morning { :day(@care) } else { :night(@stalls) } }
+  draft = Draft {
+    game: @game,
+    step: if @game.phase == :morning { :day(@care) } else { :night(@stalls) },
+  }
+
   if not save(change, shown) { return }
   select(if @is_summer { almanac[@summer.week()].sleeper } else { :duchess })
   jump_to_present()

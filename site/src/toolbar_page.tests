@@ -287,6 +287,23 @@ test "the page of rules says that the carts come every day, and what wins" {
     .starts_with("The carts come every day, and only a day that ends with no cow in the road wins.")
 }
 
+test "the page of rules explains the summer, and when bonds fade" {
+  tab = open_week(1)
+  tab.click("Rules")
+  rules = read(tab, ".lesson p")
+  expect not rules.contains("never fade")
+  for phrase in [
+    "They fade only on a summer's weekends.",
+    "halves every friendship, rounding down",
+    "A closed pasture can't be shaded all week",
+    "five markets earn a blue ribbon, and three or four a red",
+    "Monday morning returns to the end of the week before",
+    "saved beside your set or surprise week",
+  ] {
+    expect rules.contains(phrase)
+  }
+}
+
 test "silenced cowbells stay silenced" {
   tab = open_tab("/")
   tab.click("Silence the cowbells")

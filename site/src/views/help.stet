@@ -23,7 +23,30 @@ pub view Help() {
   <Lesson cow={:agnes} title="Friendship takes time together">
     "A day in the same place adds {grazing_hearts} heart, or {grooming_hearts} if one of the pair "
     "was brushed and grooms the other. A night in one stall adds {stall_hearts}. "
-    "Bonds stop at {most_hearts} and never fade, and they can pull a cow into the road too."
+    "Bonds stop at {most_hearts}, and they can pull a cow into the road too. "
+    "They fade only on a summer's weekends."
+  </Lesson>
+  <Lesson cow={:custard} title="Keep one herd for a whole summer">
+    "A summer, in Weeks, is five weeks with one herd that begins as strangers. After each of the "
+    "first four, won or lost, Next week halves every friendship, rounding down. Days left over "
+    "after a win add no hearts, and the stalls stay as they were on the last night played."
+  </Lesson>
+  <Lesson cow={:bramble} title="Each summer week is different">
+    "Every Monday, one cow is in the crossroads. Apart from her, Bramble and Fig start at the "
+    "ford, Custard and Gertie at Hay Lane, Ember at Mill Lane, and the rest on the green, or in "
+    "the sandpit if the green is closed. A closed pasture can't be shaded all week, and no cow "
+    "goes there or is tempted by it. Look above the map for your markets so far, and for who'll "
+    "be in the crossroads and what will be closed next week."
+  </Lesson>
+  <Lesson cow={:gertie} title="A summer has one ribbon">
+    "When the fifth week ends, five markets earn a blue ribbon, and three or four a red. Weeks "
+    "shows your best. Hints aim only to win the present week, and a neglected herd may make one "
+    "impossible."
+  </Lesson>
+  <Lesson cow={:hazel} title="You can always go back">
+    "Undo on a summer's Monday morning returns to the end of the week before, and playing a week "
+    "again keeps the weeks before it. The summer is saved beside your set or surprise week, so "
+    "you can go between them. You're asked before either is thrown away unfinished."
   </Lesson>
 }
 

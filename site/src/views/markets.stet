@@ -35,6 +35,8 @@ view MarketDay(week: Int, market: Market, is_current: Bool) {
       }
       "{week + 1}"
     </b>
-    <small>if market == :to_come { "to come" } else { {market.name} }</small>
+    <small>
+      if market == :to_come { "to come" } else { {market.name} }
+    </small>
   </li>
 }
