@@ -4,7 +4,7 @@ import json { Json }
 import ./almanac { almanac, week_count }
 import ./bonds { Bonds }
 import ./cows { Cow }
-import ./game { Game, Step }
+import ./game { Game, Step, after_plays_each_step }
 import ./stalls { Stalls }
 
 pub type Market = to_come | opened | missed
@@ -29,15 +29,31 @@ pub fn Summer.new() -> Summer {
 // Which week it is, counting from 0.
 pub fn Summer.week(self) -> Int { @past.size }
 
-pub fn Summer.monday(self) -> Game { monday_after(@past) }
+pub fn Summer.monday(self) -> Game {
+  spec due = almanac[@past.size]
+  claim result.herd == due.herd and result.forecast == due.forecast and result.closed == due.closed
+  claim result.day == 0 and result.phase == :morning
 
-pub fn Summer.game(self) -> Game { @monday().after(@steps) }
+  monday_after(@past)
+}
+
+pub fn Summer.game(self) -> Game {
+  // No cow lies in the pasture that the almanac closes this week.
+  claim every cow: Cow { almanac[@past.size].closed != result.herd.place(cow) }
+
+  @monday().after(@steps)
+}
 
 fn monday_after(past: [List<Step>]) -> Game {
-  require past.size < week_count
+  proved require past.size < week_count
+  claim terminates
+  claim never panics
+  claim identical(result, monday_due(past))
 
   var game = monday_of(0, Bonds([]), Stalls())
   for week, steps in past {
+    invariant identical(game, monday_due(past[..week]))
+
     end = game.after(steps)
     game = monday_of(week + 1, end.bonds.halved(), end.stalls)
   }
@@ -45,7 +61,18 @@ fn monday_after(past: [List<Step>]) -> Game {
   game
 }
 
+// This says each Monday in terms of the one before, which is how the proofs need it.
+spec fn monday_due(past: [List<Step>]) -> Game {
+  require past.size < week_count
+
+  last = past.last() else return monday_of(0, Bonds([]), Stalls())
+  end = monday_due(past[..past.size - 1]).after(last)
+  monday_of(past.size, end.bonds.halved(), end.stalls)
+}
+
 fn monday_of(week: Int, bonds: Bonds, stalls: Stalls) -> Game {
+  proved require 0 <= week < week_count
+
   Game(
     almanac[week].herd,
     bonds,
@@ -60,6 +87,12 @@ pub fn Summer.has_begun(self) -> Bool { not @past.is_empty() or not @steps.is_em
 pub fn Summer.is_over(self) -> Bool { @week() + 1 == week_count and @game().is_over() }
 
 pub fn Summer.market(self, week: Size) -> Market {
+  claim if week > @past.size { result == :to_come }
+  claim if week == @past.size {
+    (result == :opened) == (@game().phase == :won)
+      and (result == :missed) == (@game().phase == :lost)
+  }
+
   if week > @week() { return :to_come }
   end = if week == @week() { @game() } else { monday_after(@past[..week]).after(@past[week]) }
   match end.phase {
@@ -70,28 +103,44 @@ pub fn Summer.market(self, week: Size) -> Market {
 }
 
 pub fn Summer.markets_opened(self) -> Int {
+  // Each week's market counts once.
+  claim result == [0, 1, 2, 3, 4].count(week => @market(week) == :opened)
+
   List.filled_by(week_count, week => @market(week)).count(market => market == :opened)
 }
 
 // Returns false, and changes nothing, if the game doesn't take this step.
 pub fn Summer.play(edit self, step: Step) -> ignorable Bool {
+  claim terminates
+  claim never panics
   claim result == old @game().allows(step)
   claim if result { @past == old @past and @steps == old @steps + [step] } else { self == old self }
+  claim if result { comes_just_after(self, old self) }
+
+  // The step is played on the game as it was, so the claims of `Game.play` say what hearts it adds.
+  claim @game() == old @game().after([step])
+  claim every week in 0..@past.size { @market(week) == old @market(week) }
 
   var game = @game()
   if not game.play(step) { return false }
   @steps.push(step)
+  proof after_plays_each_step(@monday(), @steps)
+  prove @steps[..@steps.size - 1] == old @steps
   true
 }
 
 // Passes a weekend. Returns false unless one of the first four weeks has just ended.
 pub fn Summer.next_week(edit self) -> ignorable Bool {
+  claim terminates
+  claim never panics
   claim result == (old @game().phase is :won | :lost and old @past.size < 4)
   claim if result {
     @past == old @past + [old @steps] and @steps.is_empty()
   } else {
     self == old self
   }
+
+  claim if result { comes_just_after(self, old self) }
 
   // Each friendship is halved just once, rounding down, and the stalls are left as they were.
   claim every a: Cow {
@@ -104,13 +153,19 @@ pub fn Summer.next_week(edit self) -> ignorable Bool {
 
   claim @game().stalls == old @game().stalls
 
+  // No market is gained or lost.
+  claim every week in 0..week_count { @market(week) == old @market(week) }
+
   if not @game().is_over() or @week() + 1 == week_count { return false }
   @past.push(replace(edit @steps, []))
+  prove @past[..@past.size - 1] == old @past
   true
 }
 
 // Takes back the last day, night or weekend. Returns false at the summer's start.
 pub fn Summer.undo(edit self) -> ignorable Bool {
+  claim terminates
+  claim never panics
   claim result == old @has_begun()
   claim if not result { self == old self }
   claim if result { comes_just_after(old self, self) }
@@ -133,32 +188,15 @@ pub fn Summer.replay(edit self) -> ignorable Bool {
   claim result == (old @game().phase is :won | :lost)
   claim if result { @past == old @past and @steps.is_empty() } else { self == old self }
   claim if result { @game() == old @monday() }
+  claim every week in 0..@past.size { @market(week) == old @market(week) }
 
   if not @game().is_over() { return false }
   @steps = []
   true
 }
 
-// Undo gives back the very summer that there was, and so its hearts, stalls and markets too.
-pub proof fn undo_is_exact(summer: Summer, step: Step) {
-  claim if summer.game().allows(step) { undone(played(summer, step)) == summer }
-  claim if summer.game().is_over() and not summer.is_over() { undone(rested(summer)) == summer }
-}
-
-spec fn played(summer: Summer, step: Step) -> Summer {
-  var next = summer
-  next.play(step)
-  next
-}
-
-spec fn rested(summer: Summer) -> Summer {
-  var next = summer
-  next.next_week()
-  next
-}
-
-spec fn undone(summer: Summer) -> Summer {
-  var next = summer
-  next.undo()
-  next
+// A summer comes just after only one other. So Undo gives back the very summer that there was, and
+// with it the same hearts, stalls and markets.
+pub proof fn undo_is_exact(later: Summer, before: Summer, undone: Summer) {
+  claim if comes_just_after(later, before) and comes_just_after(later, undone) { undone == before }
 }
