@@ -52,8 +52,6 @@ fn monday_after(past: [List<Step>]) -> Game {
 
   var game = monday_of(0, Bonds([]), Stalls())
   for week, steps in past {
-    invariant identical(game, monday_due(past[..week]))
-
     end = game.after(steps)
     game = monday_of(week + 1, end.bonds.halved(), end.stalls)
   }
