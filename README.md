@@ -17,7 +17,7 @@ It's a web page of HTML and SVG, written in Stet. Stet's pages are experimental,
 
 There are eight set weeks, any number of surprise ones, and a summer of five weeks with one herd. Undo and Hint cost nothing, and the Diary says why each cow moved. In a set or surprise week, a hint aims for the blue ribbon, and says so if its plan only earns the red.
 
-The browser keeps your ribbons, one set or surprise week, and the summer. Going between those two loses nothing, and a reload returns to the one that was on show. The page asks before it throws either away unfinished, even if that one isn't on show. Two tabs share one game, and show the same one of the two. If a tab has missed the other's save, its next day, night, Undo or change of week only catches it up.
+The browser keeps your ribbons, one set or surprise week, and the summer. Going between those two loses nothing, not even a half-made plan, and a reload returns to the one that was on show. The page asks before it throws either away unfinished, even if that one isn't on show. Two tabs share one game, and show the same one of the two. If a tab has missed the other's save, its next day, night, Undo or change of week only catches it up.
 
 ## The rules
 
@@ -64,22 +64,26 @@ It's in Weeks, and open from the start. One herd begins as strangers, and plays 
 ## Limits
 
 - A reload forgets the brush, shade or stalls that haven't been played yet. A browser that's killed can lose its last minute of saves. A save that's damaged anywhere starts the season afresh, without its ribbons, though its text is kept as `progress.unread`.
-- A walking cow is drawn in a straight line, so she may pass in front of another, or of a waiting cart.
+- A tab that's still running a version from before summers drops the summer and its ribbon when it saves, so reload any such tab.
+- A walking cow is drawn in a straight line, so she may pass in front of another or of a waiting cart, or over a closed pasture.
 
 ## What's proved
 
-These hold for any herd, friendships and weather. The claims are in `site/src/rules/`, and most are on `Game.play`, which every day and night goes through.
+These hold for any herd, friendships, weather and closed pasture. The claims are in `site/src/rules/`, and most are on `Game.play`, which every day and night goes through.
 
 - **Spots.** No two cows lie in one spot, and no stall holds more than two. The cows listed in a stall are the ones who share it, and pairing two cows parts no pair that has neither of them.
 - **Moves.** A day makes just the moves that the rules above give, by those scores, in that order and with both kinds of tie. It ends when no cow wants to move, by that morning's bonds. A night moves nobody.
 - **The crossroads.** A cow leaves it only for a place where a friend of hers is lying just then. A day never ends with it empty unless Duchess has a friend beside her.
+- **A closed pasture.** No cow ever lies in one or wishes to move to it, and a day that shades it is refused. In a summer, that's the one that `almanac.stet` gives for the week.
 - **The herd always stops moving,** and working out a day or a night never panics.
 - **Bonds.** A day or a night gives each pair exactly the hearts above, and none to a pair who spent it apart. Bonds are mutual, and start as they're listed.
 - **Carts.** No cart drives over a place where a cow lies, or goes back by day. On every morning and evening, a cart that isn't at the market has a cow just ahead of it.
 - **Cows behind a cart.** The cows counted as behind a cart are just those in a lane that it has passed, and it waits for them the next morning. If a cart was held up in the morning and they all get through, every cow who's still in the road is behind one.
 - **The week.** A day wins just when it leaves the road clear, and the week is lost just when Friday doesn't. A night brings the next morning, with no brushing or shade left over.
-- **Ribbons.** Winning a set week raises its ribbon to the color earned, and changes no other. Nothing in `Progress` costs a ribbon, whether it's a day, a night, Undo, a new week or a method that's added later.
-- **The saved week.** Only `save` in `state.stet` and the cowbells' switch write to the browser's storage. `save` is never asked to leave an unfinished week unless the player has agreed. It passes each change to `Progress.apply`, which changes nothing unless the saved game is the one that it's told was shown.
+- **A summer's hearts.** The herd begins as strangers, and each day and night goes through `Game.play`. A weekend comes only after one of the first four weeks has ended. It halves each friendship once, rounding down, and keeps the stalls. Undo gives back the very summer that there was, and playing a week again gives back its Monday.
+- **A summer's markets.** This week's is opened just when the week is won, and missed just when it's lost. No day, night or replay changes an earlier week's, a weekend changes none, and each counts once.
+- **Ribbons.** Winning a set week raises its ribbon to the color earned, and changes no other. The end of a summer's fifth week raises the summer's, to blue for five markets or red for three or four. Nothing in `Progress` costs a ribbon, whether it's a day, a night, Undo, a new week, a new summer or a method that's added later.
+- **The saved week and summer.** Only `save` in `state.stet` and the cowbells' switch write to the browser's storage. `save` is never asked to begin a week or a summer in place of an unfinished one unless the player has agreed. It passes each change to `Progress.apply`, which changes nothing unless the saved week and summer, and which is on show, are as it's told they were shown. Playing either of the two, or going between them, leaves the other as it was.
 
 These are in `story.stet` and `scenes.stet`, and are about the scenes that the map is given to draw, and their captions.
 
@@ -89,22 +93,26 @@ These are in `story.stet` and `scenes.stet`, and are about the scenes that the m
 - A day's story ends with a sentence for each cart that has cows behind it, in the carts' order. How it's worded, with the cows' names, is only tested.
 - Every day and night has at least one scene, and working them out never panics.
 
-The proofs stop at those values. No claim covers what a view draws, a style sheet, or the values that `state.stet` passes on. The claims take the tables of cows, places and carts as given, and those on scenes would allow a story that left other scenes out.
+The proofs stop at those values. No claim covers what a view draws, a style sheet, or the values that `state.stet` passes on. The claims take the tables of cows, places, carts and summer weeks as given, and those on scenes would allow a story that left other scenes out.
 
 ## What's checked as it runs
 
 - A surprise week has a solution, and the plan behind a hint wins, because each plan is played through before it's offered. It's proved that `invent`, `find_plan` and `resume` return no plan that loses, that the last two leave the days to spare that they're asked to, and that `find_plan` ends without a panic. It isn't proved that they find anything, or that the page offers what they found.
-- A save is checked as it's read, so one with two cows in a spot or a berth is refused.
+- A save is checked as it's read, so one with two cows in a spot or a berth, or with a sixth summer week, is refused.
 
 ## What's only tested
 
 - That each set week can be won, and is lost by doing nothing.
+- That the almanac has the Mondays, closed pastures and weather above, and that all five markets can be opened.
+- That a summer is the same after a reload, and that a save from before summers opens with its days and ribbons. Random summers, with Undo, replays and reloads, are compared with a plain count of their hearts and markets.
+- That a hint's search shades no closed pasture, and that the hints win each summer week after good ones.
 - That a surprise week or a hint's plan is found. The hint's search can miss a plan, and it says so when it gives up.
 - That the hints earn the blue ribbon. That's tested from the start of each set week, and after each way to brush and shade on week 4's first day that leaves it in reach.
 - That a story's scenes come in order and end as the game does. By day the cows walk one at a time, hearts appear while a pair is together, and a cart goes back only when it's out of sight.
 - That no other sentence says that a cow is behind a cart, and that the carts' news and the verdict say when they got through without a win. That's tested for every way to brush and shade, on each morning of set weeks that are played at random.
 - That the rest of the page shows a win's words and colors only on a day that wins.
 - That each bond's line and number are between its own two cows, that a bubble is over the cow who's tempted, and that the planner, the calendar and the scores go by the day's own weather.
+- That the parts of a score are side by side, each with room for its number.
 - That spots don't overlap on the map, and that a cart's track covers only its lane and the crossroads.
 - That the page keeps its ribbons. The one line of `save` could go around the claims.
 - All that the page draws and says, with Undo, saving and a second tab.
@@ -115,7 +123,7 @@ A page test finishes each CSS transition at once, so no test watches a walk, a r
 
 | In `site/src/` | |
 |-|-|
-| `rules/` | The game, the weeks and the search for plans, with no vars or views |
+| `rules/` | The game, the weeks, the summer and the search for plans, with no vars or views |
 | `state.stet` | The saved steps, and the choices that are being made |
 | `scenes.stet`, `story.stet`, `words.stet` | A game as pictures and sentences |
 | `ring.stet`, `bells.stet` | The diagram's order, and the sound |
