@@ -40,6 +40,12 @@ A week is won on the first day that ends with no cow in the road, even if one wo
 
 Only a day that wins is told with "The carts roll in to market." or "The road is clear". If the road is empty between two moves of any other day, the map says "0 cows in the road". A day's story ends by naming any cows who lie in a lane that its cart has passed. If a week is lost with every cart at the market, the verdict says that they have to come again.
 
+## The night
+
+A night begins with "The carters turn for home." Each cart turns round and drives off the map by the road that it came by, at the same pace. Those at the market go over the crossroads one at a time: hay, then apples, then flour. Next comes "The herd comes in.", and no cart is left by the time the cows doze in pairs. A cart never fades, jumps or goes tail first. A day that ends a week has no night, so its carts stay where they are.
+
+**Carts wait for a cow on the way home too.** If one has lain down behind a cart, in its lane or in the crossroads, the cart turns round with the others, goes as far as it can, and waits. It drives off once the herd is in the barn, while the caption is still "The herd comes in." This is the only time that a cart leaves after the herd, and it's because going first would take it over her.
+
 ## The summer
 
 It's in Weeks, and open from the start. One herd begins as strangers, and plays five weeks from Monday to Friday by the rules above.
