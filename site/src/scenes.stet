@@ -2,7 +2,7 @@
 import ./art/cow { Pose }
 import ./art/layout { Point }
 import ./rules/bonds { Bonds }
-import ./rules/carts { Stop }
+import ./rules/carts { Cart, Stop }
 import ./rules/cows { Cow, herd_size }
 import ./rules/game { Game }
 import ./rules/herd { Herd }
@@ -16,6 +16,7 @@ pub data Scene {
   bonds: Bonds,
   figures: List<Figure>,
   carts: List<Stop>,
+  is_homeward: Bool = false,
   hides_carts: Bool = false,
   light: Light,
 }
@@ -25,6 +26,10 @@ pub spec fn Scene.shows(self, herd: Herd) -> Bool {
   @figures.size == herd_size and every cow: Cow {
     @figures[Int(cow)].cow == cow and @figures[Int(cow)].at == layout.of_spot(herd.spot(cow))
   }
+}
+
+pub fn Scene.faces_left(self, cart: Cart) -> Bool {
+  layout.cart_faces_left(cart, @carts[Int(cart)], @is_homeward)
 }
 
 // The scene while the game waits for the player.

@@ -74,3 +74,14 @@ pub table of_cart(cart: Cart, stop: Stop) -> Point {
   :flour  | :before_crossroads => at(744, 472)
   :flour  | :market            => at(962, 254)
 }
+
+// A cart faces the way that it was going when it came to this stop. Only the flour cart's road
+// bends back, at the crossroads.
+pub table cart_faces_left(cart: Cart, stop: Stop, is_homeward: Bool) -> Bool {
+  :flour | :market                   | false => false
+  :flour | _                         | false => true
+  :flour | :market or :in_crossroads | true  => true
+  :flour | _                         | true  => false
+  _      | _                         | false => false
+  _      | _                         | true  => true
+}

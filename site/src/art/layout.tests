@@ -38,3 +38,11 @@ test "a cart's track covers only the places that the rules make it wait for" {
   expect places_passed(cart, :in_crossroads) == [:crossroads]
   expect places_passed(cart, :market) == [:crossroads]
 }
+
+test "a cart's donkey leads on each stretch of its road, going either way" {
+  (cart, number) = (Cart.all[each(0..3)], each(1..Stop.all.size))
+  (outer, inner) = (Stop.all[number - 1], Stop.all[number])
+  market_is_left = of_cart(cart, inner).x < of_cart(cart, outer).x
+  expect cart_faces_left(cart, inner, false) == market_is_left
+  expect cart_faces_left(cart, outer, true) != market_is_left
+}

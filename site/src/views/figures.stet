@@ -18,7 +18,7 @@ pub view CartOnMap(cart: Cart, stop: Stop) {
     role="img"
     aria-label={words.cart_report(cart, if @is_away { :home } else { stop }, state.scene.herd)}
   >
-    <g class.mirrored={cart == :flour and stop != :market}><Wagon cart={cart}/></g>
+    <g class.mirrored={state.scene.faces_left(cart)}><Wagon cart={cart}/></g>
   </g>
 }
 
