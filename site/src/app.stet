@@ -39,7 +39,7 @@ view Page() {
         <Introduction/>
         <div class="frame" id="map">
           <Zoomable label="The map" most={3.0}><VillageMap/></Zoomable>
-          if state.scene.light != :night { <RoadReport/> }
+          if not state.scene.is_herd_indoors() { <RoadReport/> }
         </div>
         <Planner/>
       </div>

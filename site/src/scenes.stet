@@ -17,7 +17,6 @@ pub data Scene {
   figures: List<Figure>,
   carts: List<Stop>,
   is_homeward: Bool = false,
-  hides_carts: Bool = false,
   light: Light,
 }
 
@@ -27,6 +26,8 @@ pub spec fn Scene.shows(self, herd: Herd) -> Bool {
     @figures[Int(cow)].cow == cow and @figures[Int(cow)].at == layout.of_spot(herd.spot(cow))
   }
 }
+
+pub fn Scene.is_herd_indoors(self) -> Bool { @figures.all(figure => figure.pose == :indoors) }
 
 pub fn Scene.faces_left(self, cart: Cart) -> Bool {
   layout.cart_faces_left(cart, @carts[Int(cart)], @is_homeward)

@@ -5,12 +5,16 @@ import ./rules/cows { Cow }
 import ./rules/game { Game, Step }
 import ./rules/herd { Herd }
 import ./rules/resting { Care, Move, after_moves }
+import ./rules/village { Place }
 import ./scenes { Figure, Scene, at_rest, still }
 import ./words
 
 // These match the transitions in views/figures.css.
 const walking_time = 1600ms
 const rolling_time = 700ms
+
+// The carts stand for a moment once they've turned round.
+const turning_time = 800ms
 
 pub data Beat { scene: Scene, caption: Text, duration: Duration, bell: Cow? = none }
 
@@ -32,7 +36,7 @@ pub fn retell(before: Game, step: Step) -> List<Beat> {
   claim every beat in result {
     match step {
       :day(_) => carts_have_waited(beat.scene, before.carts)
-      :night(_) => beat.scene.hides_carts or carts_have_waited(beat.scene, [Stop.home; cart_count])
+      :night(_) => beat.scene.is_homeward or carts_have_waited(beat.scene, [Stop.home; cart_count])
     }
   }
 
@@ -189,34 +193,61 @@ fn night(evening: Game, morning: Game) -> List<Beat> {
   claim every beat in result { beat.scene.shows(morning.herd) or is_at_the_barn(beat.scene) }
   claim every beat in result { not tells_a_win(beat) }
 
-  // A cow may have lain down behind a cart. So it fades where it stands, and goes home unseen.
   claim result.first() is some(first) and first.scene.carts == evening.carts[..]
-  claim every beat in result { beat.scene.hides_carts }
-
-  var going_in = Scene { ..still(evening), hides_carts: true }
-  for edit figure in going_in.figures { figure.walk_to(layout.barn_door) }
-  var asleep = Scene {
-    ..going_in,
-    bonds: morning.bonds,
-    carts: List.filled(cart_count, Stop.home),
-    light: :night,
+  claim every beat in result {
+    beat.scene.is_homeward or beat.scene.carts.all(stop => stop == :home)
   }
 
-  for edit figure in asleep.figures { figure.pose = :indoors }
-  var coming_out = Scene { ..asleep, light: :day }
+  (turning, coming_in) = ("The carters turn for home.", "The herd comes in.")
+  var scene = Scene { ..still(evening), is_homeward: true }
+  var beats: List<Beat> = [Beat { scene, caption: turning, duration: turning_time }]
+  beats += drive_home(edit scene, Cow.all.map(cow => evening.herd.place(cow)), turning)
+
+  for edit figure in scene.figures { figure.walk_to(layout.barn_door) }
+  beats.push(Beat { scene, caption: coming_in, duration: walking_time })
+
+  // A cart with a cow behind it has had to wait until now.
+  for edit figure in scene.figures { figure.pose = :indoors }
+  beats += drive_home(edit scene, [], coming_in)
+
+  asleep = Scene { ..scene, bonds: morning.bonds, light: :night }
+  var coming_out = Scene { ..asleep, is_homeward: false, light: :day }
   for edit figure in coming_out.figures {
     figure.walk_to(layout.of_spot(morning.herd.spot(figure.cow)))
   }
 
   dawn = "{morning.weekday(morning.day)} dawns {morning.weather().name}, "
     + "and each cow ambles back to her spot."
-  [
-    Beat {
-      scene: going_in,
-      caption: "The carters go home, and the herd comes in.",
-      duration: walking_time,
-    },
+  beats + [
     Beat { scene: asleep, caption: words.stall_report(morning.stalls), duration: 2600ms },
     Beat { scene: coming_out, caption: dawn, duration: walking_time },
   ]
+}
+
+// The carts go back until each is home, or has to wait for a place that a cow has taken.
+fn drive_home(edit scene: Scene, taken: [Place], caption: Str) -> List<Beat> {
+  var beats = List<Beat>()
+  loop {
+    carts = one_stop_back(scene.carts, taken)
+    if carts == scene.carts { return beats }
+    scene.carts = carts
+    beats.push(Beat { scene, caption, duration: rolling_time })
+  }
+}
+
+// The carts choose in their order, so the first that's at the market gets the crossroads.
+fn one_stop_back(carts: [Stop], taken: [Place]) -> List<Stop> {
+  var next = List<Stop>()
+  for cart in Cart.all {
+    next.push(match carts[Int(cart)] {
+      :market if taken.has(:crossroads) or next.has(:in_crossroads) => :market
+      :market => :in_crossroads
+      :in_crossroads => :before_crossroads
+      :before_crossroads if taken.has(cart.lane) => :before_crossroads
+      :before_crossroads => :before_lane
+      :before_lane | :home => :home
+    })
+  }
+
+  next
 }

@@ -1,7 +1,6 @@
 import ./rules/samples { every_care }
 import ./rules/season { chapter_count, chapters }
 import ./rules/stalls { Stalls }
-import ./rules/village { Place }
 
 test "the first week's winning day is told with each cow's reasons" {
   expect captions(chapters[0].week.start(), chapters[0].week.solution[0]) == [
@@ -63,7 +62,7 @@ test "any day ends with the right news of the carts, and then just the cows who 
   }
 }
 
-test "carts go forward a stop at a time, never share the crossroads, and end as the game does" (
+test "carts go a stop at a time, never share the crossroads, and end as the game does" (
   days: [Care; 5],
 ) {
   var game = chapters[each(0..chapter_count)].week.start()
@@ -71,9 +70,17 @@ test "carts go forward a stop at a time, never share the crossroads, and end as 
     var last = still(game)
     for beat in retell(game, step) {
       crossing = beat.scene.carts.count(stop => stop == :in_crossroads)
-      expect crossing + beat.scene.herd.cows_in(:crossroads).size <= 1
+      sleepers = if beat.scene.is_herd_indoors() {
+        []
+      } else {
+        beat.scene.herd.cows_in(:crossroads)
+      }
+
+      expect crossing + sleepers.size <= 1
+      expect step is :night(_) or not beat.scene.is_homeward
       for cart, stop in beat.scene.carts {
-        expect stop == :home or 0 <= Int(stop) - Int(last.carts[cart]) <= 1
+        forward = Int(stop) - Int(last.carts[cart])
+        expect forward == 0 or forward == if beat.scene.is_homeward { -1 } else { 1 }
       }
 
       last = beat.scene
@@ -81,6 +88,7 @@ test "carts go forward a stop at a time, never share the crossroads, and end as 
 
     if not game.play(step) { break }
     expect (last.herd, last.bonds, last.carts) == (game.herd, game.bonds, still(game).carts)
+    expect not last.is_homeward
   }
 }
 
@@ -103,21 +111,66 @@ test "a cow walks wherever she goes, alone by day, and ends where the game has h
   }
 }
 
-test "a cart only goes back once it's out of sight" (days: [Care; 5]) {
+// Each beat of a night as the carts' stops, under its caption's first three words.
+fn night_in_brief(week: Int, days: [Care]) -> List<Text> {
+  steps = days.flat_map(care => [Step.day(care), Step.night(Stalls())])
+  evening = chapters[week - 1].week.start().after(steps[..steps.size - 1])
+  retell(evening, :night(Stalls())).filter(beat => beat.scene.is_homeward).map(beat => {
+    opening = beat.caption.split_text(" ")[..3].join(" ")
+    "{opening}: {beat.scene.carts.map(stop => "{stop.name}").join(", ")}"
+  })
+}
+
+test "the carts leave the market in order, and one with a cow in its lane waits for the herd" {
+  // A cow is at Hay Lane, behind the hay cart.
+  expect night_in_brief(8, [
+    Care { brushed: :custard, shaded: :green },
+    Care { brushed: :gertie },
+    Care { brushed: :fig, shaded: :pond },
+  ])
+    == [
+      "The carters turn: market, market, market",
+      "The carters turn: in_crossroads, market, market",
+      "The carters turn: before_crossroads, in_crossroads, market",
+      "The carters turn: before_crossroads, before_crossroads, in_crossroads",
+      "The carters turn: before_crossroads, before_lane, before_crossroads",
+      "The carters turn: before_crossroads, home, before_lane",
+      "The carters turn: before_crossroads, home, home",
+      "The herd comes: before_crossroads, home, home",
+      "The herd comes: before_lane, home, home",
+      "The herd comes: home, home, home",
+      "They doze in: home, home, home",
+    ]
+}
+
+test "a cart at the market waits for the herd if a cow has gone back to the crossroads" {
+  days = [
+    Care { brushed: :fig, shaded: :green },
+    Care { brushed: :custard, shaded: :rickyard },
+    Care { brushed: :duchess, shaded: :green },
+  ]
+  expect night_in_brief(8, days) == [
+    "The carters turn: market, before_lane, before_crossroads",
+    "The carters turn: market, home, before_lane",
+    "The carters turn: market, home, home",
+    "The herd comes: market, home, home",
+    "The herd comes: in_crossroads, home, home",
+    "The herd comes: before_crossroads, home, home",
+    "The herd comes: before_lane, home, home",
+    "The herd comes: home, home, home",
+    "They doze in: home, home, home",
+  ]
+}
+
+test "every night is told in the same order, whether or not a cart has to wait" (days: [Care; 4]) {
   var game = chapters[each(0..chapter_count)].week.start()
-  for step in days.flat_map(care => [Step.day(care), Step.night(Stalls())]) {
-    var last = Beat { scene: still(game), caption: "", duration: 0s }
-    for beat in retell(game, step) {
-      for cart, stop in beat.scene.carts {
-        if Int(stop) >= Int(last.scene.carts[cart]) { continue }
-        expect last.scene.hides_carts and last.duration >= fading_time and beat.scene.hides_carts
-      }
-
-      last = beat
-    }
-
-    expect not last.scene.hides_carts
-    game.play(step)
+  for chosen in days {
+    game.play(:day(chosen))
+    said = captions(game, :night(Stalls()))
+    expect said.is_empty() == game.is_over()
+    if not game.play(:night(Stalls())) { break }
+    expect said.size == 5 and said[..2] == ["The carters turn for home.", "The herd comes in."]
+    expect said[2].starts_with("They doze in pairs") and said[3].contains(" dawns ")
   }
 }
 
@@ -154,7 +207,6 @@ test "neighbors graze and the brushed cow grooms, while a lone cow lies still or
 
 // A page test finishes every transition at once, so this reads their times from the style sheet.
 const styles: Str = embed "views/figures.css"
-const fading_time = 500ms
 
 fn rule_for(selector: Str) -> Text {
   styles.lines().filter(line => line.starts_with("{selector} \{")).join("")
@@ -162,9 +214,9 @@ fn rule_for(selector: Str) -> Text {
 
 fn in_seconds(time: Duration) -> Text { "{F64(time.ms()) / 1000.0}s" }
 
-test "each walk, roll and fade takes the time that the story allows for it" {
+test "each walk and roll takes the time that the story allows for it, and only a cow can fade" {
   expect rule_for(".cow").contains("transition: translate {in_seconds(walking_time)} ease-in-out,")
   expect rule_for(".cart").contains("transition: translate {in_seconds(rolling_time)} linear;")
-  expect rule_for(".cart.away").contains("transition: opacity {in_seconds(fading_time)};")
-  expect rule_for(".away").contains("opacity: 0;")
+  expect rule_for(".cow.away").contains("opacity: 0;")
+  expect styles.lines().filter(line => line.contains(".cart")) == [rule_for(".cart")]
 }

@@ -3,10 +3,7 @@
 /* These times match those in story.stet. */
 .cart { pointer-events: none; transition: translate 0.7s linear; }
 .cow { cursor: pointer; outline: none; transition: translate 1.6s ease-in-out, opacity 0.4s; }
-.away { opacity: 0; }
-
-/* A cart has to have faded by the time the herd is in, since that's when it's sent home. */
-.cart.away { transition: opacity 0.5s; }
+.cow.away { opacity: 0; }
 
 .halo { fill: transparent; stroke-width: 3; }
 .cow:hover .halo { fill: #fffaf077; }

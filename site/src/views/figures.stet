@@ -9,14 +9,17 @@ import ../words
 
 pub view CartOnMap(cart: Cart, stop: Stop) {
   live at = layout.of_cart(cart, stop)
-  live is_away = stop == :home or state.scene.hides_carts
+  live label = if state.scene.is_homeward and stop != :home {
+    "The {cart.title} is on its way home."
+  } else {
+    words.cart_report(cart, stop, state.scene.herd)
+  }
 
   <g
     class="cart"
-    class.away={@is_away}
     style.translate="{@at.x}px {@at.y}px"
     role="img"
-    aria-label={words.cart_report(cart, if @is_away { :home } else { stop }, state.scene.herd)}
+    aria-label={@label}
   >
     <g class.mirrored={state.scene.faces_left(cart)}><Wagon cart={cart}/></g>
   </g>
