@@ -40,6 +40,29 @@ pub fn retell(before: Game, step: Step) -> List<Beat> {
     }
   }
 
+  // All night and at dawn, a cart never jumps or goes tail first, or drives over a cow.
+  claim if step is :night(_) { are_driven(before.carts, result) }
+
+  // Going home, the carts take the crossroads one at a time and in their order.
+  claim if step is :night(_) {
+    every beat in result {
+      if beat.scene.is_homeward { take_turns(beat.scene.carts) }
+    }
+  }
+
+  // They leave before the herd comes in unless a cow is in the way, and always before it dozes.
+  claim if step is :night(_) {
+    every beat in result {
+      if is_at_the_barn(beat.scene) { are_home_or_trapped(beat.scene.carts, before) }
+    }
+  }
+
+  claim if step is :night(_) {
+    every beat in result {
+      if beat.scene.light == :night { beat.scene.carts == [Stop.home; cart_count] }
+    }
+  }
+
   // Only a day that wins is told as one.
   claim every beat in result {
     if tells_a_win(beat) { before.after([step]).phase == :won }
@@ -88,6 +111,56 @@ spec fn carts_have_waited(scene: Scene, from: [Stop]) -> Bool {
   scene.shows(scene.herd) and scene.carts.size == cart_count and every cart: Cart {
     Int(from[Int(cart)]) <= Int(scene.carts[Int(cart)]) and every cow: Cow {
       not drives_over(cart, from[Int(cart)], scene.carts[Int(cart)], scene.herd.place(cow))
+    }
+  }
+}
+
+// Whether the carts drive from these stops to the first beat's, and on from each to the next.
+spec fn are_driven(start: [Stop], beats: [Beat]) -> Bool {
+  every at in 0..beats.size {
+    drive_to(if at == 0 { start } else { beats[at - 1].scene.carts }, beats[at])
+  }
+}
+
+spec fn stops_after(start: [Stop], beats: [Beat]) -> [Stop] {
+  if beats.is_empty() { start } else { beats[beats.size - 1].scene.carts }
+}
+
+// Whether each cart stands still, or goes one stop at the usual pace, donkey first, on a free road.
+spec fn drive_to(last: [Stop], beat: Beat) -> Bool {
+  scene = beat.scene
+  last.size == cart_count and scene.carts.size == cart_count and every cart: Cart {
+    (from, to) = (last[Int(cart)], scene.carts[Int(cart)])
+    from == to
+      or ((Int(to) - Int(from)).abs() == 1
+        and beat.duration == rolling_time
+        and scene.faces_left(cart) == (layout.of_cart(cart, to).x < layout.of_cart(cart, from).x)
+        and is_road_free(scene, cart, from, to))
+  }
+}
+
+// Whether the cows are all indoors, or else all at spots that aren't between these stops.
+spec fn is_road_free(scene: Scene, cart: Cart, from: Stop, to: Stop) -> Bool {
+  (outer, inner) = if Int(from) < Int(to) { (from, to) } else { (to, from) }
+  scene.is_herd_indoors()
+    or (scene.shows(scene.herd)
+      and every cow: Cow { not drives_over(cart, outer, inner, scene.herd.place(cow)) })
+}
+
+// Whether each cart is home, unless it ended the day with a cow on its way there.
+spec fn are_home_or_trapped(carts: [Stop], evening: Game) -> Bool {
+  carts.size == cart_count and every cart: Cart {
+    carts[Int(cart)] == :home or any cow: Cow {
+      drives_over(cart, :home, evening.carts[Int(cart)], evening.herd.place(cow))
+    }
+  }
+}
+
+// Whether any cart that's going home over the crossroads is behind those that are listed before it.
+spec fn take_turns(carts: [Stop]) -> Bool {
+  every later in 0..carts.size {
+    every earlier in 0..later {
+      carts[later] != :in_crossroads or Int(carts[earlier]) < Int(Stop.in_crossroads)
     }
   }
 }
@@ -148,6 +221,9 @@ fn grazing(carts: [Stop], game: Game) -> List<Beat> {
 
 // Each cart sets off one stop behind the last, so that they take turns at the crossroads.
 fn traffic(from: [Stop], game: Game) -> List<Beat> {
+  proved require is_no_further(from, game.carts)
+
+  claim never panics
   claim every beat in result { tells_a_win(beat) == (game.phase == :won) }
   claim every beat in result { beat.scene.shows(game.herd) }
   claim every beat in result {
@@ -158,9 +234,24 @@ fn traffic(from: [Stop], game: Game) -> List<Beat> {
       }
   }
 
+  claim every beat in result { not beat.scene.is_homeward and beat.scene.light == :day }
+  claim every beat in result { not is_at_the_barn(beat.scene) }
+  claim if from == [Stop.home; cart_count] and every cart: Cart {
+    every cow: Cow {
+      not drives_over(cart, :home, game.carts[Int(cart)], game.herd.place(cow))
+    }
+  } {
+    are_driven(from, result)
+  }
+
   caption = words.traffic_report(game)
   var scene = Scene { ..still(game), carts: from, light: :day }, beats = List<Beat>()
   for tick in 1..Stop.all.size + cart_count {
+    invariant scene.carts == stops_after(from, beats) and scene.carts.size == from.size
+    invariant every cart in 0..cart_count {
+      Int(scene.carts[cart]) == max(Int(from[cart]), min(tick - 1 - cart, Int(game.carts[cart])))
+    }
+
     carts = List.filled_by(
       cart_count,
       cart => Stop.all[(tick - cart).clamp(Int(from[cart]), Int(game.carts[cart]))],
@@ -190,18 +281,35 @@ fn warnings(game: Game) -> List<Beat> {
 }
 
 fn night(evening: Game, morning: Game) -> List<Beat> {
+  proved require morning.herd == evening.herd
+
   claim every beat in result { beat.scene.shows(morning.herd) or is_at_the_barn(beat.scene) }
   claim every beat in result { not tells_a_win(beat) }
-
   claim result.first() is some(first) and first.scene.carts == evening.carts[..]
   claim every beat in result {
-    beat.scene.is_homeward or beat.scene.carts.all(stop => stop == :home)
+    beat.scene.is_homeward or beat.scene.carts == [Stop.home; cart_count]
+  }
+
+  claim are_driven(evening.carts, result)
+  claim stops_after(evening.carts, result) == [Stop.home; cart_count]
+  claim every beat in result {
+    if beat.scene.is_homeward { take_turns(beat.scene.carts) }
+  }
+
+  claim every beat in result {
+    if is_at_the_barn(beat.scene) { are_home_or_trapped(beat.scene.carts, evening) }
+  }
+
+  claim every beat in result {
+    if beat.scene.light == :night { beat.scene.carts == [Stop.home; cart_count] }
   }
 
   (turning, coming_in) = ("The carters turn for home.", "The herd comes in.")
   var scene = Scene { ..still(evening), is_homeward: true }
   var beats: List<Beat> = [Beat { scene, caption: turning, duration: turning_time }]
   beats += drive_home(edit scene, Cow.all.map(cow => evening.herd.place(cow)), turning)
+  prove are_home_or_trapped(scene.carts, evening)
+  prove every beat in beats { not is_at_the_barn(beat.scene) }
 
   for edit figure in scene.figures { figure.walk_to(layout.barn_door) }
   beats.push(Beat { scene, caption: coming_in, duration: walking_time })
@@ -226,13 +334,51 @@ fn night(evening: Game, morning: Game) -> List<Beat> {
 
 // The carts go back until each is home, or has to wait for a place that a cow has taken.
 fn drive_home(edit scene: Scene, taken: [Place], caption: Str) -> List<Beat> {
+  proved require scene.is_homeward and scene.carts.size == cart_count
+  proved require not (taken.has(:crossroads) and scene.carts.has(:in_crossroads))
+  proved require scene.is_herd_indoors()
+    or (scene.shows(scene.herd) and every cow: Cow { taken.has(scene.herd.place(cow)) })
+
+  claim scene == Scene { ..old scene, carts: scene.carts }
+  claim are_driven(old scene.carts, result) and scene.carts == stops_after(old scene.carts, result)
+  claim is_no_further(scene.carts, old scene.carts) and not scene.carts.has(:in_crossroads)
+  claim every cart: Cart { is_home_or_blocked(cart, scene.carts[Int(cart)], taken) }
+  claim every beat in result {
+    beat.scene == Scene { ..scene, carts: beat.scene.carts }
+      and beat.caption == caption
+      and is_no_further(beat.scene.carts, old scene.carts)
+      and take_turns(beat.scene.carts)
+  }
+
   var beats = List<Beat>()
   loop {
+    invariant scene == Scene { ..old scene, carts: scene.carts }
+    invariant is_no_further(scene.carts, old scene.carts)
+    invariant not (taken.has(:crossroads) and scene.carts.has(:in_crossroads))
+    invariant are_driven(old scene.carts, beats)
+    invariant scene.carts == stops_after(old scene.carts, beats)
+    invariant every beat in beats {
+      beat.scene == Scene { ..old scene, carts: beat.scene.carts }
+        and beat.caption == caption
+        and is_no_further(beat.scene.carts, old scene.carts)
+        and take_turns(beat.scene.carts)
+    }
+
     carts = one_stop_back(scene.carts, taken)
     if carts == scene.carts { return beats }
     scene.carts = carts
     beats.push(Beat { scene, caption, duration: rolling_time })
   }
+}
+
+spec fn is_no_further(carts: [Stop], than: [Stop]) -> Bool {
+  carts.size == cart_count
+    and than.size == cart_count
+    and every at in 0..cart_count { Int(carts[at]) <= Int(than[at]) }
+}
+
+spec fn is_home_or_blocked(cart: Cart, stop: Stop, taken: [Place]) -> Bool {
+  stop == :home or any place in taken { drives_over(cart, :home, stop, place) }
 }
 
 // The carts choose in their order, so the first that's at the market gets the crossroads.

@@ -15,12 +15,7 @@ pub view CartOnMap(cart: Cart, stop: Stop) {
     words.cart_report(cart, stop, state.scene.herd)
   }
 
-  <g
-    class="cart"
-    style.translate="{@at.x}px {@at.y}px"
-    role="img"
-    aria-label={@label}
-  >
+  <g class="cart" style.translate="{@at.x}px {@at.y}px" role="img" aria-label={@label}>
     <g class.mirrored={state.scene.faces_left(cart)}><Wagon cart={cart}/></g>
   </g>
 }
