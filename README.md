@@ -72,6 +72,8 @@ It's in Weeks, and open from the start. One herd begins as strangers, and plays 
 - A reload forgets the brush, shade or stalls that haven't been played yet. A browser that's killed can lose its last minute of saves. A save that's damaged anywhere starts the season afresh, without its ribbons, though its text is kept as `progress.unread`.
 - A tab that's still running a version from before summers drops the summer and its ribbon when it saves, so reload any such tab.
 - A walking cow is drawn in a straight line, so she may pass in front of another or of a waiting cart, or over a closed pasture.
+- Carts go in straight lines too, so one that leaves the market brushes past the flour cart that's parked there.
+- If the browser asks for reduced motion, carts and cows appear at each stop without sliding to it.
 
 ## What's proved
 
@@ -94,7 +96,10 @@ These hold for any herd, friendships, weather and closed pasture. The claims are
 These are in `story.stet` and `scenes.stet`, and are about the scenes that the map is given to draw, and their captions.
 
 - Each cow is at a spot that the rules gave her, or on her way to it, and so never at another's. The exception is the barn door, where they all go at night.
-- A cart that's in sight has passed no cow since the day or the dawn that's being acted out began. At night the carts are hidden, starting where they stand.
+- A cart on its way to market has passed no cow since the day or the dawn that's being acted out began.
+- All night and at dawn, starting where it stood, a cart either stands still or goes one stop along its road, at the usual pace and facing the way that it's going. It goes over no place where a cow lies, unless the whole herd is indoors.
+- Going home, the carts stop in the crossroads one at a time, and none does while an earlier one is still at the market.
+- A cart is home before the cows set off for the barn, unless the day left a cow on its way there. All three are home in any scene that's dark.
 - Only a day that wins has the caption "The carts roll in to market."
 - A day's story ends with a sentence for each cart that has cows behind it, in the carts' order. How it's worded, with the cows' names, is only tested.
 - Every day and night has at least one scene, and working them out never panics.
@@ -114,7 +119,9 @@ The proofs stop at those values. No claim covers what a view draws, a style shee
 - That a hint's search shades no closed pasture, and that the hints win each summer week after good ones.
 - That a surprise week or a hint's plan is found. The hint's search can miss a plan, and it says so when it gives up.
 - That the hints earn the blue ribbon. That's tested from the start of each set week, and after each way to brush and shade on week 4's first day that leaves it in reach.
-- That a story's scenes come in order and end as the game does. By day the cows walk one at a time, hearts appear while a pair is together, and a cart goes back only when it's out of sight.
+- That a story's scenes come in order and end as the game does. By day the cows walk one at a time, and hearts appear while a pair is together.
+- That a night's captions are the ones above, that it's dark while the cows doze, and that they've walked to the barn before they're indoors.
+- That a cart that's home is off the edge of the map, that one with a cow behind it goes as far as it can before it waits, and that no style in `figures.css` fades a cart.
 - That no other sentence says that a cow is behind a cart, and that the carts' news and the verdict say when they got through without a win. That's tested for every way to brush and shade, on each morning of set weeks that are played at random.
 - That the rest of the page shows a win's words and colors only on a day that wins.
 - That each bond's line and number are between its own two cows, that a bubble is over the cow who's tempted, and that the planner, the calendar and the scores go by the day's own weather.
@@ -123,7 +130,7 @@ The proofs stop at those values. No claim covers what a view draws, a style shee
 - That the page keeps its ribbons. The one line of `save` could go around the claims.
 - All that the page draws and says, with Undo, saving and a second tab.
 
-A page test finishes each CSS transition at once, so no test watches a walk, a roll or a fade. One compares their times in `figures.css` with the story's. No test listens to the cowbells.
+A page test finishes each CSS transition at once, so no test watches a walk, a roll or a fade. One compares a walk's and a roll's times in `figures.css` with the story's. No test listens to the cowbells.
 
 ## The code
 

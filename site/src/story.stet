@@ -156,7 +156,7 @@ spec fn are_home_or_trapped(carts: [Stop], evening: Game) -> Bool {
   }
 }
 
-// Whether any cart that's going home over the crossroads is behind those that are listed before it.
+// Whether a cart is in the crossroads only once those that are listed before it are on their way.
 spec fn take_turns(carts: [Stop]) -> Bool {
   every later in 0..carts.size {
     every earlier in 0..later {
