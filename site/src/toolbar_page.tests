@@ -250,8 +250,9 @@ test "the diary tells each day and night, and forgets one that's undone" {
   expect read(tab, ".diary h3") == "Thursday | Thursday night"
   lines = tab.texts(css(".diary p"))
   expect lines[0] == "Ember, freshly brushed, leaves Mill Lane for the sandpit, drawn by the sand."
-  expect lines[4].ends_with("Hazel with Duchess, Ember with Fig and Gertie with Custard.")
-  expect lines[5].starts_with("Friday dawns sunny")
+  expect lines[3..5] == ["The carters turn for home.", "The herd comes in."]
+  expect lines[5].ends_with("Hazel with Duchess, Ember with Fig and Gertie with Custard.")
+  expect lines[6].starts_with("Friday dawns sunny")
 }
 
 test "reading the rules or an empty diary leaves a half-made plan as it was" {
