@@ -84,27 +84,29 @@ These hold for any herd, friendships, weather and closed pasture. The claims are
 - **The crossroads.** A cow leaves it only for a place where a friend of hers is lying just then. A day never ends with it empty unless Duchess has a friend beside her.
 - **A closed pasture.** No cow ever lies in one or wishes to move to it, and a day that shades it is refused. In a summer, that's the one that `almanac.stet` gives for the week.
 - **The herd always stops moving,** and working out a day or a night never panics.
-- **Bonds.** A day or a night gives each pair exactly the hearts above, and none to a pair who spent it apart. Bonds are mutual, and start as they're listed.
+- **Bonds.** A day or a night gives each pair exactly the hearts above, and none to a pair who spent it apart. Bonds are mutual. That a set or surprise week starts with its own friendships is only tested.
 - **Carts.** No cart drives over a place where a cow lies, or goes back by day. On every morning and evening, a cart that isn't at the market has a cow just ahead of it.
-- **Cows behind a cart.** The cows counted as behind a cart are just those in a lane that it has passed, and it waits for them the next morning. If a cart was held up in the morning and they all get through, every cow who's still in the road is behind one.
+- **Cows behind a cart.** A cow counts as behind a cart just when she lies in a lane that it has passed, and the cart waits for her the next morning. If a held-up cart gets through, and so do the others, any cow who's still in the road is behind one.
 - **The week.** A day wins just when it leaves the road clear, and the week is lost just when Friday doesn't. A night brings the next morning, with no brushing or shade left over.
 - **A summer's hearts.** The herd begins as strangers, and each day and night goes through `Game.play`. A weekend comes only after one of the first four weeks has ended. It halves each friendship once, rounding down, and keeps the stalls. Undo gives back the very summer that there was, and playing a week again gives back its Monday.
 - **A summer's markets.** This week's is opened just when the week is won, and missed just when it's lost. No day, night or replay changes an earlier week's, a weekend changes none, and each counts once.
-- **Ribbons.** Winning a set week raises its ribbon to the color earned, and changes no other. The end of a summer's fifth week raises the summer's, to blue for five markets or red for three or four. Nothing in `Progress` costs a ribbon, whether it's a day, a night, Undo, a new week, a new summer or a method that's added later.
-- **The saved week and summer.** Only `save` in `state.stet` and the cowbells' switch write to the browser's storage. `save` is never asked to begin a week or a summer in place of an unfinished one unless the player has agreed. It passes each change to `Progress.apply`, which changes nothing unless the saved week and summer, and which is on show, are as it's told they were shown. Playing either of the two, or going between them, leaves the other as it was.
+- **Ribbons.** No day, night, Undo, new week or new summer costs a ribbon. The end of a summer's fifth week raises the summer's ribbon, to blue for five markets or red for three or four. The rule for a set week raises its ribbon to the color earned, and changes no other. That a win on the page goes through that rule is only tested.
+- **The saved week and summer.** Neither is thrown away unfinished unless the player has agreed. Playing either, or going between them, leaves the other's days and nights as they were. A change is refused if the saved game isn't the one that the player was shown.
 
-These are in `story.stet` and `scenes.stet`, and are about the scenes that the map is given to draw, and their captions.
+Those last two items share a gap. Claims in `app.stet` say that only `save` and the cowbells' switch write to the browser's storage, and that the player is asked before `save` is told to throw a game away. It's only tested that `save` then puts each change through the rules, along with the game that was really shown. Half-made plans are in no claim.
+
+A day or a night is acted out as a list of scenes, each with a caption. These are proved of that list, in `story.stet` and `scenes.stet`.
 
 - Each cow is at a spot that the rules gave her, or on her way to it, and so never at another's. The exception is the barn door, where they all go at night.
-- A cart on its way to market has passed no cow since the day or the dawn that's being acted out began.
+- On its way to market, a cart drives over no place where a cow is lying.
 - All night and at dawn, starting where it stood, a cart either stands still or goes one stop along its road, at the usual pace and facing the way that it's going. It goes over no place where a cow lies, unless the whole herd is indoors.
-- Going home, the carts stop in the crossroads one at a time, and none does while an earlier one is still at the market.
-- A cart is home before the cows set off for the barn, unless the day left a cow on its way there. All three are home in any scene that's dark.
+- Going home, the carts take the crossroads one at a time. Those at the market go in order: hay, apples, flour.
+- A cart is home before the cows set off for the barn, unless a cow is lying on its road home. All three are home whenever it's dark.
 - Only a day that wins has the caption "The carts roll in to market."
 - A day's story ends with a sentence for each cart that has cows behind it, in the carts' order. How it's worded, with the cows' names, is only tested.
-- Every day and night has at least one scene, and working them out never panics.
+- Every day and night has at least one scene, and working them out never panics. That working them out always ends is only tested.
 
-The proofs stop at those values. No claim covers what a view draws, a style sheet, or the values that `state.stet` passes on. The claims take the tables of cows, places, carts and summer weeks as given, and those on scenes would allow a story that left other scenes out.
+No claim covers what the page draws, its style sheets, or the values that `state.stet` passes on. The claims take the tables of cows, places, carts and summer weeks as given. Those on scenes would allow a story with some scenes left out.
 
 ## What's checked as it runs
 
@@ -127,7 +129,7 @@ The proofs stop at those values. No claim covers what a view draws, a style shee
 - That each bond's line and number are between its own two cows, that a bubble is over the cow who's tempted, and that the planner, the calendar and the scores go by the day's own weather.
 - That the parts of a score are side by side, each with room for its number.
 - That spots don't overlap on the map, and that a cart's track covers only its lane and the crossroads.
-- That the page keeps its ribbons. The one line of `save` could go around the claims.
+- That the page gives and keeps its ribbons, and that a tab that's behind only catches up.
 - All that the page draws and says, with Undo, saving and a second tab.
 
 A page test finishes each CSS transition at once, so no test watches a walk, a roll or a fade. One compares a walk's and a roll's times in `figures.css` with the story's. No test listens to the cowbells.
