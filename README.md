@@ -13,6 +13,7 @@ It's a web page of HTML and SVG, written in Stet. Stet's pages are experimental,
 - **Pick a cow,** on the map or in the diagram of friendships, to see what she thinks of each place.
 - **In the morning,** brush one cow and shade one place. A bubble shows who's tempted to move, but not who will follow her. Then let the day pass.
 - **In the evening,** decide who shares a stall.
+- **Look closer** with a double click, a double tap, a pinch or the map's buttons, none of which changes your plan. A single click on a pasture gives or takes away its shade, and so does each of two that are too slow to zoom.
 - **Clear the road by Friday night** for a ribbon. It's blue if you're as quick as the week's own solution. In a surprise week, there may be a quicker one.
 
 There are eight set weeks, any number of surprise ones, and a summer of five weeks with one herd. Undo and Hint cost nothing, and the Diary says why each cow moved. In a set or surprise week, a hint aims for the blue ribbon, and says so if its plan only earns the red.
@@ -128,6 +129,7 @@ No claim covers what the page draws, its style sheets, or the values that `state
 - That the rest of the page shows a win's words and colors only on a day that wins.
 - That each bond's line and number are between its own two cows, that a bubble is over the cow who's tempted, and that the planner, the calendar and the scores go by the day's own weather.
 - That the parts of a score are side by side, each with room for its number.
+- That zooming and dragging the map leave the plan alone. Random ways of doing so are tried, by mouse and by an emulated finger.
 - That spots don't overlap on the map, and that a cart's track covers only its lane and the crossroads.
 - That the page gives and keeps its ribbons, and that a tab that's behind only catches up.
 - All that the page draws and says, with Undo, saving and a second tab.

@@ -1,4 +1,3 @@
-import extra/zoomable { Zoomable }
 import widgets/dialog
 import ./bells
 import ./rules/season { chapters }
@@ -38,7 +37,7 @@ view Page() {
       <div class="stage">
         <Introduction/>
         <div class="frame" id="map">
-          <Zoomable label="The map" most={3.0}><VillageMap/></Zoomable>
+          <VillageMap/>
           if not state.scene.is_herd_indoors() { <RoadReport/> }
         </div>
         <Planner/>

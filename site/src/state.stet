@@ -94,9 +94,12 @@ pub fn toggle_brush(cow: Cow) {
   select(cow)
 }
 
+pub fn shade(pasture: Pasture?) {
+  if @can_give_care { @care.shaded = pasture }
+}
+
 pub fn toggle_shade(pasture: Pasture) {
-  if not @can_give_care { return }
-  @care.shaded = if @care.shaded == pasture { none } else { pasture }
+  shade(if @care.shaded == pasture { none } else { pasture })
 }
 
 pub fn pick_for_stall(cow: Cow) {

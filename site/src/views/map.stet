@@ -1,4 +1,6 @@
 // The village as it is now. The player can pick a cow on it, or a place to shade.
+import extra/gestures { Pointers, Taps }
+import extra/zoomable { Zoomable }
 import ../art/closures { Closure }
 import ../art/festival { Festival }
 import ../art/layout
@@ -11,7 +13,39 @@ import ../state
 import ../words
 import ./figures { CartOnMap, CowOnMap, Fondness }
 
+// A tap on a pasture shades it at once, so one that turns out to begin a zoom is taken back. Taps
+// are heard all over the map, since only one of the two may be on a pasture.
 pub view VillageMap() {
+  var pointers = Pointers()
+  var taps = Taps()
+  var is_double_tap = false
+  var shaded_before_tap: Pasture? = none
+
+  fn lift(event: PointerEvent) {
+    // An `on.pointermove` would take the pointer from Zoomable, so a drag counts as one move.
+    _ = @pointers.move(event)
+    if not @pointers.lift(event) { return }
+    @is_double_tap = @taps.is_double(event)
+    if @is_double_tap {
+      state.shade(@shaded_before_tap)
+    } else {
+      @shaded_before_tap = state.care.shaded
+    }
+  }
+
+  <Zoomable
+    label="The map"
+    most={3.0}
+    on.pointerdown={if event.button == 0 { @pointers.press(event) }}
+    on.pointerup={lift(event)}
+    on.pointercancel={@pointers.cancel(event)}
+    on.pointerleave={@pointers.cancel(event)}
+  >
+    <Village on.pick={if not @is_double_tap { state.toggle_shade(value) }}/>
+  </Zoomable>
+}
+
+view Village(on.pick: Pasture) {
   <svg
     class="map at-{state.scene.light.name} {state.game.weather().name}"
     viewBox="0 0 {layout.width} {layout.height}"
@@ -19,7 +53,9 @@ pub view VillageMap() {
     aria-label="The village"
   >
     <Scenery/>
-    for pasture in state.game.open_pastures() { <Shade pasture={pasture}/> }
+    for pasture in state.game.open_pastures() {
+      <Shade pasture={pasture} on.pick={on.pick(pasture)}/>
+    }
     if state.game.closed is some(pasture) { <Closed pasture={pasture}/> }
     for move in state.temptations key move.cow { <Trail move={move}/> }
     <g class="sign" transform="translate(1140 160)"><text>"Market"</text></g>
@@ -40,7 +76,7 @@ pub view VillageMap() {
 }
 
 // The planner has buttons that do the same, for people who don't use a pointer.
-view Shade(pasture: Pasture) {
+view Shade(pasture: Pasture, on.pick) {
   live is_shaded = state.shown_care.shaded == pasture
 
   <g
@@ -48,7 +84,7 @@ view Shade(pasture: Pasture) {
     class.open={state.can_give_care}
     class.shaded={@is_shaded}
     role="presentation"
-    on.click={state.toggle_shade(pasture)}
+    on.click={on.pick()}
   >
     <ellipse transform={layout.middle(pasture).translation()} cy="6" rx="150" ry="84"/>
     if @is_shaded {
