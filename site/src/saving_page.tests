@@ -69,6 +69,45 @@ test "agreeing to throw away the one that isn't on show keeps the other" {
   expect showing(tab) == "Week 6: Gray Skies, Tue evening"
 }
 
+fn warning(tab: BrowserTab) -> Text { read(tab, "[role=alertdialog] p") }
+
+test "a surprise week that's undone to its start is kept unless the player agrees to leave it" {
+  set_time_limit(2m)
+  tab = open_week(1)
+  pick(tab, "Surprise me")
+  pass_day(tab, [])
+  pick(tab, set_week(2))
+  expect warning(tab) == "You'll lose the days that you've played in it, but not your ribbons."
+  for label in ["Keep playing", "Undo"] { tab.click(label) }
+  surprise = tab.screen()
+  pick(tab, set_week(2))
+  expect showing(tab) == "Leave this week?"
+  expect warning(tab) == "You'll lose this surprise week, but not your ribbons."
+  tab.click("Keep playing")
+  expect tab.screen() == surprise
+  pick(tab, set_week(2))
+  tab.click("Leave it")
+  expect showing(tab) == "Week 2: A Friend of a Friend, Fri morning"
+  pick(tab, set_week(3))
+  expect showing(tab) == "Week 3: Stallmates, Thu morning"
+}
+
+test "an unplayed surprise week can be left for the summer, but isn't replaced unasked from there" {
+  set_time_limit(2m)
+  tab = open_week(1)
+  pick(tab, "Surprise me")
+  tab.reload()
+  surprise = tab.screen()
+  pick(tab, "Start a summer")
+  expect showing(tab) == "Summer, Week 1 of 5, Mon morning"
+  pick(tab, "Surprise me")
+  expect showing(tab) == "Leave your surprise week unfinished?"
+  expect warning(tab) == "You'll lose this surprise week, but not your ribbons."
+  tab.click("Keep playing")
+  pick(tab, "Go back to your surprise week")
+  expect tab.screen() == surprise
+}
+
 test "a summer is unfinished at the end of its fourth week, but not of its fifth" {
   weeks = each(4, 5)
   tab = open_summer(summer_of(good_weeks[..weeks]))
