@@ -26,6 +26,11 @@ claim before state.save(change, shown) {
   }
 }
 
+// No other kind of change gets round the question, and `apply` says which ones have to be asked.
+claim before state.save(change, shown) {
+  if shown.would_abandon(change) { dialog.confirm returned true }
+}
+
 view Page() {
   <div class="page">
     <header>

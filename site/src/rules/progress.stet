@@ -137,6 +137,12 @@ pub fn Progress.apply(edit self, change: Change, shown: Progress) -> Bool {
 
   claim if not result { self == old self }
 
+  // A surprise week can't be got back, so any change that loses one before it's over is asked
+  // about.
+  claim if old @choice is :invented(_) and old @game().phase is :morning | :evening {
+    @choice == old @choice or shown.would_abandon(change)
+  }
+
   // The week changes only if it's on show, or another is begun.
   claim if result {
     match change {
