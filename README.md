@@ -18,7 +18,7 @@ It's a web page of HTML and SVG, written in Stet. Stet's pages are experimental,
 
 There are eight set weeks, any number of surprise ones, and a summer of five weeks with one herd. Undo and Hint cost nothing, and the Diary says why each cow moved. In a set or surprise week, a hint aims for the blue ribbon, and says so if its plan only earns the red.
 
-The browser keeps your ribbons, one set or surprise week, and the summer. Going between those two loses nothing, not even a half-made plan, and a reload returns to the one that was on show. The page asks before it throws either away unfinished, even if that one isn't on show. Two tabs share one game, and show the same one of the two. If a tab has missed the other's save, its next day, night, Undo or change of week only catches it up.
+The browser keeps your ribbons, one set or surprise week, and the summer. Going between those two loses nothing, not even a half-made plan, and a reload returns to the one that was on show. The page asks before it throws either away unfinished, even if that one isn't on show. A set week is unfinished from its first day until it's won or lost. A surprise week can't be got back, so it's unfinished even with no day played. Two tabs share one game, and show the same one of the two. If a tab has missed the other's save, its next day, night, Undo or change of week only catches it up.
 
 ## The rules
 
@@ -92,7 +92,7 @@ These hold for any herd, friendships, weather and closed pasture. The claims are
 - **A summer's hearts.** The herd begins as strangers, and each day and night goes through `Game.play`. A weekend comes only after one of the first four weeks has ended. It halves each friendship once, rounding down, and keeps the stalls. Undo gives back the very summer that there was, and playing a week again gives back its Monday.
 - **A summer's markets.** This week's is opened just when the week is won, and missed just when it's lost. No day, night or replay changes an earlier week's, a weekend changes none, and each counts once.
 - **Ribbons.** No day, night, Undo, new week or new summer costs a ribbon. The end of a summer's fifth week raises the summer's ribbon, to blue for five markets or red for three or four. The rule for a set week raises its ribbon to the color earned, and changes no other. That a win on the page goes through that rule is only tested.
-- **The saved week and summer.** Neither is thrown away unfinished unless the player has agreed. Playing either, or going between them, leaves the other's days and nights as they were. A change is refused if the saved game isn't the one that the player was shown.
+- **The saved week and summer.** Neither is thrown away unfinished unless the player has agreed, and that includes a surprise week with no day played. Playing either, or going between them, leaves the other's days and nights as they were. A change is refused if the saved game isn't the one that the player was shown.
 
 Those last two items share a gap. Claims in `app.stet` say that only `save` and the cowbells' switch write to the browser's storage, and that the player is asked before `save` is told to throw a game away. It's only tested that `save` then puts each change through the rules, along with the game that was really shown. Half-made plans are in no claim.
 

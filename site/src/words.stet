@@ -127,13 +127,19 @@ pub fn thought(herd: Herd, outlook: Conditions, cow: Cow, phase: Phase) -> Text 
 
 // The question before something unfinished is thrown away, and what would be lost.
 pub fn leaving(shown: Progress, change: Change) -> (Text, Text) {
-  days = "the days that you've played in it"
+  // Only a surprise week is asked about with no day played.
+  lost = if shown.steps.is_empty() {
+    "this surprise week"
+  } else {
+    "the days that you've played in it"
+  }
+
   match shown.choice {
     _ if change == :begin_summer =>
       ("Leave your summer for a new one?", "its weeks and friendships")
-    _ if not shown.shows_summer => ("Leave this week?", days)
-    :chapter(index) => ("Leave set week {index + 1} unfinished?", days)
-    :invented(_) => ("Leave your surprise week unfinished?", days)
+    _ if not shown.shows_summer => ("Leave this week?", lost)
+    :chapter(index) => ("Leave set week {index + 1} unfinished?", lost)
+    :invented(_) => ("Leave your surprise week unfinished?", lost)
   }
 }
 

@@ -84,11 +84,13 @@ pub fn ribbon_for_summer(summer: Summer) -> Ribbon {
 
 fn Progress.game(self) -> Game { @choice.week().start().after(@steps) }
 
-// Whether there are days played that a new week would throw away unfinished.
+// Whether the week is unfinished. A set week with no day played isn't, since it can be picked
+// again.
 pub fn Progress.is_under_way(self) -> Bool {
-  claim result == (@steps.size > 0 and @game().phase is :morning | :evening)
+  claim result
+    == ((@steps.size > 0 or @choice is not :chapter(_)) and @game().phase is :morning | :evening)
 
-  not @steps.is_empty() and not @game().is_over()
+  (@choice is :invented(_) or not @steps.is_empty()) and not @game().is_over()
 }
 
 // `play` and `undo` are for whichever game is on show, and the last two only for a summer that is.
