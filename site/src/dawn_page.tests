@@ -1,6 +1,9 @@
 // Watches the page turn from one day to the next.
+import random
 import test_tabs { BrowserTab, becomes_true, css, wait }
-import ./helpers { open_week, pass_day, pass_night, read }
+import ./helpers { open_summer, open_week, pass_day, pass_night, read }
+import ./rules/samples { good_weeks, monday_following }
+import ./rules/search { random_cow }
 
 with test_tabs
 
@@ -37,4 +40,45 @@ test "Thursday's date, weather and thoughts come with its dawn, and the choices 
   }
 
   expect tab.is_visible("Brush Fig") and tab.count(css(".pasture.open")) == 4
+}
+
+fn thoughts(tab: BrowserTab) -> Text { read(tab, ".thoughts :is(header p, li)") }
+
+// Watches a night, and returns the day and weather that its caption announces.
+fn watch_night(tab: BrowserTab) -> Text {
+  evening = (today(tab), thoughts(tab))
+  tab.click("Say good night")
+  while not caption(tab).contains(" dawns ") {
+    expect caption(tab) != "" and (today(tab), thoughts(tab)) == evening
+    wait(700ms)
+  }
+
+  words = caption(tab).replace(",", "").split_text(" ")
+  (announced, morning) = ("{words[0].first_bytes(3)} {words[2]}", thoughts(tab))
+  loop {
+    expect (today(tab), thoughts(tab)) == (announced, morning)
+    if caption(tab) == "" { return announced }
+    wait(700ms)
+  }
+}
+
+test "all through any week's stories, the page has the day and weather that last dawned" {
+  set_time_limit(3m)
+  number = each(3, 4, 6, 7, 8, 9)
+  var rng = random.new(number)
+  tab = if number <= 8 { open_week(number) } else { open_summer(monday_following(good_weeks[..3])) }
+  var due = today(tab)
+  loop {
+    for label in ["Brush {random_cow(edit rng).title}", "Let the day pass"] { tab.click(label) }
+    while caption(tab) != "" {
+      expect today(tab) == due
+      wait(700ms)
+    }
+
+    if not tab.is_visible("Say good night") { break }
+    for _ in 0..2 { tab.click("Pair {random_cow(edit rng).title}") }
+    due = watch_night(tab)
+  }
+
+  expect due.starts_with("Fri")
 }
