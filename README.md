@@ -45,6 +45,8 @@ Only a day that wins is told with "The carts roll in to market." or "The road is
 
 A night begins with "The carters turn for home." Each cart turns round and drives off the map by the road that it came by, at the same pace. Those at the market go over the crossroads one at a time: hay, then apples, then flour. Next comes "The herd comes in.", and no cart is left by the time the cows doze in pairs. A cart never fades, jumps or goes tail first. A day that ends a week has no night, so its carts stay where they are.
 
+The calendar, the map's weather and a cow's panel are the evening's until the caption says that the new day dawns, and that day's from then on. Your choices open only when the story ends or is skipped.
+
 **Carts wait for a cow on the way home too.** If one has lain down behind a cart, in its lane or in the crossroads, the cart turns round with the others, goes as far as it can, and waits. It drives off once the herd is in the barn, while the caption is still "The herd comes in." This is the only time that a cart leaves after the herd, and it's because going first would take it over her.
 
 ## The summer
@@ -103,6 +105,7 @@ A day or a night is acted out as a list of scenes, each with a caption. These ar
 - All night and at dawn, starting where it stood, a cart either stands still or goes one stop along its road, at the usual pace and facing the way that it's going. It goes over no place where a cow lies, unless the whole herd is indoors.
 - Going home, the carts take the crossroads one at a time. Those at the market go in order: hay, apples, flour.
 - A cart is home before the cows set off for the barn, unless a cow is lying on its road home. All three are home whenever it's dark.
+- A day's scenes all have its date. A night's have the evening's until the dawn's caption, and the next day's from there on. That the calendar, the map's weather and a cow's panel go by that date is only tested, and so is the caption's wording.
 - Only a day that wins has the caption "The carts roll in to market."
 - A day's story ends with a sentence for each cart that has cows behind it, in the carts' order. How it's worded, with the cows' names, is only tested.
 - Every day and night has at least one scene, and working them out never panics. That working them out always ends is only tested.

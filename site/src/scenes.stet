@@ -12,6 +12,7 @@ pub type Light = day | dusk | night
 pub data Figure { key cow: Cow, at: Point, pose: Pose, faces_left: Bool }
 
 pub data Scene {
+  day: Int,
   herd: Herd,
   bonds: Bonds,
   figures: List<Figure>,
@@ -35,10 +36,11 @@ pub fn Scene.faces_left(self, cart: Cart) -> Bool {
 
 // The scene while the game waits for the player.
 pub fn still(game: Game) -> Scene {
-  claim result.shows(game.herd)
+  claim result.shows(game.herd) and result.day == game.day
   claim result.herd == game.herd and result.bonds == game.bonds and result.carts == game.carts[..]
 
   Scene {
+    day: game.day,
     herd: game.herd,
     bonds: game.bonds,
     figures: Cow.all.map(cow => at_rest(game.herd, cow)),

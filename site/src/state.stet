@@ -28,15 +28,19 @@ pub live start = if @is_summer { @summer.monday() } else { @week.start() }
 pub live steps = if @is_summer { @summer.steps } else { @saved.value.steps }
 pub live can_go_back = if @is_summer { @summer.has_begun() } else { not @steps.is_empty() }
 
-// A step is saved at once, and then acted out. Until that's over, the page has the game from before
-// it.
+// A step is saved at once, and then acted out. The page has the game from before it until that's
+// over, or a new day dawns.
 data Playback { before: Game, beat: Beat }
 
 var playback: Playback? = none
 
 live saved_game = @start.after(@steps)
 
-pub live game = @playback?.before else @saved_game
+pub live game = match @playback {
+  some(Playback { before, beat }) if beat.scene.day == before.day => before
+  else => @saved_game
+}
+
 pub live scene = @playback?.beat.scene else scenes.still(@game)
 pub live caption = @playback?.beat.caption
 pub live is_players_turn = @playback is none and not @game.is_over()

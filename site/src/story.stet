@@ -63,6 +63,15 @@ pub fn retell(before: Game, step: Step) -> List<Beat> {
     }
   }
 
+  // The date changes only in a night's story, and just as the caption says that the new day dawns.
+  claim if step is :day(_) {
+    every beat in result { beat.scene.day == before.day }
+  }
+
+  claim if step is :night(_) and before.allows(step) {
+    any at in 0..result.size { dawns_at(result, at, before.after([step])) }
+  }
+
   // Only a day that wins is told as one.
   claim every beat in result {
     if tells_a_win(beat) { before.after([step]).phase == :won }
@@ -88,6 +97,14 @@ pub fn retell(before: Game, step: Step) -> List<Beat> {
 // Whether a scene shows the herd after the first few of these moves, or none or all of them.
 spec fn shows_some_of(scene: Scene, herd: Herd, moves: [Move]) -> Bool {
   any count in 0..=moves.size { scene.shows(after_moves(herd, moves[..count])) }
+}
+
+spec fn dawns_at(beats: [Beat], dawn: Int, morning: Game) -> Bool {
+  require 0 <= dawn < beats.size
+
+  beats[dawn].caption == words.dawn_report(morning) and every at in 0..beats.size {
+    beats[at].scene.day == if at < dawn { morning.day - 1 } else { morning.day }
+  }
 }
 
 spec fn tells_a_win(beat: Beat) -> Bool { beat.caption == "The carts roll in to market." }
@@ -177,7 +194,10 @@ pub fn captions(before: Game, step: Step) -> List<Text> {
 
 fn wandering(game: Game, care: Care) -> List<Beat> {
   claim every beat in result { shows_some_of(beat.scene, game.herd, game.moves(care)) }
-  claim every beat in result { beat.scene.carts == game.carts[..] }
+  claim every beat in result {
+    beat.scene.carts == game.carts[..] and beat.scene.day == game.day
+  }
+
   claim every beat in result { not tells_a_win(beat) }
 
   today = game.conditions(care)
@@ -207,7 +227,7 @@ fn wandering(game: Game, care: Care) -> List<Beat> {
 
 fn grazing(carts: [Stop], game: Game) -> List<Beat> {
   claim every beat in result { beat.scene.shows(game.herd) }
-  claim every beat in result { beat.scene.carts == carts }
+  claim every beat in result { beat.scene.carts == carts and beat.scene.day == game.day }
   claim every beat in result { not tells_a_win(beat) }
 
   var scene = Scene { ..still(game), carts, light: :day }
@@ -225,7 +245,7 @@ fn traffic(from: [Stop], game: Game) -> List<Beat> {
 
   claim never panics
   claim every beat in result { tells_a_win(beat) == (game.phase == :won) }
-  claim every beat in result { beat.scene.shows(game.herd) }
+  claim every beat in result { beat.scene.shows(game.herd) and beat.scene.day == game.day }
   claim every beat in result {
     beat.scene.herd == game.herd
       and beat.scene.carts.size == cart_count
@@ -267,7 +287,7 @@ fn traffic(from: [Stop], game: Game) -> List<Beat> {
 // Points out the cows who have lain down behind a cart.
 fn warnings(game: Game) -> List<Beat> {
   claim ends_with_warnings(result, game)
-  claim every beat in result { beat.scene.shows(game.herd) }
+  claim every beat in result { beat.scene.shows(game.herd) and beat.scene.day == game.day }
   claim every beat in result {
     beat.scene.herd == game.herd and beat.scene.carts == game.carts[..]
   }
@@ -281,7 +301,7 @@ fn warnings(game: Game) -> List<Beat> {
 }
 
 fn night(evening: Game, morning: Game) -> List<Beat> {
-  proved require morning.herd == evening.herd
+  proved require morning.herd == evening.herd and morning.day == evening.day + 1
 
   claim every beat in result { beat.scene.shows(morning.herd) or is_at_the_barn(beat.scene) }
   claim every beat in result { not tells_a_win(beat) }
@@ -290,6 +310,7 @@ fn night(evening: Game, morning: Game) -> List<Beat> {
     beat.scene.is_homeward or beat.scene.carts == [Stop.home; cart_count]
   }
 
+  claim dawns_at(result, result.size - 1, morning)
   claim are_driven(evening.carts, result)
   claim stops_after(evening.carts, result) == [Stop.home; cart_count]
   claim every beat in result {
@@ -319,16 +340,14 @@ fn night(evening: Game, morning: Game) -> List<Beat> {
   beats += drive_home(edit scene, [], coming_in)
 
   asleep = Scene { ..scene, bonds: morning.bonds, light: :night }
-  var coming_out = Scene { ..asleep, is_homeward: false, light: :day }
+  var coming_out = Scene { ..asleep, day: morning.day, is_homeward: false, light: :day }
   for edit figure in coming_out.figures {
     figure.walk_to(layout.of_spot(morning.herd.spot(figure.cow)))
   }
 
-  dawn = "{morning.weekday(morning.day)} dawns {morning.weather().name}, "
-    + "and each cow ambles back to her spot."
   beats + [
     Beat { scene: asleep, caption: words.stall_report(morning.stalls), duration: 2600ms },
-    Beat { scene: coming_out, caption: dawn, duration: walking_time },
+    Beat { scene: coming_out, caption: words.dawn_report(morning), duration: walking_time },
   ]
 }
 

@@ -113,6 +113,11 @@ pub fn stall_report(stalls: Stalls) -> Text {
   "They doze in pairs: {listed(pairs)}."
 }
 
+pub fn dawn_report(morning: Game) -> Text {
+  "{morning.weekday(morning.day)} dawns {morning.weather().name}, "
+    + "and each cow ambles back to her spot."
+}
+
 pub fn thought(herd: Herd, outlook: Conditions, cow: Cow, phase: Phase) -> Text {
   here = herd.place(cow)
   if phase is :won | :lost { return "She ended the week at {here.phrase}." }
