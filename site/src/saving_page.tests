@@ -144,6 +144,34 @@ test "a half-made plan waits for its own game, and is dropped if that's left for
   expect read(tab, ".tile[aria-pressed=true]") == ""
 }
 
+fn stalls(tab: BrowserTab) -> Text { read(tab, ".stall .tile").replace(" | ", " ") }
+
+test "a tab keeps its own stalls while another visits the summer, until that one plays on" {
+  set_time_limit(2m)
+  (first, second) = (open_week(4), open_tab("/"))
+  pass_day(first, [])
+  for name in ["Agnes", "Hazel", "Custard", "Fig"] { first.click("Pair {name}") }
+  for target in ["Start a summer", set_week(4)] { pick(second, target) }
+  expect stalls(first) == "Agnes Hazel Custard Fig Ember Duchess Gertie Bramble"
+  expect stalls(second).starts_with("Agnes Bramble")
+  pass_night(second, [])
+  pass_day(second, [])
+  expect stalls(first).starts_with("Agnes Bramble")
+}
+
+test "a tab keeps a plan for the week and one for the summer, while another goes between them" {
+  set_time_limit(2m)
+  (first, second) = (open_week(4), open_tab("/"))
+  for label in ["Brush Fig", "Shade the rickyard"] { first.click(label) }
+  pick(first, "Start a summer")
+  first.click("Brush Agnes")
+  pick(second, set_week(4))
+  expect read(first, ".tile[aria-pressed=true]") == "Fig | Rickyard"
+  pick(second, "Start a summer")
+  expect read(first, ".tile[aria-pressed=true]") == "Agnes"
+  expect read(second, ".tile[aria-pressed=true]") == ""
+}
+
 test "two tabs take turns at one summer, and each shows what a reload would" {
   set_time_limit(2m)
   tabs = [open_week(1), open_tab("/")]
