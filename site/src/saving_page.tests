@@ -1,7 +1,10 @@
 // Goes between a summer and the week that's saved beside it, in one tab and in two.
+import random
 import test_tabs { BrowserTab, css, open_tab, wait }
 import ./helpers { open_summer, open_week, pass_day, pass_days, pass_night, read, saved_summer }
+import ./rules/resting { pastures }
 import ./rules/samples { good_weeks, idle_week, monday_following, summer_of }
+import ./rules/search { random_cow }
 
 with test_tabs
 
@@ -170,6 +173,71 @@ test "a tab keeps a plan for the week and one for the summer, while another goes
   pick(second, "Start a summer")
   expect read(first, ".tile[aria-pressed=true]") == "Agnes"
   expect read(second, ".tile[aria-pressed=true]") == ""
+}
+
+fn plan(tab: BrowserTab) -> Text { "{read(tab, ".tile[aria-pressed=true]")}; {stalls(tab)}" }
+
+// Picks a cow for a stall, or else a cow to brush and a place to shade.
+fn add_to_plan(tab: BrowserTab, edit rng: random.Rng) {
+  cow = random_cow(edit rng).title
+  if tab.is_visible("Say good night") { return tab.click("Pair {cow}") }
+  for label in ["Brush {cow}", "Shade {pastures[rng.below(4)].phrase}"] { tab.click(label) }
+}
+
+fn button(tab: BrowserTab, labels: [Str]) -> Text? {
+  labels.first_where(label => tab.is_visible(label)).map(label => "{label}")
+}
+
+// The model has each tab's plans as its player left them. Where there's none, the tab has to look
+// like a third, in which nothing is ever chosen.
+test "whatever two tabs do, each keeps its plan for a game just until that game changes" {
+  set_time_limit(3m)
+  var rng = random.new(each(0..8))
+  tabs = [open_week(8), open_tab("/")]
+  idle = open_tab("/")
+  var kept = Map<(Int, Bool), Text>(), week = 8, is_summer = false
+  for _ in 0..80 {
+    who = rng.below(2)
+    tab = tabs[who]
+    go = button(tab, ["Let the day pass", "Say good night"])
+    match rng.below(12) {
+      0..=4 if go is not none => {
+        add_to_plan(tab, edit rng)
+        kept[(who, is_summer)] = plan(tab)
+      }
+      5 | 6 if go is some(label) => {
+        tab.click(label)
+        if rng.below(2) == 0 { tab.click("Skip ahead") } else { wait(60s) }
+        kept.retain((key, _) => key.1 != is_summer)
+      }
+      7 if tab.is_enabled("Undo") => {
+        tab.click("Undo")
+        kept.retain((key, _) => key.1 != is_summer)
+        kept[(who, is_summer)] = plan(tab)
+      }
+      8 => {
+        (week, is_summer) = (if week == 8 { 7 } else { 8 }, false)
+        pick(tab, set_week(week))
+        if tab.is_visible("Leave it") { tab.click("Leave it") }
+        kept.retain((key, _) => key.1)
+      }
+      9 if is_summer and tab.is_enabled("Undo") => {
+        pick(tab, "Start afresh")
+        tab.click("Leave it")
+        kept.retain((key, _) => not key.1)
+      }
+      else => {
+        tab.click("Weeks")
+        to_summer = button(tab, ["Start a summer", "Go on with the summer"]) else panic("one shows")
+        tab.click(if is_summer { set_week(week) } else { to_summer })
+        is_summer = not is_summer
+      }
+    }
+
+    for at, shown in tabs {
+      expect plan(shown) == (kept.get((at, is_summer)) else plan(idle))
+    }
+  }
 }
 
 test "two tabs take turns at one summer, and each shows what a reload would" {
