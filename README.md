@@ -18,7 +18,9 @@ It's a web page of HTML and SVG, written in Stet. Stet's pages are experimental,
 
 There are eight set weeks, any number of surprise ones, and a summer of five weeks with one herd. Undo and Hint cost nothing, and the Diary says why each cow moved. In a set or surprise week, a hint aims for the blue ribbon, and says so if its plan only earns the red.
 
-The browser keeps your ribbons, one set or surprise week, and the summer. Going between those two loses nothing, not even a half-made plan, and a reload returns to the one that was on show. The page asks before it throws either away unfinished, even if that one isn't on show. A set week is unfinished from its first day until it's won or lost. A surprise week can't be got back, so it's unfinished even with no day played. Two tabs share one game, and show the same one of the two. If a tab has missed the other's save, its next day, night, Undo or change of week only catches it up.
+The browser keeps your ribbons, one set or surprise week, and the summer. Going between those two loses nothing, and a reload returns to the one that was on show. The page asks before it throws either away unfinished, even if that one isn't on show. A set week is unfinished from its first day until it's won or lost. A surprise week can't be got back, so it's unfinished even with no day played. Two tabs share one game, and show the same one of the two. If a tab has missed the other's save, its next day, night, Undo or change of week only catches it up.
+
+Each tab has its own half-made plan for the week, and another for the summer, whichever tab goes between them. A plan is the brush, the shade or the stalls, with any cow who's waiting for a stallmate. It isn't saved or shared, and it's dropped when its game is played on, undone or replaced. The tab that pressed Undo gets back the choices that it undid.
 
 ## The rules
 
@@ -73,6 +75,7 @@ It's in Weeks, and open from the start. One herd begins as strangers, and plays 
 ## Limits
 
 - A reload forgets the brush, shade or stalls that haven't been played yet. A browser that's killed can lose its last minute of saves. A save that's damaged anywhere starts the season afresh, without its ribbons, though its text is kept as `progress.unread`.
+- A tab only knows of another's doings by the save. So it keeps its plan if the other starts an unplayed summer afresh, or plays a day and undoes it while this one is frozen.
 - A tab that's still running a version from before summers drops the summer and its ribbon when it saves, so reload any such tab.
 - A walking cow is drawn in a straight line, so she may pass in front of another or of a waiting cart, or over a closed pasture.
 - Carts go in straight lines too, so one that leaves the market brushes past the flour cart that's parked there.
@@ -95,8 +98,9 @@ These hold for any herd, friendships, weather and closed pasture. The claims are
 - **A summer's markets.** This week's is opened just when the week is won, and missed just when it's lost. No day, night or replay changes an earlier week's, a weekend changes none, and each counts once.
 - **Ribbons.** No day, night, Undo, new week or new summer costs a ribbon. The end of a summer's fifth week raises the summer's ribbon, to blue for five markets or red for three or four. The rule for a set week raises its ribbon to the color earned, and changes no other. That a win on the page goes through that rule is only tested.
 - **The saved week and summer.** Neither is thrown away unfinished unless the player has agreed, and that includes a surprise week with no day played. Playing either, or going between them, leaves the other's days and nights as they were. A change is refused if the saved game isn't the one that the player was shown.
+- **Half-made plans.** A save keeps the plan for a game that it leaves as it was, and drops the plan for one that it changes. So going between the week and the summer keeps both, and nothing that's done to one game drops the other's. That the page passes each save to this rule, its own or another tab's, is only tested, by two tabs that act at random.
 
-Those last two items share a gap. Claims in `app.stet` say that only `save` and the cowbells' switch write to the browser's storage, and that the player is asked before `save` is told to throw a game away. It's only tested that `save` then puts each change through the rules, along with the game that was really shown. Half-made plans are in no claim.
+The items on ribbons and on the saved week and summer share a gap. Claims in `app.stet` say that only `save` and the cowbells' switch write to the browser's storage, and that the player is asked before `save` is told to throw a game away. It's only tested that `save` then puts each change through the rules, along with the game that was really shown.
 
 A day or a night is acted out as a list of scenes, each with a caption. These are proved of that list, in `story.stet` and `scenes.stet`.
 
@@ -143,7 +147,7 @@ A page test finishes each CSS transition at once, so no test watches a walk, a r
 
 | In `site/src/` | |
 |-|-|
-| `rules/` | The game, the weeks, the summer and the search for plans, with no vars or views |
+| `rules/` | The game, the weeks, the summer, half-made plans and the search for winning ones, with no vars or views |
 | `state.stet` | The saved steps, and the choices that are being made |
 | `scenes.stet`, `story.stet`, `words.stet` | A game as pictures and sentences |
 | `ring.stet`, `bells.stet` | The diagram's order, and the sound |

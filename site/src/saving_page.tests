@@ -147,6 +147,27 @@ test "a half-made plan waits for its own game, and is dropped if that's left for
   expect read(tab, ".tile[aria-pressed=true]") == ""
 }
 
+test "starting an unplayed summer afresh drops its plan, and not the week's" {
+  tab = open_week(4)
+  tab.click("Brush Fig")
+  pick(tab, "Start a summer")
+  tab.click("Brush Agnes")
+  pick(tab, "Start afresh")
+  expect read(tab, ".tile[aria-pressed=true]") == ""
+  pick(tab, set_week(4))
+  expect read(tab, ".tile[aria-pressed=true]") == "Fig"
+}
+
+test "a tab that missed a visit to the summer keeps its plan as it catches up" {
+  tab = open_week(1)
+  tab.click("Brush Fig")
+  tab.store(:local, "progress", saved_summer(summer_of([idle_week])), is_heard: false)
+  tab.click("Let the day pass")
+  expect read(tab, ".introduction h2") == "Summer, Week 1 of 5"
+  pick(tab, set_week(1))
+  expect read(tab, ".tile[aria-pressed=true]") == "Fig"
+}
+
 fn stalls(tab: BrowserTab) -> Text { read(tab, ".stall .tile").replace(" | ", " ") }
 
 test "a tab keeps its own stalls while another visits the summer, until that one plays on" {

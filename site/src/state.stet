@@ -5,16 +5,16 @@ import ./bells
 import ./rules/almanac { almanac }
 import ./rules/cows { Cow }
 import ./rules/game { Game, Step }
+import ./rules/plans { Plan, Plans }
 import ./rules/progress { Change, Progress }
 import ./rules/resting { Appeal, Care, Conditions, Move, Pasture, appeal, wish }
-import ./rules/stalls { Stalls }
 import ./rules/summer { Market }
 import ./rules/village { Place }
 import ./scenes
 import ./story { Beat }
 import ./words
 
-live saved = storage.slot("progress", Progress(), on.outside_change: jump_to_present())
+live saved = storage.slot("progress", Progress(), on.outside_change: catch_up())
 
 pub live choice = @saved.value.choice
 pub live week = @choice.week()
@@ -30,14 +30,14 @@ pub live can_go_back = if @is_summer { @summer.has_begun() } else { not @steps.i
 
 // A step is saved at once, and then acted out. The page has the game from before it until that's
 // over, or a new day dawns.
-data Playback { before: Game, beat: Beat }
+data Playback { before: Game, step: Step, beat: Beat }
 
 var playback: Playback? = none
 
 live saved_game = @start.after(@steps)
 
 pub live game = match @playback {
-  some(Playback { before, beat }) if beat.scene.day == before.day => before
+  some(Playback { before, beat, .. }) if beat.scene.day == before.day => before
   else => @saved_game
 }
 
@@ -51,19 +51,16 @@ pub live is_road_cleared = @saved_game.phase == :won and @scene.herd.is_clear_of
 // This counts the jumps in time, after which the figures are drawn afresh and don't slide about.
 pub var jumps = 0
 
-pub var care = Care {}
-var new_stalls: Stalls? = none
+var plans = Plans(@saved.value)
 
-// The choices that were being made for a game when it went off show.
-data Draft { game: Game, step: Step }
+// A step's own choices stay on show while it's acted out.
+live plan = if @playback is some(playback) { Plan.of(playback.step) } else { @plans.on_show() }
 
-var set_aside: Draft? = none
-
-// The cow who's been picked in the barn, and is waiting for a stallmate.
-pub var host: Cow? = none
+pub live care = @plan.care
+pub live host = @plan.host
 
 // The cows keep last night's stalls unless the player changes them.
-pub live stalls = @new_stalls else @game.stalls
+pub live stalls = @plan.stalls else @game.stalls
 
 pub var selected = Cow.duchess
 
@@ -94,12 +91,15 @@ pub fn market(number: Int) -> Market {
 pub fn select(cow: Cow) { @selected = cow }
 
 pub fn toggle_brush(cow: Cow) {
-  @care.brushed = if @care.brushed == cow { none } else { cow }
+  brushed = if @care.brushed == cow { none } else { cow }
+  @plans.choose(Plan { care: Care { ..@care, brushed } })
   select(cow)
 }
 
 pub fn shade(pasture: Pasture?) {
-  if @can_give_care { @care.shaded = pasture }
+  if @can_give_care {
+    @plans.choose(Plan { care: Care { ..@care, shaded: pasture } })
+  }
 }
 
 pub fn toggle_shade(pasture: Pasture) {
@@ -107,19 +107,28 @@ pub fn toggle_shade(pasture: Pasture) {
 }
 
 pub fn pick_for_stall(cow: Cow) {
-  if @host.take() is some(first) {
+  if @host is some(first) {
     var changed = @stalls
     changed.pair(first, cow)
-    @new_stalls = changed
+    @plans.choose(Plan { stalls: changed })
   } else {
-    @host = cow
+    @plans.choose(Plan { ..@plan, host: cow })
   }
 }
 
-pub fn drop_host() { @host = none }
+pub fn drop_host() { @plans.choose(Plan { ..@plan, host: none }) }
 
 // If the game that was shown isn't the saved one, this changes nothing, and the tab catches up.
-fn save(change: Change, shown: Progress) -> Bool { @saved.change(it => it.apply(change, shown)) }
+fn save(change: Change, shown: Progress) -> Bool {
+  is_made = @saved.change(it => it.apply(change, shown))
+  @plans.follow(@saved.value)
+  is_made
+}
+
+fn catch_up() {
+  @plans.follow(@saved.value)
+  jump_to_present()
+}
 
 pub action play(step: Step) {
   skip if running
@@ -128,12 +137,12 @@ pub action play(step: Step) {
   if not save(:play(step), @saved.value) { return }
   Window.scroll_into_view("map")
   for beat in story.retell(before, step) {
-    @playback = Playback { before, beat }
+    @playback = Playback { before, step, beat }
     if beat.bell is some(cow) { bells.ring(cow) }
     await sleep(beat.duration)
   }
 
-  finish_step()
+  @playback = none
 }
 
 // Takes back the last day, night or weekend, and restores any choices that were made for it.
@@ -145,13 +154,7 @@ pub fn go_back() {
 }
 
 // Fills in the player's choices for a step, without playing it.
-pub fn prepare(step: Step) {
-  drop_host()
-  match step {
-    :day(chosen) => @care = chosen
-    :night(chosen) => @new_stalls = chosen
-  }
-}
+pub fn prepare(step: Step) { @plans.choose(Plan.of(step)) }
 
 // Goes to another week, or between the saved week and the summer.
 pub action go(change: Change) {
@@ -171,29 +174,16 @@ pub action go(change: Change) {
     if not agrees { return }
   }
 
-  draft = Draft {
-    game: @game,
-    step: if @game.phase == :morning { :day(@care) } else { :night(@stalls) },
-  }
-
   if not save(change, shown) { return }
+
+  // A game with no day played is saved just the same when it's begun again.
+  if change is :begin(_) | :begin_summer { @plans.choose(Plan {}) }
   select(if @is_summer { almanac[@summer.week()].sleeper } else { :duchess })
   jump_to_present()
-  if @is_summer == shown.shows_summer { return }
-  is_return = change is :show_week | :show_summer
-  if is_return and @set_aside is some(earlier) and earlier.game == @game { prepare(earlier.step) }
-  @set_aside = draft
 }
 
 pub fn jump_to_present() {
   play.stop()
-  finish_step()
-  @jumps += 1
-}
-
-fn finish_step() {
   @playback = none
-  @care = Care {}
-  @new_stalls = none
-  drop_host()
+  @jumps += 1
 }
