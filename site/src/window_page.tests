@@ -1,0 +1,43 @@
+// Watches stories in windows of many sizes.
+import test_tabs { BrowserTab, css, wait }
+import ./helpers { open_week, read }
+
+with test_tabs
+
+fn caption(tab: BrowserTab) -> Text { read(tab, ".narration p") }
+
+fn expect_all_on_screen(tab: BrowserTab, width: Int, height: Int) {
+  parts = tab.bounding_boxes(css(".map, .narration p, .narration button"))
+  expect parts.size == 3
+  for at, part in parts {
+    expect part.x >= 0.0 and part.x + part.width <= F64(width)
+    expect part.y >= 0.0 and part.y + part.height <= F64(height)
+    expect not parts[..at].any(other => other.overlaps(part))
+  }
+}
+
+// Presses a button that begins a story, and returns its captions.
+fn watch(tab: BrowserTab, button: Str, width: Int, height: Int) -> List<Text> {
+  tab.click(button)
+  var said = List<Text>()
+  loop {
+    now = caption(tab)
+    if now == "" { return said }
+    if said.last() != now {
+      expect_all_on_screen(tab, width, height)
+      said.push(now)
+    }
+
+    wait(700ms)
+  }
+}
+
+test "the map, each caption and Skip ahead are on screen together, even on a phone's side" {
+  set_time_limit(3m)
+  (width, height) =
+    each((844, 390), (667, 375), (915, 412), (960, 540), (320, 568), (390, 664), (1280, 600))
+  tab = open_week(4)
+  tab.resize(width, height)
+  expect not watch(tab, "Let the day pass", width, height).is_empty()
+  expect watch(tab, "Say good night", width, height).first() == "The carters turn for home."
+}
