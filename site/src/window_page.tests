@@ -1,4 +1,5 @@
 // Watches stories in windows of many sizes.
+import random
 import test_tabs { BrowserTab, css, wait }
 import ./helpers { open_week, read }
 
@@ -40,4 +41,31 @@ test "the map, each caption and Skip ahead are on screen together, even on a pho
   tab.resize(width, height)
   expect not watch(tab, "Let the day pass", width, height).is_empty()
   expect watch(tab, "Say good night", width, height).first() == "The carters turn for home."
+}
+
+// Each side is often the least that's allowed, and seldom huge.
+fn any_window(edit rng: random.Rng) -> (Int, Int) {
+  (width, height) = if rng.below(2) == 0 { (667, 375) } else { (320, 568) }
+  spare = [1, 120, 400, 2000]
+  (width + rng.below(spare[rng.below(4)]), height + rng.below(spare[rng.below(4)]))
+}
+
+// With two cows in each lane, week 8's news of the carts is about as long as a caption gets.
+test "in any window, a story is all on screen, even if the map was zoomed or the phone is turned" {
+  set_time_limit(3m)
+  var rng = random.new(each(0..4))
+  tab = open_week(8)
+  for _ in 0..6 {
+    (width, height) = any_window(edit rng)
+    tab.resize(width, height)
+    if rng.below(2) == 0 and tab.is_visible("Zoom in") { tab.click("Zoom in") }
+    expect not watch(tab, "Let the day pass", width, height).is_empty()
+    expect watch(tab, "Say good night", width, height).any(said => said.size > 120)
+    for label in ["Undo", "Say good night"] { tab.click(label) }
+    (new_width, new_height) = any_window(edit rng)
+    tab.resize(new_width, new_height)
+    wait(100ms)
+    expect_all_on_screen(tab, new_width, new_height)
+    for _ in 0..2 { tab.click("Undo") }
+  }
 }
