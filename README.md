@@ -16,6 +16,8 @@ It's a web page of HTML and SVG, written in Stet. Stet's pages are experimental,
 - **Look closer** with a double click, a double tap, a pinch or the map's buttons, none of which changes your plan. A single click on a pasture gives or takes away its shade, and so does each of two that are too slow to zoom.
 - **Clear the road by Friday night** for a ribbon. It's blue if you're as quick as the week's own solution. In a surprise week, there may be a quicker one.
 
+While a day or a night is acted out, the whole map, the caption and Skip ahead are on the screen together, in any window of at least 667 by 375 or at least 320 by 568. The map shrinks if it has to, and in a short window the caption goes beside it. A story begins zoomed out, and your zoom comes back afterwards unless you've zoomed in again. The page scrolls to the story as it begins, and again if the window is resized or the phone is turned.
+
 There are eight set weeks, any number of surprise ones, and a summer of five weeks with one herd. Undo and Hint cost nothing, and the Diary says why each cow moved. In a set or surprise week, a hint aims for the blue ribbon, and says so if its plan only earns the red.
 
 The browser keeps your ribbons, one set or surprise week, and the summer. Going between those two loses nothing, and a reload returns to the one that was on show. The page asks before it throws either away unfinished, even if that one isn't on show. A set week is unfinished from its first day until it's won or lost. A surprise week can't be got back, so it's unfinished even with no day played. Two tabs share one game, and show the same one of the two. If a tab has missed the other's save, its next day, night, Undo or change of week only catches it up.
@@ -136,6 +138,7 @@ No claim covers what the page draws, its style sheets, or the values that `state
 - That the rest of the page shows a win's words and colors only on a day that wins.
 - That each bond's line and number are between its own two cows, that a bubble is over the cow who's tempted, and that the planner, the calendar and the scores go by the day's own weather.
 - That the parts of a score are side by side, each with room for its number.
+- That a story is all on the screen. That's tried in the usual sizes of phone and in random windows, with whichever fonts Chromium has.
 - That zooming and dragging the map leave the plan alone. Random ways of doing so are tried, by mouse and by an emulated finger.
 - That spots don't overlap on the map, and that a cart's track covers only its lane and the crossroads.
 - That the page gives and keeps its ribbons, and that a tab that's behind only catches up.
@@ -153,7 +156,7 @@ A page test finishes each CSS transition at once, so no test watches a walk, a r
 | `ring.stet`, `bells.stet` | The diagram's order, and the sound |
 | `art/`, `views/` | The drawings, and the parts of the page |
 
-It uses Stet's look, icons, dialog and extra/zoomable. These parts might have fitted, and were left:
+It uses Stet's look, icons, dialog, extra/zoomable and extra/gestures. These parts might have fitted, and were left:
 
 - extra/sortable inserts a row into a list. A stall always has exactly two cows, so a change there is a swap.
 - extra/data_table is for rows that people sort and filter. A cow's scores are a bar chart, which is always ranked.

@@ -27,6 +27,12 @@ aside {
 /* Zoom buttons that can't be used would only cover the map, but hiding one would lose its focus. */
 .frame :global(button:is(:disabled, [aria-disabled="true"]):not(:focus-visible)) { display: none; }
 
+.map-and-planner { display: grid; gap: 0.6rem; scroll-margin-block: 0.4rem; }
+
+/* A story leaves room for its longest caption, so that nothing moves from one to the next. */
+.story { --caption-room: max(8.3rem, 20rem - 25cqw); grid-template-rows: auto minmax(var(--caption-room), auto); }
+.story .frame { width: min(100%, (100svh - var(--caption-room) - 1.4rem) * 1200 / 760); margin-inline: auto; }
+
 .road-report {
   position: absolute;
   inset: 0 auto auto 0;
@@ -49,4 +55,14 @@ aside {
   .page { padding-inline: 0.6rem; }
   main { grid-template-columns: minmax(0, 1fr); }
   header { justify-content: center; }
+}
+
+/* In a short window the caption goes beside the map, whose names then go by its own width. */
+@media (height < 30rem) and (orientation: landscape) {
+  .story {
+    --height: calc(100svh - 0.8rem);
+    grid-template: var(--height) / min(100% - 13.6rem, var(--height) * 1200 / 760) 1fr;
+  }
+
+  .story .frame { container: stage / inline-size; align-self: center; width: 100%; max-width: none; }
 }

@@ -43,6 +43,7 @@ pub live game = match @playback {
 
 pub live scene = @playback?.beat.scene else scenes.still(@game)
 pub live caption = @playback?.beat.caption
+pub live is_acting_out = @playback is not none
 pub live is_players_turn = @playback is none and not @game.is_over()
 
 // The road can be empty between two moves of a day that doesn't win.
@@ -135,7 +136,6 @@ pub action play(step: Step) {
 
   before = @game
   if not save(:play(step), @saved.value) { return }
-  Window.scroll_into_view("map")
   for beat in story.retell(before, step) {
     @playback = Playback { before, step, beat }
     if beat.bell is some(cow) { bells.ring(cow) }

@@ -1,6 +1,6 @@
 // Watches stories in windows of many sizes.
 import random
-import test_tabs { BrowserTab, css, wait }
+import test_tabs { BrowserTab, css, open_blank_tab, wait }
 import ./helpers { open_week, read }
 
 with test_tabs
@@ -68,4 +68,33 @@ test "in any window, a story is all on screen, even if the map was zoomed or the
     expect_all_on_screen(tab, new_width, new_height)
     for _ in 0..2 { tab.click("Undo") }
   }
+}
+
+test "the player's own zoom comes back after a story, unless they've zoomed in during it" {
+  set_time_limit(2m)
+  tab = open_week(4)
+  whole = tab.bounding_box(css(".map")).width
+  for _ in 0..2 { tab.click("Zoom in") }
+  tab.click("Let the day pass")
+  zooms_again = each(false, true)
+  if zooms_again { tab.click("Zoom in") }
+  wait(30s)
+  scale = tab.bounding_box(css(".map")).width / whole
+  expect scale.round() == if zooms_again { 2.0 } else { 3.0 }
+}
+
+test "a phone's player can scroll away from a story, though that hides the address bar" {
+  set_time_limit(2m)
+  tab = open_blank_tab()
+  tab.add_touch_screen()
+  tab.resize(390, 664)
+  tab.visit("/")
+  tab.click("Let the day pass")
+  tab.scroll_by(css(".narration"), 0.0, 600.0)
+  tab.resize(390, 720)
+  wait(2s)
+  expect caption(tab) != "" and tab.bounding_box(css(".map")).y < 0.0
+  tab.resize(844, 390)
+  wait(100ms)
+  expect_all_on_screen(tab, 844, 390)
 }

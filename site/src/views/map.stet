@@ -1,6 +1,6 @@
 // The village as it is now. The player can pick a cow on it, or a place to shade.
 import extra/gestures { Pointers, Taps }
-import extra/zoomable { Zoomable }
+import extra/zoomable { Zoom, Zoomable }
 import ../art/closures { Closure }
 import ../art/festival { Festival }
 import ../art/layout
@@ -16,10 +16,20 @@ import ./figures { CartOnMap, CowOnMap, Fondness }
 // A tap on a pasture shades it at once, so one that turns out to begin a zoom is taken back. Taps
 // are heard all over the map, since only one of the two may be on a pasture.
 pub view VillageMap() {
+  var zoom = Zoom()
   var pointers = Pointers()
   var taps = Taps()
   var is_double_tap = false
   var shaded_before_tap: Pasture? = none
+
+  // A story begins on the whole map. The player's view comes back unless they've zoomed in since.
+  task show_the_whole_map {
+    run while state.is_acting_out
+
+    earlier = replace(edit @zoom, Zoom())
+    on_exit(() => if @zoom.scale == 1.0 { @zoom = earlier })
+    await sleep(forever)
+  }
 
   fn lift(event: PointerEvent) {
     // An `on.pointermove` would take the pointer from Zoomable, so a drag counts as one move.
@@ -35,6 +45,7 @@ pub view VillageMap() {
 
   <Zoomable
     label="The map"
+    zoom={edit @zoom}
     most={3.0}
     on.pointerdown={if event.button == 0 { @pointers.press(event) }}
     on.pointerup={lift(event)}
