@@ -79,6 +79,7 @@ It's in Weeks, and open from the start. One herd begins as strangers, and plays 
 - A reload forgets the brush, shade or stalls that haven't been played yet. A browser that's killed can lose its last minute of saves. A save that's damaged anywhere starts the season afresh, without its ribbons, though its text is kept as `progress.unread`.
 - A tab only knows of another's doings by the save. So it keeps its plan if the other starts an unplayed summer afresh, or plays a day and undoes it while this one is frozen.
 - A tab that's still running a version from before summers drops the summer and its ribbon when it saves, so reload any such tab.
+- On a phone that's on its side, the choices and the verdict need a scroll.
 - A walking cow is drawn in a straight line, so she may pass in front of another or of a waiting cart, or over a closed pasture.
 - Carts go in straight lines too, so one that leaves the market brushes past the flour cart that's parked there.
 - If the browser asks for reduced motion, carts and cows appear at each stop without sliding to it.
