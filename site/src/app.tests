@@ -1,5 +1,7 @@
 import test_tabs { css, open_tab, wait }
-import ./helpers { open_week, pass_day, pass_night, read, saved_week }
+import ./helpers {
+  chosen_tiles, open_saved, open_week, pass_day, pass_night, read, saved_week, today,
+}
 import ./rules/season { chapters }
 
 with test_tabs
@@ -19,7 +21,7 @@ test "doing what the first clue says wins the week" {
   expect read(tab, ".verdict p") == "You cleared the road in 1 day, and earn a blue ribbon."
   tab.click("Next week")
   expect read(tab, ".introduction h2") == "Week 2: A Friend of a Friend"
-  expect read(tab, ".tile[aria-pressed=true]") == ""
+  expect chosen_tiles(tab) == ""
 }
 
 test "a lost week names the cows in the road, and Friday can be tried again" {
@@ -27,7 +29,7 @@ test "a lost week names the cows in the road, and Friday can be tried again" {
   pass_day(tab, ["Brush Fig", "Shade the pond"])
   expect read(tab, ".verdict p") == "Friday is over, with Duchess and Ember still in the road."
   tab.click("Try Friday again")
-  expect read(tab, ".tile[aria-pressed=true]") == "Fig | Pond"
+  expect chosen_tiles(tab) == "Fig | Pond"
   expect tab.is_disabled("Undo")
 }
 
@@ -37,18 +39,18 @@ test "there's one brush and one parasol, and a second press puts each away" {
     tab.click(label)
   }
 
-  expect read(tab, ".tile[aria-pressed=true]") == "Agnes | Green"
+  expect chosen_tiles(tab) == "Agnes | Green"
   for label in ["Brush Agnes", "Shade the green"] { tab.click(label) }
-  expect read(tab, ".tile[aria-pressed=true]") == ""
+  expect chosen_tiles(tab) == ""
 }
 
 test "the right stallmate wins the third week, after the wrong one is undone" {
   tab = open_week(3)
   expect read(tab, ".calendar small") == "shade +1 | shade +2 | market"
-  expect read(tab, "[aria-current=date] b") == "Thu"
+  expect today(tab) == "Thu"
   pass_day(tab, [])
   pass_night(tab, [])
-  expect read(tab, "[aria-current=date] b") == "Fri"
+  expect today(tab) == "Fri"
   pass_day(tab, ["Brush Ember", "Shade the green"])
   expect read(tab, ".road-report") == "1 cow in the road"
   for _ in 0..2 { tab.click("Undo") }
@@ -135,7 +137,7 @@ test "a week in progress outlasts a reload, and another tab follows it" {
   tab.reload()
   for window in [tab, other] {
     expect read(window, "[aria-current=date] b, .road-report") == "Fri | 1 cow in the road"
-    expect read(window, ".tile[aria-pressed=true]") == ""
+    expect chosen_tiles(window) == ""
   }
 }
 
@@ -202,12 +204,10 @@ test "the game can be played when the browser won't save it" {
 }
 
 test "a game that was saved before there were summers opens with its days and ribbons" {
-  tab = open_week(1)
   saved = `{"choice":{"chapter":3},"steps":[{"day":{"brushed":"bramble","shaded":"rickyard"}},`
     + `{"night":{"berths":[0,7,2,3,4,5,6,1]}}],"ribbons":["blue","unearned","red","unearned",`
     + `"unearned","unearned","unearned","unearned"]}`
-  tab.store(:local, "progress", saved)
-  tab.reload()
+  tab = open_saved(saved)
   expect read(tab, ".introduction h2, [aria-current=date] b") == "Thu | Week 4: Heat Wave"
   pass_day(tab, [])
   expect read(tab, "[aria-label='Stall 1'] .tile") == "Agnes | Hazel"
@@ -240,7 +240,7 @@ test "a double click passes only one day" {
   tab = open_week(8)
   tab.double_click("Let the day pass")
   wait(10s)
-  expect read(tab, "[aria-current=date] b") == "Mon"
+  expect today(tab) == "Mon"
   expect tab.is_visible("Say good night")
 }
 

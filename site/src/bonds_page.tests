@@ -3,7 +3,7 @@ import codec
 import json
 import test_tabs { BrowserTab, css, wait }
 import ./art/layout { Point }
-import ./helpers { hearts, open_week, pass_day, pass_night, position, read, saved_week, style }
+import ./helpers { hearts, open_surprise, open_week, pass_day, pass_night, position, read, style }
 import ./rules/bonds { Bond }
 import ./rules/cows { Cow }
 import ./rules/herd { Herd }
@@ -76,8 +76,7 @@ test "every bond has its own line and number, by morning, by evening and after a
   number = each(4, 7)
   week = chapters[number - 1].week
   steps = week.solution[..each(1, 2, week.solution.size)]
-  tab = open_week(number)
-  tab.store(:local, "progress", saved_week(number, steps))
+  tab = open_week(number, steps)
 
   // An evening's diagram shows the bonds as they'll be after the night.
   game = week.start().after(steps)
@@ -92,11 +91,7 @@ test "all 28 bonds have their own lines and numbers, even those that cross the c
     hearts: 1 + (Int(a) + Int(b)) % 5,
   }))
 
-  var progress = Progress()
-  progress.begin(:invented(Week { ..chapters[0].week, friendships }))
-  tab = open_week(1)
-  tab.store(:local, "progress", json.encode(progress))
-  expect_diagram(tab, friendships)
+  expect_diagram(open_surprise(Week { ..chapters[0].week, friendships }), friendships)
 }
 
 test "a cow's places are ranked, and follow the brush and the shade" {
@@ -156,10 +151,7 @@ test "the smallest parts can be read beside the longest bar, even on a phone" {
   ]).friendships()
   herd = Herd.lying_in([:green, :ford, :hay_lane, :crossroads, :mill_lane, :ford, :green, :green])
     else panic("they fit")
-  var progress = Progress()
-  progress.begin(:invented(Week { herd, friendships, forecast: [:cloudy], solution: [] }))
-  tab = open_week(1)
-  tab.store(:local, "progress", json.encode(progress))
+  tab = open_surprise(Week { herd, friendships, forecast: [:cloudy], solution: [] })
   tab.resize(each(360, 1280), 740)
   for label in ["Brush Fig", "Shade the green"] { tab.click(label) }
   wait(1s)

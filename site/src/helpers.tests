@@ -1,48 +1,47 @@
-// Steps that the page tests share.
+// What the page tests share. A helper that only one file needs stays in that file.
 import json
-import test_tabs { BrowserTab, css, open_tab }
+import test_tabs { BrowserTab, css, open_blank_tab, wait }
 import ./art/layout { Point }
 import ./rules/game { Step }
-import ./rules/progress { ChapterIndex, Progress }
+import ./rules/progress { ChapterIndex, Choice, Progress }
 import ./rules/resting { Care }
 import ./rules/summer { Summer }
+import ./rules/week { Week }
 
-// Opens the page at the start of a week, counting from 1 as the page does. The bells are off, since
-// sound needs a real browser, which is slower.
-pub fn open_week(number: Int) -> BrowserTab {
-  tab = open_tab("/")
+// Opens the page on a set week, counting from 1 as the page does, with these steps played.
+pub fn open_week(number: Int, steps: [Step] = []) -> BrowserTab {
+  open_saved(saved_week(number, steps))
+}
+
+pub fn open_surprise(week: Week) -> BrowserTab { open_saved(saved_surprise(week, [])) }
+
+pub fn open_summer(summer: Summer) -> BrowserTab { open_saved(saved_summer(summer)) }
+
+// The bells are off, since sound needs a real browser, which is slower.
+pub fn open_saved(save: Str) -> BrowserTab {
+  tab = open_blank_tab()
   tab.store(:local, "bells", "false")
-  tab.store(:local, "progress", saved_week(number, []))
+  tab.store(:local, "progress", save)
+  tab.visit("/")
   tab
 }
 
-// What the browser holds once these steps of a week have been played.
+// What the browser holds once these steps of a set week have been played.
 pub fn saved_week(number: Int, steps: [Step]) -> Text {
+  saved_after(:chapter(ChapterIndex(number - 1)), steps)
+}
+
+pub fn saved_surprise(week: Week, steps: [Step]) -> Text { saved_after(:invented(week), steps) }
+
+fn saved_after(choice: Choice, steps: [Step]) -> Text {
   var progress = Progress()
-  progress.begin(:chapter(ChapterIndex(number - 1)))
+  progress.begin(choice)
   for step in steps { progress.play(step) }
   json.encode(progress)
 }
 
-// Opens the page with this summer on show.
-pub fn open_summer(summer: Summer) -> BrowserTab {
-  tab = open_week(1)
-  tab.store(:local, "progress", saved_summer(summer))
-  tab
-}
-
 pub fn saved_summer(summer: Summer) -> Text {
   json.encode(json.decode<Progress>("\{\"summer\":{json.encode(summer)},\"shows_summer\":true}"))
-}
-
-// Plays these days, and the nights between them with the stalls left alone.
-pub fn pass_days(tab: BrowserTab, days: [Care]) {
-  for day, care in days {
-    if day > 0 { pass_night(tab, []) }
-    if care.brushed is some(cow) { tab.click("Brush {cow.title}") }
-    if care.shaded is some(pasture) { tab.click("Shade {pasture.phrase}") }
-    pass_day(tab, [])
-  }
 }
 
 pub fn pass_day(tab: BrowserTab, choices: [Str]) {
@@ -57,7 +56,60 @@ pub fn pass_night(tab: BrowserTab, picks: [Str]) {
   tab.click("Skip ahead")
 }
 
+// Plays these days, and the nights between them with the stalls left alone.
+pub fn pass_days(tab: BrowserTab, days: [Care]) {
+  start_last_day(tab, days)
+  tab.click("Skip ahead")
+}
+
+// The same, but it leaves the last day being acted out.
+pub fn start_last_day(tab: BrowserTab, days: [Care]) {
+  for day, care in days {
+    if day > 0 {
+      tab.click("Skip ahead")
+      pass_night(tab, [])
+    }
+
+    if care.brushed is some(cow) { tab.click("Brush {cow.title}") }
+    if care.shaded is some(pasture) { tab.click("Shade {pasture.phrase}") }
+    tab.click("Let the day pass")
+  }
+}
+
+// It waits long enough for a surprise week to be made up.
+pub fn pick_in_weeks(tab: BrowserTab, target: Str) {
+  tab.click("Weeks")
+  tab.click(target)
+  wait(2s)
+}
+
+pub fn week_button(number: Int) -> Text { css("li:nth-child({number}) > .chapter") }
+
+// Does as the cowman says until the week ends, and returns the text of each hint.
+pub fn follow_hints(tab: BrowserTab) -> ignorable List<Text> {
+  var hints = List<Text>()
+  while not tab.is_disabled("Hint") {
+    is_morning = tab.is_visible("Let the day pass")
+    tab.click("Hint")
+    wait(1s)
+    hints.push(read(tab, "dialog"))
+    tab.click(if is_morning { "Set up today for me" } else { "Set up tonight for me" })
+    if is_morning { pass_day(tab, []) } else { pass_night(tab, []) }
+  }
+
+  hints
+}
+
 pub fn read(tab: BrowserTab, selector: Str) -> Text { tab.texts(css(selector)).join(" | ") }
+
+// It's empty unless a day or a night is being acted out.
+pub fn caption(tab: BrowserTab) -> Text { read(tab, ".narration p") }
+
+// The brush and the shade that are chosen, or the cow who's waiting for a stallmate.
+pub fn chosen_tiles(tab: BrowserTab) -> Text { read(tab, ".tile[aria-pressed=true]") }
+
+// The day that the calendar marks, such as "Thu".
+pub fn today(tab: BrowserTab) -> Text { read(tab, "[aria-current=date] b") }
 
 // Reads the number in the diagram's heart for a pair such as "Agnes and Fig".
 pub fn hearts(tab: BrowserTab, pair: Str) -> Text {

@@ -1,6 +1,6 @@
 import test_tabs { BrowserTab, css, wait }
 import ./art/layout
-import ./helpers { open_week, pass_day, pass_night, position, read, saved_week, style }
+import ./helpers { chosen_tiles, open_week, pass_day, pass_night, position, read, style }
 import ./rules/carts { Cart }
 import ./rules/cows { Cow }
 import ./rules/game { Game }
@@ -27,7 +27,7 @@ test "a cow or a pasture can be picked on the map" {
   tab.click("Fig, at the pond")
   expect read(tab, ".thoughts h2") == "Fig loves mud"
   tab.click(css(".pasture-sandpit"))
-  expect read(tab, ".tile[aria-pressed=true]") == "Sandpit"
+  expect chosen_tiles(tab) == "Sandpit"
   expect tab.count(css(".pasture-sandpit.shaded")) == 1
 }
 
@@ -81,8 +81,7 @@ test "each bubble, trail, shine and parasol is where it belongs, whatever is pla
   number = each(4, 8)
   week = chapters[number - 1].week
   steps = week.solution[..each(0, 2)]
-  tab = open_week(number)
-  tab.store(:local, "progress", saved_week(number, steps))
+  tab = open_week(number, steps)
   for at, brushed in Cow.all {
     shaded = pastures[at % pastures.size]
     for label in ["Brush {brushed.title}", "Shade {shaded.phrase}"] { tab.click(label) }
@@ -98,8 +97,7 @@ test "an evening's bubbles are tomorrow's, and each cow, cart and sign is at its
   set_time_limit(3m)
   (number, bubbles) = each((3, 1), (4, 0), (6, 0), (8, 1))
   week = chapters[number - 1].week
-  tab = open_week(number)
-  tab.store(:local, "progress", saved_week(number, week.solution[..1]))
+  tab = open_week(number, week.solution[..1])
   evening = week.start().after(week.solution[..1])
   expect tab.count(css(".daydream")) == bubbles
   expect_temptations(tab, evening.after([:night(evening.stalls)]), Care {})

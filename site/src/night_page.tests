@@ -1,6 +1,6 @@
 // Watches the carts go home.
 import test_tabs { BrowserTab, becomes_true, css, wait }
-import ./helpers { open_week, pass_day, pass_days, pass_night, read, style }
+import ./helpers { caption, open_week, pass_day, pass_days, pass_night, read, style, today }
 import ./rules/carts { Cart }
 import ./rules/samples { good_weeks }
 
@@ -22,8 +22,6 @@ fn carts(tab: BrowserTab) -> Text {
 
 const waiting_at_the_lanes = "80 194 right, 80 630 right, 1120 630 left"
 const off_the_map = "-90 122 left, -90 702 left, 1290 702 right"
-
-fn caption(tab: BrowserTab) -> Text { read(tab, ".narration p") }
 
 // Says good night, and returns each way that the carts are drawn until the herd comes in.
 fn watch_them_leave(tab: BrowserTab) -> List<Text> {
@@ -53,7 +51,7 @@ test "carts at the ends of their lanes turn and drive off, and are back in the m
   expect carts(tab) == waiting_at_the_lanes
   expect watch_them_leave(tab) == ["80 194 left, 80 630 left, 1120 630 right", off_the_map]
   wait_for_morning(tab)
-  expect (read(tab, "[aria-current=date] b"), carts(tab)) == ("Thu", waiting_at_the_lanes)
+  expect (today(tab), carts(tab)) == ("Thu", waiting_at_the_lanes)
 }
 
 test "carts that are waiting for Duchess go back down their own lanes while she sleeps" {
@@ -126,7 +124,7 @@ test "Skip ahead, a reload and Undo work while a cart is on its way home" {
   expect becomes_true(5s, () => carts(tab).contains("456 472 left"))
   if interruption == "reload" { tab.reload() } else { tab.click(interruption) }
   for _ in 0..2 {
-    expect (read(tab, "[aria-current=date] b"), carts(tab)) == (day, two_at_the_market)
+    expect (today(tab), carts(tab)) == (day, two_at_the_market)
     expect tab.is_visible(button)
     wait(1s)
   }
@@ -146,7 +144,7 @@ test "in a summer the carts drive home each night, but stay at the market after 
   wait(60s)
   expect carts(tab) == "1040 192 right, 1104 252 right, 962 254 right"
   tab.click("Next week")
-  expect (read(tab, "[aria-current=date] b"), caption(tab)) == ("Mon", "")
+  expect (today(tab), caption(tab)) == ("Mon", "")
   expect carts(tab) == waiting_at_the_lanes
 }
 

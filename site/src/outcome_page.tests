@@ -1,29 +1,13 @@
 // What the page says about how a day ended.
 import test_tabs { BrowserTab, css, role, wait }
-import ./helpers { open_week, pass_night, read, saved_week }
+import ./helpers { open_week, read, start_last_day }
 import ./rules/game { Game, Step }
-import ./rules/samples { every_care }
+import ./rules/samples { care, every_care }
 import ./rules/season { chapters }
 import ./rules/stalls { Stalls }
 import ./story
 
 with test_tabs
-
-// Plays these days with the stalls left alone, and leaves the last of them being acted out.
-fn start_last_day(week: Int, days: [List<Text>]) -> BrowserTab {
-  tab = open_week(week)
-  for day, choices in days {
-    if day > 0 {
-      tab.click("Skip ahead")
-      pass_night(tab, [])
-    }
-
-    for choice in choices { tab.click(choice) }
-    tab.click("Let the day pass")
-  }
-
-  tab
-}
 
 // Watches to the end of the day, and returns each thing that this part of the page says meanwhile.
 fn watch(tab: BrowserTab, selector: Str) -> List<Text> {
@@ -47,16 +31,14 @@ fn last_words(tab: BrowserTab, count: Int) -> List<Text> {
 }
 
 test "a day that wins ends with the carts rolling in" {
-  tab = start_last_day(1, [["Brush Ember", "Shade the green"]])
+  tab = open_week(1)
+  start_last_day(tab, [care(:ember, :green)])
   expect last_words(tab, 1) == ["The carts roll in to market."]
 }
 
 test "a Friday when every cart gets through, with a cow behind one, isn't told as a win" {
-  tab = start_last_day(4, [
-    ["Shade the green"],
-    ["Shade the sandpit"],
-    ["Shade the rickyard", "Brush Bramble"],
-  ])
+  tab = open_week(4)
+  start_last_day(tab, [care(none, :green), care(none, :sandpit), care(:bramble, :rickyard)])
   expect last_words(tab, 2) == [
     "The carts get through today, but the road isn't clear.",
     "Ember has lain down at Mill Lane, behind the flour cart, and will block it tomorrow.",
@@ -68,10 +50,8 @@ test "a Friday when every cart gets through, with a cow behind one, isn't told a
 }
 
 test "each cart with cows behind it gets a sentence, and then the evening comes" {
-  tab = start_last_day(4, [
-    ["Brush Ember", "Shade the rickyard"],
-    ["Brush Bramble", "Shade the pond"],
-  ])
+  tab = open_week(4)
+  start_last_day(tab, [care(:ember, :rickyard), care(:bramble, :pond)])
   expect last_words(tab, 3) == [
     "The carts get through today, but the road isn't clear.",
     "Custard and Gertie have lain down at Hay Lane, behind the hay cart, and will block it tomorrow.",
@@ -81,7 +61,8 @@ test "each cart with cows behind it gets a sentence, and then the evening comes"
 }
 
 test "a cow behind a cart is named when no cart moves, and cows ahead of one aren't" {
-  tab = start_last_day(6, [["Brush Ember"], ["Brush Custard", "Shade the pond"]])
+  tab = open_week(6)
+  start_last_day(tab, [care(:ember, none), care(:custard, :pond)])
   said = last_words(tab, 2)
   expect said[1]
     == "Ember has lain down at Mill Lane, behind the flour cart, and will block it tomorrow."
@@ -91,11 +72,8 @@ test "a cow behind a cart is named when no cart moves, and cows ahead of one are
 }
 
 test "a road that's empty for a moment isn't called clear" {
-  tab = start_last_day(4, [
-    ["Brush Agnes", "Shade the rickyard"],
-    ["Brush Ember", "Shade the rickyard"],
-    ["Brush Bramble", "Shade the pond"],
-  ])
+  tab = open_week(4)
+  start_last_day(tab, [care(:agnes, :rickyard), care(:ember, :rickyard), care(:bramble, :pond)])
   reports = watch(tab, ".road-report")
   expect reports.has("0 cows in the road") and not reports.has("The road is clear")
   expect read(tab, ".verdict h3") == "The market will have to wait."
@@ -105,12 +83,15 @@ type Sign = carts_get_through | road_empties
 
 // Finds steps whose last day looks like a win in this way, and is one or not as asked.
 fn find_day(game: Game, sign: Sign, wins: Bool, days: Int) -> List<Step>? {
-  for care in every_care() {
-    after = game.after([:day(care)])
-    if (after.phase == :won) == wins and shows_sign(game, :day(care), sign) { return [:day(care)] }
+  for chosen in every_care() {
+    after = game.after([:day(chosen)])
+    if (after.phase == :won) == wins and shows_sign(game, :day(chosen), sign) {
+      return [:day(chosen)]
+    }
+
     if days == 1 or after.is_over() { continue }
     rest = find_day(after.after([:night(Stalls())]), sign, wins, days - 1) else continue
-    return [Step.day(care), Step.night(Stalls())] + rest
+    return [Step.day(chosen), Step.night(Stalls())] + rest
   }
 
   none
@@ -138,8 +119,7 @@ test "however close a day comes, a win's words and colors show only if it wins" 
     (each(4, 7, 8), each(Sign.carts_get_through, Sign.road_empties), false),
   )
   steps = find_day(chapters[week - 1].week.start(), sign, wins, 3) else panic("there's such a day")
-  tab = open_week(week)
-  tab.store(:local, "progress", saved_week(week, steps))
+  tab = open_week(week, steps)
 
   // Undo puts the last day's choices back, ready to be played.
   for label in ["Undo", "Let the day pass"] { tab.click(label) }

@@ -1,6 +1,6 @@
 // Watches a day being acted out, and interrupts it.
 import test_tabs { BrowserTab, becomes_true, css, role, wait }
-import ./helpers { hearts, open_week, pass_day, pass_night, read, style }
+import ./helpers { caption, chosen_tiles, hearts, open_week, pass_day, pass_night, read, style }
 
 with test_tabs
 
@@ -13,7 +13,7 @@ fn start_winning_day() -> BrowserTab {
 test "the cows move one at a time, then bonds grow, and then the carts roll" {
   tab = start_winning_day()
   wait(2s)
-  expect read(tab, ".narration p").starts_with("Ember, freshly brushed, leaves Mill Lane")
+  expect caption(tab).starts_with("Ember, freshly brushed, leaves Mill Lane")
   expect read(tab, ".road-report") == "1 cow in the road"
   expect tab.is_visible(role(:img, "The hay cart waits for Duchess."))
   expect hearts(tab, "Duchess and Ember") == "2"
@@ -44,7 +44,7 @@ test "Undo in the middle of a day stops it for good" {
   tab.click("Undo")
   wait(30s)
   expect tab.is_visible("Ember, at Mill Lane")
-  expect read(tab, ".tile[aria-pressed=true]") == "Ember | Green"
+  expect chosen_tiles(tab) == "Ember | Green"
 }
 
 test "a reload in the middle of a day shows how it ended" {
@@ -81,14 +81,14 @@ test "a cart with a cow behind it turns round, and waits until she's in the barn
   expect tab.is_visible("Ember, at Mill Lane")
   expect tab.count(css(faces_left)) == 1 and style(tab, flour_cart).contains("744px 472px")
   tab.click("Say good night")
-  expect becomes_true(5s, () => read(tab, ".narration p") == "The herd comes in.")
+  expect becomes_true(5s, () => caption(tab) == "The herd comes in.")
   expect tab.count(css(faces_left)) == 0 and style(tab, flour_cart).contains("744px 472px")
   expect tab.count(css(".cart[aria-label$='is at home.']")) == 2
   expect tab.is_visible(role(:img, "The flour cart is on its way home."))
   expect becomes_true(2s, () => style(tab, flour_cart).contains("1120px 630px"))
   expect (tab.count(css(".cow.away")), read(tab, ".road-report")) == (8, "")
   expect becomes_true(1s, () => style(tab, flour_cart).contains("1290px 702px"))
-  expect read(tab, ".narration p") == "The herd comes in."
+  expect caption(tab) == "The herd comes in."
   wait(10s)
   expect tab.count(css(faces_left)) == 1 and style(tab, flour_cart).contains("1120px 630px")
 }

@@ -1,7 +1,7 @@
 // The claims on Progress can't stop the page from saving a whole new one, so these look for that.
 import json
 import test_tabs { BrowserTab, css, open_tab, wait }
-import ./helpers { open_week, pass_day, read }
+import ./helpers { open_week, pass_day, read, week_button }
 import ./rules/progress { Progress }
 import ./rules/season { chapters }
 
@@ -22,7 +22,7 @@ fn weeks_with_ribbons(tab: BrowserTab) -> Text {
 test "a ribbon outlasts each way of leaving its week" {
   set_time_limit(2m)
   tab = win_second_week()
-  way = each("Undo", "Play it again", "Next week", "Surprise me", css("li:nth-child(8) > .chapter"))
+  way = each("Undo", "Play it again", "Next week", "Surprise me", week_button(8))
   if tab.count(way) == 0 { tab.click("Weeks") }
   tab.click(way)
   wait(2s)

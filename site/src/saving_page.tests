@@ -1,74 +1,69 @@
 // Goes between a summer and the week that's saved beside it, in one tab and in two.
 import random
 import test_tabs { BrowserTab, css, open_tab, wait }
-import ./helpers { open_summer, open_week, pass_day, pass_days, pass_night, read, saved_summer }
+import ./helpers {
+  chosen_tiles, open_summer, open_week, pass_day, pass_days, pass_night, pick_in_weeks, read,
+  saved_summer, today, week_button,
+}
 import ./rules/resting { pastures }
 import ./rules/samples { good_weeks, idle_week, monday_following, summer_of }
 import ./rules/search { random_cow }
 
 with test_tabs
 
-fn pick(tab: BrowserTab, target: Str) {
-  tab.click("Weeks")
-  tab.click(target)
-  wait(2s)
-}
-
-fn set_week(number: Int) -> Text { css("li:nth-child({number}) > .chapter") }
-
 // What's on show, or the question that's being asked.
 fn showing(tab: BrowserTab) -> Text {
   if tab.is_visible("Leave it") { return read(tab, "[role=alertdialog] h2") }
   time = if tab.is_visible("Say good night") { "evening" } else { "morning" }
-  "{read(tab, ".introduction h2")}, {read(tab, "[aria-current=date] b")} {time}"
+  "{read(tab, ".introduction h2")}, {today(tab)} {time}"
 }
 
 test "going between a week and the summer asks nothing, but throwing either away does" {
   set_time_limit(2m)
   tab = open_week(4)
   pass_day(tab, [])
-  pick(tab, "Start a summer")
+  pick_in_weeks(tab, "Start a summer")
   pass_day(tab, [])
   tab.reload()
   expect showing(tab) == "Summer, Week 1 of 5, Mon evening"
   for (target, question) in [
-    (set_week(2), "Leave set week 4 unfinished?"),
+    (week_button(2), "Leave set week 4 unfinished?"),
     ("Surprise me", "Leave set week 4 unfinished?"),
     ("Start afresh", "Leave your summer for a new one?"),
   ] {
-    pick(tab, target)
+    pick_in_weeks(tab, target)
     expect showing(tab) == question
     tab.click("Keep playing")
     expect showing(tab) == "Summer, Week 1 of 5, Mon evening"
   }
 
-  pick(tab, set_week(4))
+  pick_in_weeks(tab, week_button(4))
   expect showing(tab) == "Week 4: Heat Wave, Wed evening"
   tab.reload()
   expect showing(tab) == "Week 4: Heat Wave, Wed evening"
-  pick(tab, "Start afresh")
+  pick_in_weeks(tab, "Start afresh")
   expect showing(tab) == "Leave your summer for a new one?"
   tab.click("Keep playing")
-  pick(tab, "Go on with the summer")
+  pick_in_weeks(tab, "Go on with the summer")
   expect showing(tab) == "Summer, Week 1 of 5, Mon evening"
 }
 
 test "agreeing to throw away the one that isn't on show keeps the other" {
   set_time_limit(2m)
   tab = open_summer(monday_following(good_weeks[..1]))
-  pick(tab, set_week(4))
+  pick_in_weeks(tab, week_button(4))
   pass_day(tab, [])
-  pick(tab, "Go on with the summer")
-  pick(tab, set_week(6))
+  pick_in_weeks(tab, "Go on with the summer")
+  pick_in_weeks(tab, week_button(6))
   tab.click("Leave it")
   pass_day(tab, [])
-  pick(tab, "Go on with the summer")
+  pick_in_weeks(tab, "Go on with the summer")
   expect showing(tab) == "Summer, Week 2 of 5, Mon morning"
-  pick(tab, set_week(6))
-  pick(tab, "Start afresh")
+  pick_in_weeks(tab, week_button(6))
+  pick_in_weeks(tab, "Start afresh")
   tab.click("Leave it")
   expect showing(tab) == "Summer, Week 1 of 5, Mon morning"
-  pick(tab, set_week(6))
+  pick_in_weeks(tab, week_button(6))
   expect showing(tab) == "Week 6: Gray Skies, Tue evening"
 }
 
@@ -77,44 +72,44 @@ fn warning(tab: BrowserTab) -> Text { read(tab, "[role=alertdialog] p") }
 test "a surprise week that's undone to its start is kept unless the player agrees to leave it" {
   set_time_limit(2m)
   tab = open_week(1)
-  pick(tab, "Surprise me")
+  pick_in_weeks(tab, "Surprise me")
   pass_day(tab, [])
-  pick(tab, set_week(2))
+  pick_in_weeks(tab, week_button(2))
   expect warning(tab) == "You'll lose the days that you've played in it, but not your ribbons."
   for label in ["Keep playing", "Undo"] { tab.click(label) }
   surprise = tab.screen()
-  pick(tab, set_week(2))
+  pick_in_weeks(tab, week_button(2))
   expect showing(tab) == "Leave this week?"
   expect warning(tab) == "You'll lose this surprise week, but not your ribbons."
   tab.click("Keep playing")
   expect tab.screen() == surprise
-  pick(tab, set_week(2))
+  pick_in_weeks(tab, week_button(2))
   tab.click("Leave it")
   expect showing(tab) == "Week 2: A Friend of a Friend, Fri morning"
-  pick(tab, set_week(3))
+  pick_in_weeks(tab, week_button(3))
   expect showing(tab) == "Week 3: Stallmates, Thu morning"
 }
 
 test "an unplayed surprise week can be left for the summer, but isn't replaced unasked from there" {
   set_time_limit(2m)
   tab = open_week(1)
-  pick(tab, "Surprise me")
+  pick_in_weeks(tab, "Surprise me")
   tab.reload()
   surprise = tab.screen()
-  pick(tab, "Start a summer")
+  pick_in_weeks(tab, "Start a summer")
   expect showing(tab) == "Summer, Week 1 of 5, Mon morning"
-  pick(tab, "Surprise me")
+  pick_in_weeks(tab, "Surprise me")
   expect showing(tab) == "Leave your surprise week unfinished?"
   expect warning(tab) == "You'll lose this surprise week, but not your ribbons."
   tab.click("Keep playing")
-  pick(tab, "Go back to your surprise week")
+  pick_in_weeks(tab, "Go back to your surprise week")
   expect tab.screen() == surprise
 }
 
 test "a summer is unfinished at the end of its fourth week, but not of its fifth" {
   weeks = each(4, 5)
   tab = open_summer(summer_of(good_weeks[..weeks]))
-  pick(tab, "Start afresh")
+  pick_in_weeks(tab, "Start afresh")
   expect tab.is_visible("Leave it") == (weeks == 4)
 }
 
@@ -122,12 +117,12 @@ test "a surprise week, or a set week that's over, is as it was after a visit to 
   set_time_limit(2m)
   tab = open_week(1)
   is_surprise = each(true, false)
-  if is_surprise { pick(tab, "Surprise me") }
+  if is_surprise { pick_in_weeks(tab, "Surprise me") }
   pass_day(tab, [])
   before = tab.screen()
-  pick(tab, "Start a summer")
+  pick_in_weeks(tab, "Start a summer")
   pass_day(tab, [])
-  pick(tab, if is_surprise { "Go back to your surprise week" } else { set_week(1) })
+  pick_in_weeks(tab, if is_surprise { "Go back to your surprise week" } else { week_button(1) })
   expect tab.screen() == before
 }
 
@@ -135,27 +130,27 @@ test "a half-made plan waits for its own game, and is dropped if that's left for
   set_time_limit(2m)
   tab = open_week(4)
   for label in ["Brush Fig", "Shade the rickyard"] { tab.click(label) }
-  pick(tab, "Start a summer")
-  expect read(tab, ".tile[aria-pressed=true]") == ""
+  pick_in_weeks(tab, "Start a summer")
+  expect chosen_tiles(tab) == ""
   pass_day(tab, [])
   for label in ["Pair Agnes", "Pair Hazel"] { tab.click(label) }
-  pick(tab, set_week(4))
-  expect read(tab, ".tile[aria-pressed=true]") == "Fig | Rickyard"
-  pick(tab, "Go on with the summer")
+  pick_in_weeks(tab, week_button(4))
+  expect chosen_tiles(tab) == "Fig | Rickyard"
+  pick_in_weeks(tab, "Go on with the summer")
   expect read(tab, "[aria-label='Stall 1'] .tile") == "Agnes | Hazel"
-  pick(tab, set_week(6))
-  expect read(tab, ".tile[aria-pressed=true]") == ""
+  pick_in_weeks(tab, week_button(6))
+  expect chosen_tiles(tab) == ""
 }
 
 test "starting an unplayed summer afresh drops its plan, and not the week's" {
   tab = open_week(4)
   tab.click("Brush Fig")
-  pick(tab, "Start a summer")
+  pick_in_weeks(tab, "Start a summer")
   tab.click("Brush Agnes")
-  pick(tab, "Start afresh")
-  expect read(tab, ".tile[aria-pressed=true]") == ""
-  pick(tab, set_week(4))
-  expect read(tab, ".tile[aria-pressed=true]") == "Fig"
+  pick_in_weeks(tab, "Start afresh")
+  expect chosen_tiles(tab) == ""
+  pick_in_weeks(tab, week_button(4))
+  expect chosen_tiles(tab) == "Fig"
 }
 
 test "a tab that missed a visit to the summer keeps its plan as it catches up" {
@@ -164,8 +159,8 @@ test "a tab that missed a visit to the summer keeps its plan as it catches up" {
   tab.store(:local, "progress", saved_summer(summer_of([idle_week])), is_heard: false)
   tab.click("Let the day pass")
   expect read(tab, ".introduction h2") == "Summer, Week 1 of 5"
-  pick(tab, set_week(1))
-  expect read(tab, ".tile[aria-pressed=true]") == "Fig"
+  pick_in_weeks(tab, week_button(1))
+  expect chosen_tiles(tab) == "Fig"
 }
 
 fn stalls(tab: BrowserTab) -> Text { read(tab, ".stall .tile").replace(" | ", " ") }
@@ -175,7 +170,7 @@ test "a tab keeps its own stalls while another visits the summer, until that one
   (first, second) = (open_week(4), open_tab("/"))
   pass_day(first, [])
   for name in ["Agnes", "Hazel", "Custard", "Fig"] { first.click("Pair {name}") }
-  for target in ["Start a summer", set_week(4)] { pick(second, target) }
+  for target in ["Start a summer", week_button(4)] { pick_in_weeks(second, target) }
   expect stalls(first) == "Agnes Hazel Custard Fig Ember Duchess Gertie Bramble"
   expect stalls(second).starts_with("Agnes Bramble")
   pass_night(second, [])
@@ -187,16 +182,16 @@ test "a tab keeps a plan for the week and one for the summer, while another goes
   set_time_limit(2m)
   (first, second) = (open_week(4), open_tab("/"))
   for label in ["Brush Fig", "Shade the rickyard"] { first.click(label) }
-  pick(first, "Start a summer")
+  pick_in_weeks(first, "Start a summer")
   first.click("Brush Agnes")
-  pick(second, set_week(4))
-  expect read(first, ".tile[aria-pressed=true]") == "Fig | Rickyard"
-  pick(second, "Start a summer")
-  expect read(first, ".tile[aria-pressed=true]") == "Agnes"
-  expect read(second, ".tile[aria-pressed=true]") == ""
+  pick_in_weeks(second, week_button(4))
+  expect chosen_tiles(first) == "Fig | Rickyard"
+  pick_in_weeks(second, "Start a summer")
+  expect chosen_tiles(first) == "Agnes"
+  expect chosen_tiles(second) == ""
 }
 
-fn plan(tab: BrowserTab) -> Text { "{read(tab, ".tile[aria-pressed=true]")}; {stalls(tab)}" }
+fn plan(tab: BrowserTab) -> Text { "{chosen_tiles(tab)}; {stalls(tab)}" }
 
 // Picks a cow for a stall, or else a cow to brush and a place to shade.
 fn add_to_plan(tab: BrowserTab, edit rng: random.Rng) {
@@ -238,19 +233,19 @@ test "whatever two tabs do, each keeps its plan for a game just until that game 
       }
       8 => {
         (week, is_summer) = (if week == 8 { 7 } else { 8 }, false)
-        pick(tab, set_week(week))
+        pick_in_weeks(tab, week_button(week))
         if tab.is_visible("Leave it") { tab.click("Leave it") }
         kept.retain((key, _) => key.1)
       }
       9 if is_summer and tab.is_enabled("Undo") => {
-        pick(tab, "Start afresh")
+        pick_in_weeks(tab, "Start afresh")
         tab.click("Leave it")
         kept.retain((key, _) => not key.1)
       }
       else => {
         tab.click("Weeks")
         to_summer = button(tab, ["Start a summer", "Go on with the summer"]) else panic("one shows")
-        tab.click(if is_summer { set_week(week) } else { to_summer })
+        tab.click(if is_summer { week_button(week) } else { to_summer })
         is_summer = not is_summer
       }
     }
@@ -264,7 +259,7 @@ test "whatever two tabs do, each keeps its plan for a game just until that game 
 test "two tabs take turns at one summer, and each shows what a reload would" {
   set_time_limit(2m)
   tabs = [open_week(1), open_tab("/")]
-  pick(tabs[0], "Start a summer")
+  pick_in_weeks(tabs[0], "Start a summer")
   for day in 0..3 {
     if day > 0 { pass_night(tabs[0], []) }
     pass_days(tabs[1], good_weeks[0][day..day + 1])
@@ -278,7 +273,7 @@ test "two tabs take turns at one summer, and each shows what a reload would" {
     expect read(tab, ".market-opened b") == "1"
   }
 
-  pick(tabs[1], set_week(3))
+  pick_in_weeks(tabs[1], week_button(3))
   expect showing(tabs[0]) == "Week 3: Stallmates, Thu morning"
 }
 
@@ -295,7 +290,7 @@ test "a tab that missed a save only catches up, even if the other has ended the 
 
 test "agreeing to start afresh doesn't throw away what another tab has played since" {
   tab = open_summer(summer_of([idle_week]))
-  pick(tab, "Start afresh")
+  pick_in_weeks(tab, "Start afresh")
   theirs = saved_summer(monday_following(good_weeks[..2]))
   tab.store(:local, "progress", theirs, is_heard: each(true, false))
   tab.click("Leave it")

@@ -1,7 +1,9 @@
 // Plays a summer on the page.
 import test_tabs { BrowserTab, css, wait }
 import ./art/layout
-import ./helpers { hearts, open_summer, open_week, pass_day, pass_days, pass_night, position, read }
+import ./helpers {
+  follow_hints, hearts, open_summer, open_week, pass_day, pass_days, pass_night, position, read,
+}
 import ./rules/resting { Care, pastures }
 import ./rules/samples { care, good_weeks, idle_week, monday_following, summer_of }
 
@@ -122,15 +124,7 @@ test "the Diary begins with the weekend, except in the first week, and tells onl
 test "following the hints wins a summer's week, and they say nothing of ribbons" {
   set_time_limit(3m)
   tab = open_summer(monday_following(good_weeks[..each(0..5)]))
-  while not tab.is_disabled("Hint") {
-    is_morning = tab.is_visible("Let the day pass")
-    tab.click("Hint")
-    wait(1s)
-    expect not tab.has_text(css("dialog"), "ribbon")
-    tab.click(if is_morning { "Set up today for me" } else { "Set up tonight for me" })
-    if is_morning { pass_day(tab, []) } else { pass_night(tab, []) }
-  }
-
+  expect not follow_hints(tab).any(hint => hint.contains("ribbon"))
   expect read(tab, ".verdict p").starts_with("You cleared the road on")
 }
 

@@ -1,6 +1,9 @@
 import json
 import test_tabs { BrowserTab, css, open_tab, wait }
-import ./helpers { open_week, pass_day, pass_night, read, saved_week }
+import ./helpers {
+  chosen_tiles, follow_hints, open_surprise, open_week, pass_day, pass_night, pick_in_weeks, read,
+  saved_surprise, saved_week, week_button,
+}
 import ./rules/cows { Cow }
 import ./rules/game { Step }
 import ./rules/herd { Herd }
@@ -19,7 +22,7 @@ test "the list of weeks shows each one's size and ribbon, and starts any of them
   tab.click("Weeks")
   expect read(tab, ".chapter:has(.ribbon-blue) b") == "2. A Friend of a Friend"
   expect tab.texts(css(".chapter small"))[7] == "7 cows to move, 5 days"
-  tab.click(css("li:nth-child(4) > .chapter"))
+  tab.click(week_button(4))
   expect read(tab, ".introduction h2") == "Week 4: Heat Wave"
   expect tab.count(css("dialog")) == 0
 }
@@ -37,9 +40,7 @@ test "a week that's under way is kept unless the player agrees to leave it" {
   pass_day(tab, ["Brush Fig"])
   for label in ["Pair Agnes", "Pair Hazel"] { tab.click(label) }
   (screen, saved) = (tab.screen(), tab.stored(:local, "progress"))
-  tab.click("Weeks")
-  tab.click(each("Surprise me", css("li:nth-child(2) > .chapter")))
-  wait(2s)
+  pick_in_weeks(tab, each("Surprise me", week_button(2)))
   expect tab.stored(:local, "progress") == saved
   if each(true, false) { tab.click("Keep playing") } else { tab.press("escape") }
   expect (tab.screen(), tab.stored(:local, "progress")) == (screen, saved)
@@ -48,10 +49,8 @@ test "a week that's under way is kept unless the player agrees to leave it" {
 
 test "agreeing to leave a week begins the one that was picked, even in the middle of a day" {
   tab = open_week(6)
-  (pick, title) = each(
-    (css(".surprise button"), "A Surprise Week"),
-    (css("li:nth-child(3) > .chapter"), "Week 3: Stallmates"),
-  )
+  (pick, title) =
+    each((css(".surprise button"), "A Surprise Week"), (week_button(3), "Week 3: Stallmates"))
   for label in ["Let the day pass", "Weeks"] { tab.click(label) }
   tab.click(pick)
   wait(1s)
@@ -64,7 +63,7 @@ test "agreeing to leave a week doesn't throw away what another tab has played si
   tab = open_week(6)
   pass_day(tab, [])
   tab.click("Weeks")
-  tab.click(css("li:nth-child(2) > .chapter"))
+  tab.click(week_button(2))
   theirs = saved_week(8, chapters[7].week.solution[..4])
   tab.store(:local, "progress", theirs, is_heard: each(true, false))
   tab.click("Leave it")
@@ -73,9 +72,7 @@ test "agreeing to leave a week doesn't throw away what another tab has played si
 
 test "a surprise week is the same after a reload" {
   tab = open_week(1)
-  tab.click("Weeks")
-  tab.click("Surprise me")
-  wait(2s)
+  pick_in_weeks(tab, "Surprise me")
   expect read(tab, ".introduction h2") == "A Surprise Week"
   expect tab.count(css("dialog")) == 0
   before = tab.screen()
@@ -84,13 +81,9 @@ test "a surprise week is the same after a reload" {
 }
 
 test "Surprise me can be pressed again after it has only caught the tab up" {
-  tab = open_week(8)
-  solution = chapters[7].week.solution
-  tab.store(:local, "progress", saved_week(8, solution))
-  var theirs = Progress()
-  theirs.begin(:invented(chapters[7].week))
-  for step in solution { theirs.play(step) }
-  tab.store(:local, "progress", json.encode(theirs), is_heard: false)
+  week = chapters[7].week
+  tab = open_week(8, week.solution)
+  tab.store(:local, "progress", saved_surprise(week, week.solution), is_heard: false)
   for _ in 0..2 {
     tab.click("Surprise me")
     wait(2s)
@@ -106,22 +99,12 @@ test "closing the list calls off a surprise week" {
   expect read(tab, ".introduction h2") == "Week 1: Let Sleeping Cows Lie"
 }
 
-fn follow_hints(tab: BrowserTab) {
-  while not tab.is_disabled("Hint") {
-    is_morning = tab.is_visible("Let the day pass")
-    tab.click("Hint")
-    wait(1s)
-    tab.click(if is_morning { "Set up today for me" } else { "Set up tonight for me" })
-    if is_morning { pass_day(tab, []) } else { pass_night(tab, []) }
-  }
-}
-
 test "a hint names a cow, and changes nothing unless it's asked to" {
   tab = open_week(1)
   tab.click("Hint")
   expect read(tab, ".saying") == "“Keep your eye on Ember. I'd have her at the green today.”"
   tab.click("I'll work it out")
-  expect read(tab, ".tile[aria-pressed=true]") == ""
+  expect chosen_tiles(tab) == ""
 }
 
 test "following the hints earns every week's blue ribbon" {
@@ -134,8 +117,7 @@ test "following the hints earns every week's blue ribbon" {
 test "following the hints wins a surprise week, which gives no set week a ribbon" {
   set_time_limit(2m)
   tab = open_week(1)
-  for label in ["Weeks", "Surprise me"] { tab.click(label) }
-  wait(2s)
+  pick_in_weeks(tab, "Surprise me")
   week = json.decode<Progress>(tab.stored(:local, "progress") else "").choice.week()
   expect week.forecast.size == 4 and week.start().after(week.solution).phase == :won
   follow_hints(tab)
@@ -152,8 +134,7 @@ test "with a night and a day left for the blue ribbon, the hints earn it wheneve
   can_win = every_pairing()
     .any(stalls => days.any(day => evening.after([:night(stalls), day]).phase == :won))
   if not can_win { return }
-  tab = open_week(4)
-  tab.store(:local, "progress", saved_week(4, [first]))
+  tab = open_week(4, [first])
   follow_hints(tab)
   expect tab.count(css(".ending .ribbon-blue")) == 1
 }
@@ -169,8 +150,7 @@ test "the hints keep the blue ribbon after a good first day that isn't the solut
 // This week came from `invent`. Its solution wins early, and the spare steps would win more slowly.
 test "the hints don't skip to a slower part of a surprise week's solution" {
   set_time_limit(2m)
-  var progress = Progress()
-  progress.begin(:invented(Week {
+  tab = open_surprise(Week {
     herd: Herd.lying_in([:pond, :pond, :hay_lane, :crossroads, :hay_lane, :pond, :rickyard, :green])
       else panic("they fit"),
     friendships: bonds_of([
@@ -186,10 +166,8 @@ test "the hints don't skip to a slower part of a surprise week's solution" {
       :night(json.decode<Stalls>(`{"berths":[0,5,4,1,6,7,2,3]}`)),
       :day(Care { brushed: :gertie, shaded: :green }),
     ],
-  }))
+  })
 
-  tab = open_week(1)
-  tab.store(:local, "progress", json.encode(progress))
   follow_hints(tab)
   expect read(tab, ".verdict p") == "You cleared the road in 1 day, and earn a blue ribbon."
 }
@@ -264,7 +242,7 @@ test "reading the rules or an empty diary leaves a half-made plan as it was" {
   tab.click("Diary")
   expect read(tab, "dialog p").starts_with("Nothing has happened yet.")
   tab.click("Close")
-  expect read(tab, ".tile[aria-pressed=true]") == "Fig"
+  expect chosen_tiles(tab) == "Fig"
 }
 
 test "the page of rules gives the numbers that the claims do" {

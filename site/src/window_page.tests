@@ -1,11 +1,9 @@
 // Watches stories in windows of many sizes.
 import random
 import test_tabs { BrowserTab, css, open_blank_tab, wait }
-import ./helpers { open_week, read }
+import ./helpers { caption, open_week }
 
 with test_tabs
-
-fn caption(tab: BrowserTab) -> Text { read(tab, ".narration p") }
 
 fn expect_all_on_screen(tab: BrowserTab, width: Int, height: Int) {
   parts = tab.bounding_boxes(css(".map, .narration p, .narration button"))
@@ -17,8 +15,8 @@ fn expect_all_on_screen(tab: BrowserTab, width: Int, height: Int) {
   }
 }
 
-// Presses a button that begins a story, and returns its captions.
-fn watch(tab: BrowserTab, button: Str, width: Int, height: Int) -> List<Text> {
+// Presses a button that begins a story, and returns its captions. Each has to be on the screen.
+fn watch_on_screen(tab: BrowserTab, button: Str, width: Int, height: Int) -> List<Text> {
   tab.click(button)
   var said = List<Text>()
   loop {
@@ -39,8 +37,9 @@ test "the map, each caption and Skip ahead are on screen together, even on a pho
     each((844, 390), (667, 375), (915, 412), (960, 540), (320, 568), (390, 664), (1280, 600))
   tab = open_week(4)
   tab.resize(width, height)
-  expect not watch(tab, "Let the day pass", width, height).is_empty()
-  expect watch(tab, "Say good night", width, height).first() == "The carters turn for home."
+  expect not watch_on_screen(tab, "Let the day pass", width, height).is_empty()
+  expect watch_on_screen(tab, "Say good night", width, height).first()
+    == "The carters turn for home."
 }
 
 // Each side is often the least that's allowed, and seldom huge.
@@ -59,8 +58,8 @@ test "in any window, a story is all on screen, even if the map was zoomed or the
     (width, height) = any_window(edit rng)
     tab.resize(width, height)
     if rng.below(2) == 0 and tab.is_visible("Zoom in") { tab.click("Zoom in") }
-    expect not watch(tab, "Let the day pass", width, height).is_empty()
-    expect watch(tab, "Say good night", width, height).any(said => said.size > 120)
+    expect not watch_on_screen(tab, "Let the day pass", width, height).is_empty()
+    expect watch_on_screen(tab, "Say good night", width, height).any(said => said.size > 120)
     for label in ["Undo", "Say good night"] { tab.click(label) }
     (new_width, new_height) = any_window(edit rng)
     tab.resize(new_width, new_height)

@@ -2,12 +2,10 @@
 import random
 import test_tabs { BrowserTab, css, wait }
 import ./art/layout { Point }
-import ./helpers { open_week, pass_day, read }
+import ./helpers { chosen_tiles, open_week, pass_day, read }
 import ./rules/resting { pastures }
 
 with test_tabs
-
-fn plan(tab: BrowserTab) -> Text { read(tab, ".tile[aria-pressed=true]") }
 
 fn is_zoomed_in(tab: BrowserTab) -> Bool { tab.is_visible("Show all") }
 
@@ -25,7 +23,7 @@ test "zooming in on a pasture leaves the plan that wins the first week" {
 
   wait(1s)
   expect is_zoomed_in(tab)
-  expect plan(tab) == "Ember | Green"
+  expect chosen_tiles(tab) == "Ember | Green"
   pass_day(tab, [])
   expect read(tab, ".verdict p") == "You cleared the road in 1 day, and earn a blue ribbon."
 }
@@ -34,11 +32,11 @@ test "a single click still gives and takes away the shade once the map is zoomed
   set_time_limit(2m)
   tab = open_week(1)
   tab.double_click(css(".pasture-pond"))
-  expect is_zoomed_in(tab) and plan(tab) == ""
+  expect is_zoomed_in(tab) and chosen_tiles(tab) == ""
   for shaded in ["Pond", ""] {
     wait(1s)
     tab.click(css(".pasture-pond"))
-    expect is_zoomed_in(tab) and plan(tab) == shaded
+    expect is_zoomed_in(tab) and chosen_tiles(tab) == shaded
   }
 }
 
@@ -71,7 +69,7 @@ test "a double click leaves the plan, even if only one of its clicks is on a pas
         press(tab, css(".map"), F64(edge.x), F64(y), is_finger)
       }
 
-      expect is_zoomed_in(tab) and plan(tab) == "Ember | {shaded.title}"
+      expect is_zoomed_in(tab) and chosen_tiles(tab) == "Ember | {shaded.title}"
       wait(1s)
       tab.click("Show all")
       wait(1s)
@@ -92,7 +90,7 @@ test "a drag isn't taken for the first half of a double tap, wherever it ends" {
   }
 
   for _ in 0..2 { press(tab, css(".map"), 240.0, 400.0, true) }
-  expect is_zoomed_in(tab) and plan(tab) == "Green"
+  expect is_zoomed_in(tab) and chosen_tiles(tab) == "Green"
 }
 
 type Look = double_click | drag | pinch | button
@@ -137,7 +135,7 @@ test "no way of looking around the map changes the plan" {
   for label in ["Brush Ember", "Shade the green"] { tab.click(label) }
   for _ in 0..50 {
     look_around(tab, Look.all[rng.below(Look.all.size)], edit rng)
-    expect plan(tab) == "Ember | Green"
+    expect chosen_tiles(tab) == "Ember | Green"
     wait(Duration.from_ms(rng.between(0, 800)))
   }
 }
