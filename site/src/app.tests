@@ -1,5 +1,5 @@
 import test_tabs { css, open_tab, wait }
-import ./helpers {
+import ./page_tests/helpers {
   chosen_tiles, open_saved, open_week, pass_day, pass_night, read, saved_week, today,
 }
 import ./rules/season { chapters }

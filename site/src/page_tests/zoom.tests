@@ -1,9 +1,9 @@
 // Looks around the map, which must leave the plan alone.
 import random
 import test_tabs { BrowserTab, css, wait }
-import ./art/layout { Point }
+import ../art/layout { Point }
 import ./helpers { chosen_tiles, open_week, pass_day, read }
-import ./rules/resting { pastures }
+import ../rules/resting { pastures }
 
 with test_tabs
 

@@ -1,8 +1,8 @@
 // Watches the carts go home.
 import test_tabs { BrowserTab, becomes_true, css, wait }
 import ./helpers { caption, open_week, pass_day, pass_days, pass_night, read, style, today }
-import ./rules/carts { Cart }
-import ./rules/samples { good_weeks }
+import ../rules/carts { Cart }
+import ../rules/samples { good_weeks }
 
 with test_tabs
 

@@ -1,11 +1,11 @@
 // What the page says about how a day ended.
 import test_tabs { BrowserTab, css, role, wait }
 import ./helpers { open_week, read, start_last_day }
-import ./rules/game { Game, Step }
-import ./rules/samples { care, every_care }
-import ./rules/season { chapters }
-import ./rules/stalls { Stalls }
-import ./story
+import ../rules/game { Game, Step }
+import ../rules/samples { care, every_care }
+import ../rules/season { chapters }
+import ../rules/stalls { Stalls }
+import ../story
 
 with test_tabs
 

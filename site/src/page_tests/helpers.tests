@@ -1,12 +1,12 @@
 // What the page tests share. A helper that only one file needs stays in that file.
 import json
 import test_tabs { BrowserTab, css, open_blank_tab, wait }
-import ./art/layout { Point }
-import ./rules/game { Step }
-import ./rules/progress { ChapterIndex, Choice, Progress }
-import ./rules/resting { Care }
-import ./rules/summer { Summer }
-import ./rules/week { Week }
+import ../art/layout { Point }
+import ../rules/game { Step }
+import ../rules/progress { ChapterIndex, Choice, Progress }
+import ../rules/resting { Care }
+import ../rules/summer { Summer }
+import ../rules/week { Week }
 
 // Opens the page on a set week, counting from 1 as the page does, with these steps played.
 pub fn open_week(number: Int, steps: [Step] = []) -> BrowserTab {

@@ -1,11 +1,11 @@
 // Plays a summer on the page.
 import test_tabs { BrowserTab, css, wait }
-import ./art/layout
+import ../art/layout
 import ./helpers {
   follow_hints, hearts, open_summer, open_week, pass_day, pass_days, pass_night, position, read,
 }
-import ./rules/resting { Care, pastures }
-import ./rules/samples { care, good_weeks, idle_week, monday_following, summer_of }
+import ../rules/resting { Care, pastures }
+import ../rules/samples { care, good_weeks, idle_week, monday_following, summer_of }
 
 with test_tabs
 

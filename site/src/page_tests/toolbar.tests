@@ -4,15 +4,15 @@ import ./helpers {
   chosen_tiles, follow_hints, open_surprise, open_week, pass_day, pass_night, pick_in_weeks, read,
   saved_surprise, saved_week, week_button,
 }
-import ./rules/cows { Cow }
-import ./rules/game { Step }
-import ./rules/herd { Herd }
-import ./rules/progress { Progress }
-import ./rules/resting { Care, pastures }
-import ./rules/samples { bonds_of, every_pairing }
-import ./rules/season { chapters }
-import ./rules/stalls { Stalls }
-import ./rules/week { Week }
+import ../rules/cows { Cow }
+import ../rules/game { Step }
+import ../rules/herd { Herd }
+import ../rules/progress { Progress }
+import ../rules/resting { Care, pastures }
+import ../rules/samples { bonds_of, every_pairing }
+import ../rules/season { chapters }
+import ../rules/stalls { Stalls }
+import ../rules/week { Week }
 
 with test_tabs
 

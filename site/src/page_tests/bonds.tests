@@ -2,16 +2,16 @@
 import codec
 import json
 import test_tabs { BrowserTab, css, wait }
-import ./art/layout { Point }
+import ../art/layout { Point }
 import ./helpers { hearts, open_surprise, open_week, pass_day, pass_night, position, read, style }
-import ./rules/bonds { Bond }
-import ./rules/cows { Cow }
-import ./rules/herd { Herd }
-import ./rules/progress { Progress }
-import ./rules/samples { bonds_of }
-import ./rules/season { chapters }
-import ./rules/village { Place }
-import ./rules/week { Week }
+import ../rules/bonds { Bond }
+import ../rules/cows { Cow }
+import ../rules/herd { Herd }
+import ../rules/progress { Progress }
+import ../rules/samples { bonds_of }
+import ../rules/season { chapters }
+import ../rules/village { Place }
+import ../rules/week { Week }
 
 with test_tabs
 
@@ -160,7 +160,7 @@ test "the smallest parts can be read beside the longest bar, even on a phone" {
 }
 
 // A page test can't tell what's behind some text, so this reads the style sheet.
-const bar_styles: Str = embed "views/thoughts.css"
+const bar_styles: Str = embed "../views/thoughts.css"
 
 test "every score is written on one plain, pale color" {
   backgrounds = bar_styles.split_text("background")[1..].map(rest => rest.cut(';').0)

@@ -5,9 +5,9 @@ import ./helpers {
   chosen_tiles, open_summer, open_week, pass_day, pass_days, pass_night, pick_in_weeks, read,
   saved_summer, today, week_button,
 }
-import ./rules/resting { pastures }
-import ./rules/samples { good_weeks, idle_week, monday_following, summer_of }
-import ./rules/search { random_cow }
+import ../rules/resting { pastures }
+import ../rules/samples { good_weeks, idle_week, monday_following, summer_of }
+import ../rules/search { random_cow }
 
 with test_tabs
 

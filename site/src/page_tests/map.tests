@@ -1,12 +1,12 @@
 import test_tabs { BrowserTab, css, wait }
-import ./art/layout
+import ../art/layout
 import ./helpers { chosen_tiles, open_week, pass_day, pass_night, position, read, style }
-import ./rules/carts { Cart }
-import ./rules/cows { Cow }
-import ./rules/game { Game }
-import ./rules/resting { Care, pastures, wish }
-import ./rules/season { chapters }
-import ./rules/village { Place }
+import ../rules/carts { Cart }
+import ../rules/cows { Cow }
+import ../rules/game { Game }
+import ../rules/resting { Care, pastures, wish }
+import ../rules/season { chapters }
+import ../rules/village { Place }
 
 with test_tabs
 

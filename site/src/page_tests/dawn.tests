@@ -2,8 +2,8 @@
 import random
 import test_tabs { BrowserTab, becomes_true, css, wait }
 import ./helpers { caption, open_summer, open_week, pass_day, pass_night, read, today }
-import ./rules/samples { good_weeks, monday_following }
-import ./rules/search { random_cow }
+import ../rules/samples { good_weeks, monday_following }
+import ../rules/search { random_cow }
 
 with test_tabs
 

@@ -2,8 +2,8 @@
 import json
 import test_tabs { BrowserTab, css, open_tab, wait }
 import ./helpers { open_week, pass_day, read, week_button }
-import ./rules/progress { Progress }
-import ./rules/season { chapters }
+import ../rules/progress { Progress }
+import ../rules/season { chapters }
 
 with test_tabs
 
