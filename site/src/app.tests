@@ -1,8 +1,6 @@
 import test_tabs { css, open_tab, wait }
-import ./page_tests/helpers {
-  chosen_tiles, open_saved, open_week, pass_day, pass_night, read, saved_week, today,
-}
 import ./rules/season { chapters }
+import ./page_tests/helpers { chosen_tiles, open_week, pass_day, pass_night, read, today }
 
 with test_tabs
 
@@ -125,102 +123,6 @@ test "a half-made pair is dropped by Escape, or by picking the same cow again" {
   tab.click("Pair Hazel")
   expect read(tab, ".stall .tile")
     == "Agnes | Bramble | Hazel | Duchess | Ember | Fig | Gertie | Custard"
-}
-
-test "a week in progress outlasts a reload, and another tab follows it" {
-  set_time_limit(2m)
-  tab = open_week(3)
-  other = open_tab("/")
-  other.click("Brush Fig")
-  pass_day(tab, ["Brush Ember"])
-  pass_night(tab, [])
-  tab.reload()
-  for window in [tab, other] {
-    expect read(window, "[aria-current=date] b, .road-report") == "Fri | 1 cow in the road"
-    expect chosen_tiles(window) == ""
-  }
-}
-
-test "whatever a tab was in the middle of, it follows another's save as a fresh tab would" {
-  set_time_limit(5m)
-  tab = open_week(4)
-  fresh = open_tab("/")
-  is_evening = each(false, true)
-  if is_evening { pass_day(tab, []) }
-
-  // A tab keeps its selected cow, so this ends on the one that a fresh tab starts with.
-  for name in ["Agnes", "Fig", "Duchess"] {
-    tab.click(if is_evening { "Pair {name}" } else { "Brush {name}" })
-  }
-
-  has_hint = each(false, true)
-  if has_hint { tab.click("Hint") }
-  fresh.store(:local, "progress", saved_week(3, chapters[2].week.solution[..each(1, 2, 3)]))
-  fresh.reload()
-  if has_hint and fresh.is_enabled("Hint") { fresh.click("Hint") }
-  wait(1s)
-  expect tab.screen() == fresh.screen()
-}
-
-test "a tab that missed another's save catches up, and doesn't play or undo in that game" {
-  tab = open_week(6)
-  pass_day(tab, [])
-  pass_night(tab, [])
-  number = each(6, 8)
-  theirs = saved_week(number, chapters[number - 1].week.solution[..4])
-  tab.store(:local, "progress", theirs, is_heard: false)
-  tab.click(each("Let the day pass", "Undo"))
-  wait(1s)
-  expect tab.stored(:local, "progress") == theirs
-  expect tab.screen() == open_tab("/").screen()
-}
-
-test "Next week, in a tab that missed a save, doesn't wipe the other tab's week" {
-  tab = open_week(5)
-  pass_day(tab, ["Brush Ember", "Shade the pond"])
-  theirs = saved_week(6, chapters[5].week.solution[..4])
-  tab.store(:local, "progress", theirs, is_heard: false)
-  tab.click("Next week")
-  expect tab.stored(:local, "progress") == theirs
-  expect read(tab, ".introduction h2, [aria-current=date] b") == "Thu | Week 6: Gray Skies"
-}
-
-test "a week of several days can be played and undone when the browser won't save it" {
-  tab = open_week(3)
-  tab.set_storage_full(true)
-  pass_day(tab, [])
-  pass_night(tab, [])
-  tab.click("Undo")
-  pass_night(tab, ["Duchess", "Hazel"])
-  pass_day(tab, ["Brush Ember", "Shade the green"])
-  expect read(tab, ".verdict p") == "You cleared the road in 2 days, and earn a blue ribbon."
-}
-
-test "the game can be played when the browser won't save it" {
-  tab = open_week(1)
-  tab.set_storage_full(true)
-  pass_day(tab, ["Brush Ember", "Shade the green"])
-  expect read(tab, ".road-report") == "The road is clear"
-}
-
-test "a game that was saved before there were summers opens with its days and ribbons" {
-  saved = `{"choice":{"chapter":3},"steps":[{"day":{"brushed":"bramble","shaded":"rickyard"}},`
-    + `{"night":{"berths":[0,7,2,3,4,5,6,1]}}],"ribbons":["blue","unearned","red","unearned",`
-    + `"unearned","unearned","unearned","unearned"]}`
-  tab = open_saved(saved)
-  expect read(tab, ".introduction h2, [aria-current=date] b") == "Thu | Week 4: Heat Wave"
-  pass_day(tab, [])
-  expect read(tab, "[aria-label='Stall 1'] .tile") == "Agnes | Hazel"
-  tab.click("Weeks")
-  expect read(tab, ".chapter:has(.ribbon-blue) b") == "1. Let Sleeping Cows Lie"
-  expect read(tab, ".chapter:has(.ribbon-red) b") == "3. Stallmates"
-}
-
-test "a damaged save starts the season afresh" {
-  tab = open_week(3)
-  tab.store(:local, "progress", each("moo", `{"choice":{"chapter":99}}`))
-  tab.reload()
-  expect read(tab, ".introduction h2") == "Week 1: Let Sleeping Cows Lie"
 }
 
 test "the longest week fits a phone, and its map can be tapped when zoomed" {

@@ -111,6 +111,20 @@ pub fn chosen_tiles(tab: BrowserTab) -> Text { read(tab, ".tile[aria-pressed=tru
 // The day that the calendar marks, such as "Thu".
 pub fn today(tab: BrowserTab) -> Text { read(tab, "[aria-current=date] b") }
 
+// What's on show, or the question that's being asked.
+pub fn showing(tab: BrowserTab) -> Text {
+  if tab.is_visible("Leave it") { return read(tab, "[role=alertdialog] h2") }
+  time = if tab.is_visible("Say good night") { "evening" } else { "morning" }
+  "{read(tab, ".introduction h2")}, {today(tab)} {time}"
+}
+
+// Reloads the page, and lists the set weeks that have a blue ribbon.
+pub fn weeks_with_ribbons(tab: BrowserTab) -> Text {
+  tab.reload()
+  tab.click("Weeks")
+  read(tab, ".chapter:has(.ribbon-blue) b")
+}
+
 // Reads the number in the diagram's heart for a pair such as "Agnes and Fig".
 pub fn hearts(tab: BrowserTab, pair: Str) -> Text {
   read(tab, ".count[aria-label^='{pair}:'] text")

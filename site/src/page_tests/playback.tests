@@ -47,13 +47,6 @@ test "Undo in the middle of a day stops it for good" {
   expect chosen_tiles(tab) == "Ember | Green"
 }
 
-test "a reload in the middle of a day shows how it ended" {
-  tab = start_winning_day()
-  wait(1s)
-  tab.reload()
-  expect tab.is_visible("The market can open!")
-}
-
 test "the parasol can't be moved once the day has begun" {
   tab = start_winning_day()
   tab.click(css(".pasture-sandpit"))

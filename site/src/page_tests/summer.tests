@@ -1,11 +1,12 @@
 // Plays a summer on the page.
 import test_tabs { BrowserTab, css, wait }
 import ../art/layout
+import ../rules/resting { Care, pastures }
+import ../rules/samples { care, good_weeks, idle_week, monday_following, summer_of }
+import ../rules/week { Week }
 import ./helpers {
   follow_hints, hearts, open_summer, open_week, pass_day, pass_days, pass_night, position, read,
 }
-import ../rules/resting { Care, pastures }
-import ../rules/samples { care, good_weeks, idle_week, monday_following, summer_of }
 
 with test_tabs
 
@@ -223,4 +224,9 @@ test "a summer fits a phone, on a Monday, at a verdict and in Weeks" {
   expect not tab.overflows_horizontally(css("html"))
   tab.click("Weeks")
   expect not tab.overflows_horizontally(css("dialog"))
+}
+
+test "random clicks never break a summer" {
+  set_time_limit(3m)
+  open_summer(summer_of(good_weeks[..3])).run_random_steps(60)
 }

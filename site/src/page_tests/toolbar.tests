@@ -1,9 +1,5 @@
 import json
-import test_tabs { BrowserTab, css, open_tab, wait }
-import ./helpers {
-  chosen_tiles, follow_hints, open_surprise, open_week, pass_day, pass_night, pick_in_weeks, read,
-  saved_surprise, saved_week, week_button,
-}
+import test_tabs { css, wait }
 import ../rules/cows { Cow }
 import ../rules/game { Step }
 import ../rules/herd { Herd }
@@ -13,91 +9,11 @@ import ../rules/samples { bonds_of, every_pairing }
 import ../rules/season { chapters }
 import ../rules/stalls { Stalls }
 import ../rules/week { Week }
+import ./helpers {
+  chosen_tiles, follow_hints, open_surprise, open_week, pass_day, pass_night, pick_in_weeks, read,
+}
 
 with test_tabs
-
-test "the list of weeks shows each one's size and ribbon, and starts any of them" {
-  tab = open_week(2)
-  pass_day(tab, ["Brush Custard", "Shade the sandpit"])
-  tab.click("Weeks")
-  expect read(tab, ".chapter:has(.ribbon-blue) b") == "2. A Friend of a Friend"
-  expect tab.texts(css(".chapter small"))[7] == "7 cows to move, 5 days"
-  tab.click(week_button(4))
-  expect read(tab, ".introduction h2") == "Week 4: Heat Wave"
-  expect tab.count(css("dialog")) == 0
-}
-
-test "picking the week that's under way doesn't restart it" {
-  tab = open_week(3)
-  pass_day(tab, [])
-  tab.click("Weeks")
-  tab.click(css(".chapter[aria-current=true]"))
-  expect tab.is_visible("Say good night")
-}
-
-test "a week that's under way is kept unless the player agrees to leave it" {
-  tab = open_week(6)
-  pass_day(tab, ["Brush Fig"])
-  for label in ["Pair Agnes", "Pair Hazel"] { tab.click(label) }
-  (screen, saved) = (tab.screen(), tab.stored(:local, "progress"))
-  pick_in_weeks(tab, each("Surprise me", week_button(2)))
-  expect tab.stored(:local, "progress") == saved
-  if each(true, false) { tab.click("Keep playing") } else { tab.press("escape") }
-  expect (tab.screen(), tab.stored(:local, "progress")) == (screen, saved)
-  expect tab.is_focused("Weeks")
-}
-
-test "agreeing to leave a week begins the one that was picked, even in the middle of a day" {
-  tab = open_week(6)
-  (pick, title) =
-    each((css(".surprise button"), "A Surprise Week"), (week_button(3), "Week 3: Stallmates"))
-  for label in ["Let the day pass", "Weeks"] { tab.click(label) }
-  tab.click(pick)
-  wait(1s)
-  tab.click("Leave it")
-  expect read(tab, ".introduction h2") == title
-  expect tab.is_visible("Let the day pass") and tab.is_disabled("Undo")
-}
-
-test "agreeing to leave a week doesn't throw away what another tab has played since" {
-  tab = open_week(6)
-  pass_day(tab, [])
-  tab.click("Weeks")
-  tab.click(week_button(2))
-  theirs = saved_week(8, chapters[7].week.solution[..4])
-  tab.store(:local, "progress", theirs, is_heard: each(true, false))
-  tab.click("Leave it")
-  expect tab.stored(:local, "progress") == theirs
-}
-
-test "a surprise week is the same after a reload" {
-  tab = open_week(1)
-  pick_in_weeks(tab, "Surprise me")
-  expect read(tab, ".introduction h2") == "A Surprise Week"
-  expect tab.count(css("dialog")) == 0
-  before = tab.screen()
-  tab.reload()
-  expect tab.screen() == before
-}
-
-test "Surprise me can be pressed again after it has only caught the tab up" {
-  week = chapters[7].week
-  tab = open_week(8, week.solution)
-  tab.store(:local, "progress", saved_surprise(week, week.solution), is_heard: false)
-  for _ in 0..2 {
-    tab.click("Surprise me")
-    wait(2s)
-  }
-
-  expect tab.is_visible("Let the day pass")
-}
-
-test "closing the list calls off a surprise week" {
-  tab = open_week(1)
-  for label in ["Weeks", "Surprise me", "Close"] { tab.click(label) }
-  wait(2s)
-  expect read(tab, ".introduction h2") == "Week 1: Let Sleeping Cows Lie"
-}
 
 test "a hint names a cow, and changes nothing unless it's asked to" {
   tab = open_week(1)
@@ -210,14 +126,6 @@ test "a hint's stalls replace a half-made pair" {
   expect read(tab, "[aria-label='Stall 2'] .tile") == "Hazel | Duchess"
 }
 
-test "a hint closes when another tab ends the week" {
-  tab = open_week(1)
-  tab.click("Hint")
-  pass_day(open_tab("/"), ["Brush Ember", each("Shade the green", "Shade the pond")])
-  wait(1s)
-  expect read(tab, "dialog") == ""
-}
-
 test "the diary tells each day and night, and forgets one that's undone" {
   tab = open_week(3)
   pass_day(tab, ["Brush Ember"])
@@ -281,11 +189,4 @@ test "the page of rules explains the summer, and when bonds fade" {
   ] {
     expect rules.contains(phrase)
   }
-}
-
-test "silenced cowbells stay silenced" {
-  tab = open_tab("/")
-  tab.click("Silence the cowbells")
-  tab.reload()
-  expect tab.is_visible("Hear the cowbells")
 }
