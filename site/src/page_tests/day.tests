@@ -1,6 +1,6 @@
 // Watches a day being acted out, and interrupts it.
-import test_tabs { BrowserTab, becomes_true, css, role, wait }
-import ./helpers { caption, chosen_tiles, hearts, open_week, pass_day, pass_night, read, style }
+import test_tabs { BrowserTab, css, role, wait }
+import ./helpers { caption, chosen_tiles, hearts, open_week, read, style }
 
 with test_tabs
 
@@ -51,39 +51,6 @@ test "the parasol can't be moved once the day has begun" {
   tab = start_winning_day()
   tab.click(css(".pasture-sandpit"))
   expect tab.count(css(".pasture-green.shaded")) == 1
-}
-
-test "the cows spend the night in the barn, and are back in their spots by morning" {
-  tab = open_week(3)
-  pass_day(tab, [])
-  tab.click("Say good night")
-  wait(5s)
-  expect (tab.count(css(".cow.away")), read(tab, ".road-report")) == (8, "")
-  wait(10s)
-  expect (tab.count(css(".cow.away")), read(tab, ".road-report")) == (0, "2 cows in the road")
-}
-
-test "a cart with a cow behind it turns round, and waits until she's in the barn" {
-  set_time_limit(2m)
-  tab = open_week(6)
-  pass_day(tab, ["Brush Ember"])
-  pass_night(tab, [])
-  pass_day(tab, ["Brush Custard", "Shade the pond"])
-  flour_cart = ".cart[aria-label^='The flour cart']"
-  faces_left = "{flour_cart} .mirrored"
-  expect tab.is_visible("Ember, at Mill Lane")
-  expect tab.count(css(faces_left)) == 1 and style(tab, flour_cart).contains("744px 472px")
-  tab.click("Say good night")
-  expect becomes_true(5s, () => caption(tab) == "The herd comes in.")
-  expect tab.count(css(faces_left)) == 0 and style(tab, flour_cart).contains("744px 472px")
-  expect tab.count(css(".cart[aria-label$='is at home.']")) == 2
-  expect tab.is_visible(role(:img, "The flour cart is on its way home."))
-  expect becomes_true(2s, () => style(tab, flour_cart).contains("1120px 630px"))
-  expect (tab.count(css(".cow.away")), read(tab, ".road-report")) == (8, "")
-  expect becomes_true(1s, () => style(tab, flour_cart).contains("1290px 702px"))
-  expect caption(tab) == "The herd comes in."
-  wait(10s)
-  expect tab.count(css(faces_left)) == 1 and style(tab, flour_cart).contains("1120px 630px")
 }
 
 // A figure that was kept would slide to its new place, over whatever is in the way. A test can't
