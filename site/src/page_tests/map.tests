@@ -1,12 +1,13 @@
+// Reads back what's drawn on the map, and picks things on it.
 import test_tabs { BrowserTab, css, wait }
 import ../art/layout
-import ./helpers { chosen_tiles, open_week, pass_day, pass_night, position, read, style }
 import ../rules/carts { Cart }
 import ../rules/cows { Cow }
 import ../rules/game { Game }
 import ../rules/resting { Care, pastures, wish }
 import ../rules/season { chapters }
 import ../rules/village { Place }
+import ./helpers { chosen_tiles, open_week, pass_day, pass_night, position, read, style }
 
 with test_tabs
 
@@ -114,16 +115,4 @@ test "an evening's bubbles are tomorrow's, and each cow, cart and sign is at its
   for place in Place.all {
     expect position(tab, css(".sign", showing: place.title)) == layout.sign(place)
   }
-}
-
-test "a zoom button keeps the keyboard's focus when it can go no further" {
-  set_time_limit(2m)
-  tab = open_week(1)
-  tab.press_in("Zoom in", "enter")
-  button = each("Zoom in", "Zoom out", "Show all")
-  tab.press_in(button, "enter")
-  wait(1s)
-  expect tab.is_visible(button) and tab.is_focused(button)
-  tab.press("tab")
-  expect not tab.is_visible(button)
 }

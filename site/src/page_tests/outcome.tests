@@ -1,11 +1,11 @@
-// What the page says about how a day ended.
-import test_tabs { BrowserTab, css, role, wait }
-import ./helpers { open_week, read, start_last_day }
+// What the page says about how a day ended, and the verdict on a week.
+import test_tabs { BrowserTab, css, open_tab, role, wait }
 import ../rules/game { Game, Step }
 import ../rules/samples { care, every_care }
 import ../rules/season { chapters }
 import ../rules/stalls { Stalls }
 import ../story
+import ./helpers { chosen_tiles, open_week, pass_day, read, start_last_day }
 
 with test_tabs
 
@@ -138,4 +138,13 @@ test "however close a day comes, a win's words and colors show only if it wins" 
 
   expect not tab.is_visible("Skip ahead")
   expect seen.size == if wins { winning_words.size + 2 } else { 0 }
+}
+
+test "a lost week names the cows in the road, and Friday can be tried again" {
+  tab = open_tab("/")
+  pass_day(tab, ["Brush Fig", "Shade the pond"])
+  expect read(tab, ".verdict p") == "Friday is over, with Duchess and Ember still in the road."
+  tab.click("Try Friday again")
+  expect chosen_tiles(tab) == "Fig | Pond"
+  expect tab.is_disabled("Undo")
 }

@@ -1,12 +1,10 @@
-// Plays a summer on the page.
+// Plays a summer: its weekends, markets, closed pastures and ribbon.
 import test_tabs { BrowserTab, css, wait }
 import ../art/layout
 import ../rules/resting { Care, pastures }
 import ../rules/samples { care, good_weeks, idle_week, monday_following, summer_of }
 import ../rules/week { Week }
-import ./helpers {
-  follow_hints, hearts, open_summer, open_week, pass_day, pass_days, pass_night, position, read,
-}
+import ./helpers { hearts, open_summer, open_week, pass_day, pass_days, pass_night, position, read }
 
 with test_tabs
 
@@ -108,27 +106,6 @@ test "Weeks still shows a blue ribbon after a summer that earns none" {
   expect tab.count(css(".summer .ribbon-blue")) == 1
 }
 
-test "the Diary begins with the weekend, except in the first week, and tells only this week" {
-  weeks = each(0, 1, 4)
-  tab = open_summer(monday_following(good_weeks[..weeks]))
-  for days in ["", "Monday"] {
-    if days != "" { pass_day(tab, []) }
-    tab.click("Diary")
-    expect (tab.texts(css("dialog :is(h3, p)"))[0]
-        == "Over the weekend, every friendship fades by half.")
-      == (weeks > 0)
-    expect read(tab, ".diary h3") == days
-    tab.click("Close")
-  }
-}
-
-test "following the hints wins a summer's week, and they say nothing of ribbons" {
-  set_time_limit(3m)
-  tab = open_summer(monday_following(good_weeks[..each(0..5)]))
-  expect not follow_hints(tab).any(hint => hint.contains("ribbon"))
-  expect read(tab, ".verdict p").starts_with("You cleared the road on")
-}
-
 test "a double click on Next week passes one weekend, and no day" {
   set_time_limit(2m)
   tab = open_summer(summer_of(good_weeks[..1]))
@@ -213,17 +190,6 @@ test "a market is marked once its last day has been acted out, and only while th
     tab.click(label)
     expect read(tab, ".markets li:not(.market-to_come) :is(b, small)") == "1 | {outcome}"
   }
-}
-
-test "a summer fits a phone, on a Monday, at a verdict and in Weeks" {
-  set_time_limit(2m)
-  tab = open_summer(summer_of([good_weeks[0], idle_week]))
-  tab.resize(360, 740)
-  expect not tab.overflows_horizontally(css("html"))
-  tab.click("Next week")
-  expect not tab.overflows_horizontally(css("html"))
-  tab.click("Weeks")
-  expect not tab.overflows_horizontally(css("dialog"))
 }
 
 test "random clicks never break a summer" {

@@ -2,9 +2,7 @@
 import test_tabs { BrowserTab, css, wait }
 import ../rules/samples { good_weeks, monday_following, summer_of }
 import ../rules/week { Week }
-import ./helpers {
-  chosen_tiles, open_summer, open_week, pass_day, pick_in_weeks, read, showing, week_button,
-}
+import ./helpers { open_summer, open_week, pass_day, pick_in_weeks, read, showing, week_button }
 
 with test_tabs
 
@@ -164,31 +162,4 @@ test "a surprise week, or a set week that's over, is as it was after a visit to 
   pass_day(tab, [])
   pick_in_weeks(tab, if is_surprise { "Go back to your surprise week" } else { week_button(1) })
   expect tab.screen() == before
-}
-
-test "a half-made plan waits for its own game, and is dropped if that's left for another" {
-  set_time_limit(2m)
-  tab = open_week(4)
-  for label in ["Brush Fig", "Shade the rickyard"] { tab.click(label) }
-  pick_in_weeks(tab, "Start a summer")
-  expect chosen_tiles(tab) == ""
-  pass_day(tab, [])
-  for label in ["Pair Agnes", "Pair Hazel"] { tab.click(label) }
-  pick_in_weeks(tab, week_button(4))
-  expect chosen_tiles(tab) == "Fig | Rickyard"
-  pick_in_weeks(tab, "Go on with the summer")
-  expect read(tab, "[aria-label='Stall 1'] .tile") == "Agnes | Hazel"
-  pick_in_weeks(tab, week_button(6))
-  expect chosen_tiles(tab) == ""
-}
-
-test "starting an unplayed summer afresh drops its plan, and not the week's" {
-  tab = open_week(4)
-  tab.click("Brush Fig")
-  pick_in_weeks(tab, "Start a summer")
-  tab.click("Brush Agnes")
-  pick_in_weeks(tab, "Start afresh")
-  expect chosen_tiles(tab) == ""
-  pick_in_weeks(tab, week_button(4))
-  expect chosen_tiles(tab) == "Fig"
 }

@@ -1,7 +1,8 @@
-// Watches stories in windows of many sizes.
+// Fits the page, and its stories, in phones and in windows of many sizes.
 import random
 import test_tabs { BrowserTab, css, open_blank_tab, wait }
-import ./helpers { caption, open_week }
+import ../rules/samples { good_weeks, idle_week, summer_of }
+import ./helpers { caption, open_summer, open_week, pass_day, read }
 
 with test_tabs
 
@@ -96,4 +97,27 @@ test "a phone's player can scroll away from a story, though that hides the addre
   tab.resize(844, 390)
   wait(100ms)
   expect_all_on_screen(tab, 844, 390)
+}
+
+test "the longest week fits a phone, and its map can be tapped when zoomed" {
+  set_time_limit(2m)
+  tab = open_week(8)
+  tab.resize(360, 740)
+  expect not tab.overflows_horizontally(css("html"))
+  pass_day(tab, ["Brush Fig"])
+  expect not tab.overflows_horizontally(css("html"))
+  tab.click("Zoom in")
+  tab.click("Duchess, at the crossroads")
+  expect read(tab, ".thoughts h2") == "Duchess loves cobbles"
+}
+
+test "a summer fits a phone, on a Monday, at a verdict and in Weeks" {
+  set_time_limit(2m)
+  tab = open_summer(summer_of([good_weeks[0], idle_week]))
+  tab.resize(360, 740)
+  expect not tab.overflows_horizontally(css("html"))
+  tab.click("Next week")
+  expect not tab.overflows_horizontally(css("html"))
+  tab.click("Weeks")
+  expect not tab.overflows_horizontally(css("dialog"))
 }

@@ -2,8 +2,8 @@
 import random
 import test_tabs { BrowserTab, css, wait }
 import ../art/layout { Point }
-import ./helpers { chosen_tiles, open_week, pass_day, read }
 import ../rules/resting { pastures }
+import ./helpers { chosen_tiles, open_week, pass_day, read }
 
 with test_tabs
 
@@ -138,4 +138,16 @@ test "no way of looking around the map changes the plan" {
     expect chosen_tiles(tab) == "Ember | Green"
     wait(Duration.from_ms(rng.between(0, 800)))
   }
+}
+
+test "a zoom button keeps the keyboard's focus when it can go no further" {
+  set_time_limit(2m)
+  tab = open_week(1)
+  tab.press_in("Zoom in", "enter")
+  button = each("Zoom in", "Zoom out", "Show all")
+  tab.press_in(button, "enter")
+  wait(1s)
+  expect tab.is_visible(button) and tab.is_focused(button)
+  tab.press("tab")
+  expect not tab.is_visible(button)
 }

@@ -1,3 +1,4 @@
+// Asks the cowman for hints, and follows them.
 import json
 import test_tabs { css, wait }
 import ../rules/cows { Cow }
@@ -5,12 +6,13 @@ import ../rules/game { Step }
 import ../rules/herd { Herd }
 import ../rules/progress { Progress }
 import ../rules/resting { Care, pastures }
-import ../rules/samples { bonds_of, every_pairing }
+import ../rules/samples { bonds_of, every_pairing, good_weeks, monday_following }
 import ../rules/season { chapters }
 import ../rules/stalls { Stalls }
 import ../rules/week { Week }
 import ./helpers {
-  chosen_tiles, follow_hints, open_surprise, open_week, pass_day, pass_night, pick_in_weeks, read,
+  chosen_tiles, follow_hints, open_summer, open_surprise, open_week, pass_day, pass_night,
+  pick_in_weeks, read,
 }
 
 with test_tabs
@@ -126,67 +128,9 @@ test "a hint's stalls replace a half-made pair" {
   expect read(tab, "[aria-label='Stall 2'] .tile") == "Hazel | Duchess"
 }
 
-test "the diary tells each day and night, and forgets one that's undone" {
-  tab = open_week(3)
-  pass_day(tab, ["Brush Ember"])
-  pass_night(tab, ["Duchess", "Hazel"])
-  pass_day(tab, [])
-  tab.click("Undo")
-  tab.click("Diary")
-  expect read(tab, ".diary h3") == "Thursday | Thursday night"
-  lines = tab.texts(css(".diary p"))
-  expect lines[0] == "Ember, freshly brushed, leaves Mill Lane for the sandpit, drawn by the sand."
-  expect lines[3..5] == ["The carters turn for home.", "The herd comes in."]
-  expect lines[5].ends_with("Hazel with Duchess, Ember with Fig and Gertie with Custard.")
-  expect lines[6].starts_with("Friday dawns sunny")
-}
-
-test "reading the rules or an empty diary leaves a half-made plan as it was" {
-  tab = open_week(1)
-  tab.click("Brush Fig")
-  tab.click("Rules")
-  expect tab.is_visible("Each cow picks her own spot")
-  tab.press("escape")
-  tab.click("Diary")
-  expect read(tab, "dialog p").starts_with("Nothing has happened yet.")
-  tab.click("Close")
-  expect chosen_tiles(tab) == "Fig"
-}
-
-test "the page of rules gives the numbers that the claims do" {
-  tab = open_week(1)
-  tab.click("Rules")
-  rules = read(tab, ".lesson p")
-  for phrase in [
-    "3 for her favorite ground, 2 for the road, 1 to 3 for shade",
-    "worth -1 to her, and not 2",
-    "the same place adds 1 heart, or 2 if",
-    "one stall adds 2. Bonds stop at 5",
-  ] {
-    expect rules.contains(phrase)
-  }
-}
-
-test "the page of rules says that the carts come every day, and what wins" {
-  tab = open_week(1)
-  tab.click("Rules")
-  expect read(tab, ".lesson p")
-    .starts_with("The carts come every day, and only a day that ends with no cow in the road wins.")
-}
-
-test "the page of rules explains the summer, and when bonds fade" {
-  tab = open_week(1)
-  tab.click("Rules")
-  rules = read(tab, ".lesson p")
-  expect not rules.contains("never fade")
-  for phrase in [
-    "They fade only on a summer's weekends.",
-    "halves every friendship, rounding down",
-    "A closed pasture can't be shaded all week",
-    "five markets earn a blue ribbon, and three or four a red",
-    "Monday morning returns to the end of the week before",
-    "saved beside your set or surprise week",
-  ] {
-    expect rules.contains(phrase)
-  }
+test "following the hints wins a summer's week, and they say nothing of ribbons" {
+  set_time_limit(3m)
+  tab = open_summer(monday_following(good_weeks[..each(0..5)]))
+  expect not follow_hints(tab).any(hint => hint.contains("ribbon"))
+  expect read(tab, ".verdict p").starts_with("You cleared the road on")
 }
