@@ -32,6 +32,22 @@ test "a cow or a pasture can be picked on the map" {
   expect tab.count(css(".pasture-sandpit.shaded")) == 1
 }
 
+// A page test can't read a color, so this reads the style sheets.
+const figure_styles: Str = embed "../views/figures.css"
+const cow_styles: Str = embed "../art/cow.css"
+
+test "the cow who's picked has the only halo, and every cow keeps her own coat" {
+  tab = open_week(1)
+  tab.click("Fig, at the pond")
+  expect read(tab, ".cow[aria-pressed=true]:has(.halo) .name") == "Fig"
+  expect figure_styles.contains(".halo \{ fill: transparent;")
+  expect figure_styles.contains(`.cow[aria-pressed="true"] .halo { fill: #`)
+  for cow in Cow.all {
+    expect read(tab, ".cow:has(.coat-{cow.name}) .name") == cow.title
+    expect cow_styles.contains(".coat-{cow.name} \{ --coat: #")
+  }
+}
+
 test "a click on a pasture in the evening doesn't shade it" {
   tab = open_week(3)
   pass_day(tab, [])

@@ -1,11 +1,11 @@
 // What the page says about how a day ended, and the verdict on a week.
 import test_tabs { BrowserTab, css, open_tab, role, wait }
 import ../rules/game { Game, Step }
-import ../rules/samples { care, every_care }
+import ../rules/samples { care, every_care, idle_week }
 import ../rules/season { chapters }
 import ../rules/stalls { Stalls }
 import ../story
-import ./helpers { chosen_tiles, open_week, pass_day, read, start_last_day }
+import ./helpers { chosen_tiles, open_week, pass_day, pass_days, read, showing, start_last_day }
 
 with test_tabs
 
@@ -147,4 +147,23 @@ test "a lost week names the cows in the road, and Friday can be tried again" {
   tab.click("Try Friday again")
   expect chosen_tiles(tab) == "Fig | Pond"
   expect tab.is_disabled("Undo")
+}
+
+test "a lost week of one day offers only to try Friday again" {
+  tab = open_week(1)
+  pass_day(tab, [])
+  expect read(tab, ".ending button") == "Try Friday again"
+}
+
+test "a longer week that's lost can also be started again, with no question" {
+  tab = open_week(3)
+  pass_days(tab, idle_week[..2])
+  expect read(tab, ".ending button") == "Start the week again | Try Friday again"
+  tab.click("Start the week again")
+  expect showing(tab) == "Week 3: Stallmates, Thu morning" and tab.is_disabled("Undo")
+}
+
+test "a win in the last set week offers a surprise week next" {
+  tab = open_week(8, chapters[7].week.solution)
+  expect read(tab, ".ending button") == "Play it again | Surprise me"
 }

@@ -3,7 +3,7 @@ import test_tabs { css, open_tab, wait }
 import ../rules/samples { care }
 import ../rules/week { Week }
 import ./helpers {
-  open_saved, open_week, pass_day, pass_night, pick_in_weeks, read, start_last_day,
+  open_saved, open_week, pass_day, pass_night, pick_in_weeks, read, showing, start_last_day,
 }
 
 with test_tabs
@@ -49,6 +49,29 @@ test "the game can be played when the browser won't save it" {
   tab.set_storage_full(true)
   pass_day(tab, ["Brush Ember", "Shade the green"])
   expect read(tab, ".road-report") == "The road is clear"
+}
+
+// Browsers hold these very texts, so they have to be read and written alike whatever the code calls
+// their parts.
+const set_week_save = `{"choice":{"chapter":2},"steps":[{"day":{"brushed":"ember"}}],`
+
+const surprise_week_save = `{"choice":{"invented":{"herd":{"spots":[{"place":"green","number":0},`
+  + `{"place":"pond","number":0},{"place":"rickyard","number":0},{"place":"crossroads","number":0},`
+  + `{"place":"mill_lane","number":0},{"place":"pond","number":1},{"place":"rickyard","number":1},`
+  + `{"place":"green","number":1}]},"friendships":[{"a":"agnes","b":"hazel","hearts":2}],`
+  + `"forecast":["cloudy","sunny"],"solution":[]}},"steps":[{"day":{"shaded":"pond"}}],`
+
+const rest_of_save = `"ribbons":["blue","unearned","red","unearned","unearned","unearned",`
+  + `"unearned","unearned"],"summer":{"past":[],"steps":[{"day":{}}]},"summer_ribbon":"red",`
+
+test "a save is read, and written back, under the names that it has always had" {
+  (week, title) =
+    each((set_week_save, "Week 3: Stallmates"), (surprise_week_save, "A Surprise Week"))
+  tab = open_saved(week + rest_of_save + `"shows_summer":false}`)
+  expect showing(tab) == "{title}, Thu evening"
+  pick_in_weeks(tab, "Go on with the summer")
+  expect showing(tab) == "Summer, Week 1 of 5, Mon evening"
+  expect tab.stored(:local, "progress") == week + rest_of_save + `"shows_summer":true}`
 }
 
 test "a game that was saved before there were summers opens with its days and ribbons" {

@@ -1,8 +1,12 @@
 // Picking a week or the summer in Weeks, and the question before either is thrown away.
 import test_tabs { BrowserTab, css, wait }
-import ../rules/samples { good_weeks, monday_following, summer_of }
+import ../rules/samples { good_weeks, idle_week, monday_following, summer_of }
+import ../rules/season { chapters }
 import ../rules/week { Week }
-import ./helpers { open_summer, open_week, pass_day, pick_in_weeks, read, showing, week_button }
+import ./helpers {
+  chosen_tiles, open_summer, open_surprise, open_week, pass_day, pass_days, pick_in_weeks, read,
+  showing, week_button,
+}
 
 with test_tabs
 
@@ -23,6 +27,31 @@ test "picking the week that's under way doesn't restart it" {
   tab.click("Weeks")
   tab.click(css(".chapter[aria-current=true]"))
   expect tab.is_visible("Say good night")
+}
+
+test "picking the week that's been won starts it again unasked, and keeps its ribbon" {
+  tab = open_week(1)
+  pass_day(tab, ["Brush Ember", "Shade the green"])
+  expect read(tab, ".thoughts :is(h2, header p)")
+    == "Ember loves sand | She ended the week at the green."
+  pick_in_weeks(tab, week_button(1))
+  expect showing(tab) == "Week 1: Let Sleeping Cows Lie, Fri morning"
+  expect (read(tab, ".road-report"), chosen_tiles(tab)) == ("2 cows in the road", "")
+  expect read(tab, ".thoughts h2") == "Duchess loves cobbles"
+  tab.click("Weeks")
+  expect read(tab, ".chapter:has(.ribbon-blue) b") == "1. Let Sleeping Cows Lie"
+}
+
+test "going to another week picks the cow who begins it in the crossroads" {
+  tab = open_summer(summer_of(good_weeks[..1]))
+  for label in ["About Fig", "Next week"] { tab.click(label) }
+  expect read(tab, ".thoughts h2") == "Custard loves straw"
+  tab.click("About Fig")
+  expect read(tab, ".thoughts h2") == "Fig loves mud"
+  pick_in_weeks(tab, week_button(3))
+  expect read(tab, ".thoughts h2") == "Duchess loves cobbles"
+  pick_in_weeks(tab, "Go on with the summer")
+  expect read(tab, ".thoughts h2") == "Custard loves straw"
 }
 
 test "a week that's under way is kept unless the player agrees to leave it" {
@@ -54,6 +83,13 @@ test "closing the list calls off a surprise week" {
   for label in ["Weeks", "Surprise me", "Close"] { tab.click(label) }
   wait(2s)
   expect read(tab, ".introduction h2") == "Week 1: Let Sleeping Cows Lie"
+}
+
+test "a surprise week's introduction gives its solution's days, and not the days that it has" {
+  tab = open_surprise(chapters[3].week)
+  expect read(tab, ".calendar b") == "Wed | Thu | Fri | Sat"
+  expect read(tab, ".introduction p")
+    == "The herd has made new friends. Clear the road in 2 days for a blue ribbon."
 }
 
 test "going between a week and the summer asks nothing, but throwing either away does" {
@@ -142,6 +178,24 @@ test "an unplayed surprise week can be left for the summer, but isn't replaced u
   tab.click("Keep playing")
   pick_in_weeks(tab, "Go back to your surprise week")
   expect tab.screen() == surprise
+}
+
+test "a surprise week that's lost is left unasked, unless it's been started again" {
+  tab = open_surprise(chapters[2].week)
+  pass_days(tab, idle_week[..2])
+  starts_again = each(false, true)
+  if starts_again {
+    tab.click("Start the week again")
+    expect showing(tab) == "A Surprise Week, Thu morning"
+  }
+
+  pick_in_weeks(tab, week_button(2))
+  expect (showing(tab), warning(tab))
+    == if starts_again {
+      ("Leave this week?", "You'll lose this surprise week, but not your ribbons.")
+    } else {
+      ("Week 2: A Friend of a Friend, Fri morning", "")
+    }
 }
 
 test "a summer is unfinished at the end of its fourth week, but not of its fifth" {
