@@ -100,7 +100,7 @@ test "the hints find a new way after two wasted days, which is too slow for the 
   expect read(tab, ".verdict p").ends_with("and earn a red ribbon. Do it in 3 for the blue.")
 }
 
-test "a hint says so when its plan is too slow for the blue ribbon, and only then" {
+test "a hint says so when its solution is too slow for the blue ribbon, and only then" {
   set_time_limit(2m)
   tab = open_week(4)
   is_wasted = each(true, false)

@@ -4,10 +4,10 @@ import ./game { Game, Step }
 import ./resting { settle }
 import ./village { Place }
 
-// He names the first cow that his plan gets off the road, and where and when she goes.
+// He names the first cow that his solution gets off the road, and where and when she goes.
 pub data Clue { cow: Cow, place: Place, day: Int }
 
-// Returns the end of a known plan, if that still wins from here with `spare_days` left over. Of
+// Returns the end of a known solution, if that still wins from here with `spare_days` left over. Of
 // those that do, it's the shortest.
 pub fn resume(game: Game, known: [Step], spare_days: Int = 0) -> List<Step>? {
   claim terminates
@@ -15,7 +15,7 @@ pub fn resume(game: Game, known: [Step], spare_days: Int = 0) -> List<Step>? {
   claim if result is some(steps) { game.after(steps).phase == :won }
   claim if result is some(steps) { game.after(steps).day + spare_days < game.forecast.size }
 
-  // A plan may be left over from a week when another pasture was closed, or none was.
+  // A solution may be left over from a week when another pasture was closed, or none was.
   claim if result is some(steps) {
     every step in steps { not game.forbids(step) }
   }
@@ -30,8 +30,8 @@ pub fn resume(game: Game, known: [Step], spare_days: Int = 0) -> List<Step>? {
   none
 }
 
-pub fn clue_to(take game: Game, plan: [Step]) -> Clue? {
-  for step in plan {
+pub fn clue_to(take game: Game, solution: [Step]) -> Clue? {
+  for step in solution {
     if step is :day(care) {
       var herd = copy game.herd
       for move in settle(edit herd, game.conditions(care)) {

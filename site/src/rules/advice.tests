@@ -2,7 +2,7 @@ import ./resting { Care }
 import ./season { chapters }
 import ./stalls { Stalls }
 
-test "a plan is resumed after a harmless detour, but not after a fatal one" {
+test "a solution is resumed after a harmless detour, but not after a fatal one" {
   week = chapters[2].week
   evening = week.start().after([:day(Care {})])
   expect resume(evening, week.solution) == week.solution[1..]
@@ -14,7 +14,7 @@ test "the clue is the first cow to leave the road, even if that's days away" {
   expect clue_to(week.start(), week.solution) == Clue { cow: :ember, place: :pond, day: 1 }
 }
 
-test "a plan that shades a closed pasture isn't resumed, even if it would win without that day" {
+test "a solution that shades a closed pasture isn't resumed, even if it would win without that day" {
   week = chapters[2].week
   evening =
     Game(week.herd, week.start().bonds, week.forecast, closed: :sandpit).after([:day(Care {})])

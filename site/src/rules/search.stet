@@ -1,42 +1,42 @@
 // Looks for a way to clear the road. There are thousands of choices a day, so this improves a
-// random plan bit by bit, and may miss a plan that exists.
+// random guess bit by bit, and may miss a solution that exists.
 import random { Rng }
 import ./cows { Cow, herd_size }
 import ./game { Game, Step }
 import ./resting { Care, appeal }
 import ./stalls { Stalls }
 
-// A plan that has stopped improving is thrown away after this many tries.
+// A guess that has stopped improving is thrown away after this many tries.
 const patience = 120
 
-// Returns steps that win from here, with `spare_days` left over. It plays at most `tries` plans.
-pub fn find_plan(game: Game, edit rng: Rng, tries: Int, spare_days: Size = 0) -> List<Step>? {
+// Returns steps that win from here, with `spare_days` left over. It plays at most `tries` guesses.
+pub fn find_solution(game: Game, edit rng: Rng, tries: Int, spare_days: Size = 0) -> List<Step>? {
   claim terminates
   claim never panics
   claim if result is some(steps) { game.after(steps).phase == :won }
   claim if result is some(steps) { game.after(steps).day + spare_days < game.forecast.size }
 
   if game.days_left() <= spare_days { return none }
-  var plan = List<Step>(), least = 0
+  var guess = List<Step>(), least = 0
   for attempt in 0..tries {
     is_fresh = attempt % patience == 0
     candidate = if is_fresh {
-      random_plan(game, spare_days, edit rng)
+      random_guess(game, spare_days, edit rng)
     } else {
-      varied(game, plan, edit rng)
+      varied(game, guess, edit rng)
     }
 
     end = game.after(candidate)
     if end.phase == :won and spare_days < game.forecast.size - end.day { return candidate }
     trouble = trouble_in(end)
-    if is_fresh or trouble <= least { (plan, least) = (candidate, trouble) }
+    if is_fresh or trouble <= least { (guess, least) = (candidate, trouble) }
   }
 
   none
 }
 
-// A plan has a step for every day and night that it may use, though it may win before its end.
-fn random_plan(game: Game, spare_days: Int, edit rng: Rng) -> List<Step> {
+// A guess has a step for every day and night that it may use, though it may win before its end.
+fn random_guess(game: Game, spare_days: Int, edit rng: Rng) -> List<Step> {
   var steps = List<Step>()
   if game.phase == :morning { steps.push(:day(random_care(game, edit rng))) }
   for _ in game.day + 1..game.forecast.size - spare_days {
@@ -49,14 +49,14 @@ fn random_plan(game: Game, spare_days: Int, edit rng: Rng) -> List<Step> {
   steps
 }
 
-fn varied(game: Game, take plan: List<Step>, edit rng: Rng) -> List<Step> {
-  at = rng.below(plan.size)
-  match edit plan[at] {
+fn varied(game: Game, take guess: List<Step>, edit rng: Rng) -> List<Step> {
+  at = rng.below(guess.size)
+  match edit guess[at] {
     :day(care) => care = random_care(game, edit rng)
     :night(stalls) => stalls.pair(random_cow(edit rng), random_cow(edit rng))
   }
 
-  plan
+  guess
 }
 
 pub fn random_cow(edit rng: Rng) -> Cow { Cow.all[rng.below(herd_size)] }

@@ -5,7 +5,7 @@ import ./bonds { Bond, Bonds }
 import ./game { Forecast, Game, Step }
 import ./herd { Herd }
 import ./resting { Care, Conditions, Weather, settle }
-import ./search { find_plan, random_cow }
+import ./search { find_solution, random_cow }
 
 // `solution` is one way to win, which the advice starts from.
 pub data Week is Json {
@@ -44,5 +44,8 @@ pub fn invent(seed: Int) -> Week? {
   if not herd.has_cow_in(:crossroads) or herd.in_the_road().size < 3 { return none }
 
   week = Week { herd, friendships: bonds.friendships(), forecast, solution: [] }
-  Week { ..week, solution: try find_plan(week.start(), edit rng, tries_per_seed, spare_days: 1) }
+  Week {
+    ..week,
+    solution: try find_solution(week.start(), edit rng, tries_per_seed, spare_days: 1),
+  }
 }

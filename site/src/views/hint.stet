@@ -3,7 +3,7 @@ import ../art/cow { Portrait }
 import ../rules/advice { clue_to, resume }
 import ../rules/game { Game, Step }
 import ../rules/progress { ribbon_for }
-import ../rules/search { find_plan }
+import ../rules/search { find_solution }
 import ../state
 
 const search_rounds = 30
@@ -12,30 +12,30 @@ const tries_per_round = 120
 type Answer = thinking | found(List<Step>) | stumped
 
 // This is kept so that one hint follows on from the last.
-var last_plan = List<Step>()
+var last_solution = List<Step>()
 
 // He looks for a way to the blue ribbon first, if there's still time for that. A summer's week
 // has no ribbon, and no solution to start from.
 fn think(game: Game) -> Answer {
   spare_days = if state.is_summer { 0 } else { game.forecast.size - state.week.par() }
   if 0 < spare_days < game.days_left() {
-    if await plan_for(game, spare_days) is some(plan) { return :found(plan) }
+    if await solution_for(game, spare_days) is some(solution) { return :found(solution) }
   }
 
-  if await plan_for(game, 0) is some(plan) { :found(plan) } else { :stumped }
+  if await solution_for(game, 0) is some(solution) { :found(solution) } else { :stumped }
 }
 
 // The search pauses between rounds, so that the page keeps moving.
-fn plan_for(game: Game, spare_days: Int) -> List<Step>? {
-  solution = if state.is_summer { [] } else { state.week.solution }
-  known = resume(game, solution, spare_days) else resume(game, @last_plan, spare_days)
+fn solution_for(game: Game, spare_days: Int) -> List<Step>? {
+  given = if state.is_summer { [] } else { state.week.solution }
+  known = resume(game, given, spare_days) else resume(game, @last_solution, spare_days)
   if known is not none { return known }
 
   var rng = random.new(Random.below(1_000_000))
   for _ in 0..search_rounds {
     await sleep(10ms)
-    @last_plan = find_plan(game, edit rng, tries_per_round, spare_days) else continue
-    return @last_plan
+    @last_solution = find_solution(game, edit rng, tries_per_round, spare_days) else continue
+    return @last_solution
   }
 
   none
@@ -60,7 +60,7 @@ pub view Hint(on.done) {
   <div class="stack" role="status">
     match @answer {
       :thinking => <p>"He leans on the gate, and has a think…"</p>
-      :found(plan) => <Advice plan={plan} on.done={on.done()}/>
+      :found(solution) => <Advice solution={solution} on.done={on.done()}/>
       :stumped => <p class="saying">
         "“I can't see a way from here. There may be one, but I'd undo a day or two.”"
       </p>
@@ -68,20 +68,20 @@ pub view Hint(on.done) {
   </div>
 }
 
-view Advice(plan: List<Step>, on.done) {
+view Advice(solution: List<Step>, on.done) {
   fn accept() {
-    state.prepare(plan[0])
+    state.prepare(solution[0])
     on.done()
   }
 
-  if clue_to(state.game, plan) is some(clue) {
+  if clue_to(state.game, solution) is some(clue) {
     time = if clue.day == state.game.day { "today" } else { "by {state.game.weekday(clue.day)}" }
     <p class="saying">
       <Portrait cow={clue.cow}/>
       "“Keep your eye on {clue.cow.title}. I'd have her at {clue.place.phrase} {time}.”"
     </p>
   }
-  if not state.is_summer and ribbon_for(state.game.after(plan), state.week) == :red {
+  if not state.is_summer and ribbon_for(state.game.after(solution), state.week) == :red {
     <p>"His plan earns the red ribbon. He can't see a way to the blue from here."</p>
   }
   <footer>
