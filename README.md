@@ -121,7 +121,7 @@ No claim covers what the page draws, its style sheets, or the values that `state
 
 ## What's checked as it runs
 
-- A surprise week has a solution, and the plan behind a hint wins, because each plan is played through before it's offered. It's proved that `invent`, `find_solution` and `resume` return no plan that loses, that the last two leave the days to spare that they're asked to, and that `find_solution` ends without a panic. It isn't proved that they find anything, or that the page offers what they found.
+- A surprise week has a solution, and the plan behind a hint wins, because each plan is played through before it's offered. It's proved that `find_surprise`, `find_solution` and `resume` return no plan that loses, that the last two leave the days to spare that they're asked to, and that `find_solution` ends without a panic. It isn't proved that they find anything, or that the page offers what they found.
 - A save is checked as it's read, so one with two cows in a spot or a berth, or with a sixth summer week, is refused.
 
 ## What's only tested

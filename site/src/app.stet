@@ -1,6 +1,6 @@
 import widgets/dialog
 import ./bells
-import ./rules/season { chapters }
+import ./rules/season { set_weeks }
 import ./state
 import ./views/calendar { Calendar }
 import ./views/diagram { Diagram }
@@ -88,13 +88,13 @@ view Introduction() {
   <div class="introduction">
     if state.is_summer {
       <SummerSoFar/>
-    } else if state.choice is :chapter(index) {
-      <h2>"Week {index + 1}: {chapters[index].title}"</h2>
-      <p>{chapters[index].clue}</p>
+    } else if state.kind is :set(index) {
+      <h2>"Week {index + 1}: {set_weeks[index].title}"</h2>
+      <p>{set_weeks[index].introduction}</p>
     } else {
       <h2>"A Surprise Week"</h2>
       <p>
-        "The herd has made new friends. Clear the road in {state.week.par().with_noun("day", "days")} for a blue ribbon."
+        "The herd has made new friends. Clear the road in {state.puzzle.par().with_noun("day", "days")} for a blue ribbon."
       </p>
     }
   </div>

@@ -11,7 +11,7 @@ test "the page opens on the first week" {
   expect read(tab, ".road-report") == "2 cows in the road"
 }
 
-test "doing what the first clue says wins the week" {
+test "doing what the first introduction says wins the week" {
   set_time_limit(2m)
   tab = open_tab("/")
   pass_day(tab, ["Brush Ember", "Shade the green"])

@@ -16,15 +16,15 @@ import ./words
 
 live saved = storage.slot("progress", Progress(), on.outside_change: catch_up())
 
-pub live choice = @saved.value.choice
-pub live week = @choice.week()
+pub live kind = @saved.value.kind
+pub live puzzle = @kind.puzzle()
 pub live ribbons = @saved.value.ribbons
 pub live summer = @saved.value.summer
 pub live summer_ribbon = @saved.value.summer_ribbon
 pub live is_summer = @saved.value.shows_summer
 
 // The first morning of the week that's on show, and the steps since.
-pub live start = if @is_summer { @summer.monday() } else { @week.start() }
+pub live start = if @is_summer { @summer.monday() } else { @puzzle.start() }
 pub live steps = if @is_summer { @summer.steps } else { @saved.value.steps }
 pub live can_go_back = if @is_summer { @summer.has_begun() } else { not @steps.is_empty() }
 
@@ -65,7 +65,7 @@ pub live stalls = @plan.stalls else @game.stalls
 
 pub var selected = Cow.duchess
 
-// What the cows will weigh up at their next choice, given the player's plans so far.
+// What the cows will weigh up when they next move, given the player's plans so far.
 pub live outlook = match @game.phase {
   :morning => Conditions { ..@game.conditions(@care), bonds: @scene.bonds }
   :evening => @game.after([:night(@stalls)]).conditions(Care {})

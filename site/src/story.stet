@@ -1,12 +1,12 @@
 // Retells a day or a night as a series of scenes. The rules have already decided what happens.
-import ./art/layout { Point }
+import ./art/layout
 import ./rules/carts { Cart, Stop, cart_count, drives_over }
 import ./rules/cows { Cow }
 import ./rules/game { Game, Step }
 import ./rules/herd { Herd }
 import ./rules/resting { Care, Move, after_moves }
 import ./rules/village { Place }
-import ./scenes { Figure, Scene, at_rest, still }
+import ./scenes { Scene, at_rest, still }
 import ./words
 
 // These match the transitions in views/figures.css.

@@ -1,9 +1,9 @@
 import ./rules/samples { every_care }
-import ./rules/season { chapter_count, chapters }
+import ./rules/season { set_week_count, set_weeks }
 import ./rules/stalls { Stalls }
 
 test "the first week's winning day is told with each cow's reasons" {
-  expect captions(chapters[0].week.start(), chapters[0].week.solution[0]) == [
+  expect captions(set_weeks[0].puzzle.start(), set_weeks[0].puzzle.solution[0]) == [
     "Ember, freshly brushed, leaves Mill Lane for the green, drawn by the shade and Hazel.",
     "Duchess leaves the crossroads for the green, drawn by the shade, Ember and Hazel.",
     "Neighbors graze together, and grow fonder. Ember grooms Agnes, Duchess and Hazel.",
@@ -37,7 +37,7 @@ fn warnings_due(morning: Herd, evening: Herd) -> List<Text> {
 test "any day ends with the right news of the carts, and then just the cows who are behind them" (
   days: [Care; 5],
 ) {
-  var game = chapters[each(0..chapter_count)].week.start()
+  var game = set_weeks[each(0..set_week_count)].puzzle.start()
   for chosen in days {
     for care in every_care() {
       (said, after) = (captions(game, :day(care)), game.after([:day(care)]))
@@ -65,7 +65,7 @@ test "any day ends with the right news of the carts, and then just the cows who 
 test "carts go a stop at a time, never share the crossroads, and end as the game does" (
   days: [Care; 5],
 ) {
-  var game = chapters[each(0..chapter_count)].week.start()
+  var game = set_weeks[each(0..set_week_count)].puzzle.start()
   for step in days.flat_map(care => [Step.day(care), Step.night(Stalls())]) {
     var last = still(game)
     for beat in retell(game, step) {
@@ -95,7 +95,7 @@ test "carts go a stop at a time, never share the crossroads, and end as the game
 test "a cow walks wherever she goes, alone by day, and ends where the game has her" (
   days: [Care; 5],
 ) {
-  var game = chapters[each(0..chapter_count)].week.start()
+  var game = set_weeks[each(0..set_week_count)].puzzle.start()
   for step in days.flat_map(care => [Step.day(care), Step.night(Stalls())]) {
     var last = still(game).figures
     for beat in retell(game, step) {
@@ -114,7 +114,7 @@ test "a cow walks wherever she goes, alone by day, and ends where the game has h
 // Each beat of a night as the carts' stops, under its caption's first three words.
 fn night_in_brief(week: Int, days: [Care]) -> List<Text> {
   steps = days.flat_map(care => [Step.day(care), Step.night(Stalls())])
-  evening = chapters[week - 1].week.start().after(steps[..steps.size - 1])
+  evening = set_weeks[week - 1].puzzle.start().after(steps[..steps.size - 1])
   retell(evening, :night(Stalls())).filter(beat => beat.scene.is_homeward).map(beat => {
     opening = beat.caption.split_text(" ")[..3].join(" ")
     "{opening}: {beat.scene.carts.map(stop => "{stop.name}").join(", ")}"
@@ -163,7 +163,7 @@ test "a cart at the market waits for the herd if a cow has gone back to the cros
 }
 
 test "every night is told in the same order, whether or not a cart has to wait" (days: [Care; 4]) {
-  var game = chapters[each(0..chapter_count)].week.start()
+  var game = set_weeks[each(0..set_week_count)].puzzle.start()
   for chosen in days {
     game.play(:day(chosen))
     said = captions(game, :night(Stalls()))
@@ -177,7 +177,7 @@ test "every night is told in the same order, whether or not a cart has to wait" 
 test "a bond is seen to grow only while the pair are grazing together or in their stall" (
   days: [Care; 5],
 ) {
-  var game = chapters[each(0..chapter_count)].week.start()
+  var game = set_weeks[each(0..set_week_count)].puzzle.start()
   for step in days.flat_map(care => [Step.day(care), Step.night(Stalls())]) {
     var last = copy game.bonds
     for beat in retell(game, step) {
@@ -200,7 +200,7 @@ test "a bond is seen to grow only while the pair are grazing together or in thei
 }
 
 test "neighbors graze and the brushed cow grooms, while a lone cow lies still or sleeps" {
-  beats = retell(chapters[0].week.start(), :day(Care { brushed: :hazel }))
+  beats = retell(set_weeks[0].puzzle.start(), :day(Care { brushed: :hazel }))
   expect beats[1].scene.figures.map(figure => figure.pose)
     == [:grazing, :grazing, :grazing, :sleeping, :lying, :grazing, :grazing, :grooming]
 }

@@ -139,12 +139,12 @@ pub fn leaving(shown: Progress, change: Change) -> (Text, Text) {
     "the days that you've played in it"
   }
 
-  match shown.choice {
+  match shown.kind {
     _ if change == :begin_summer =>
       ("Leave your summer for a new one?", "its weeks and friendships")
     _ if not shown.shows_summer => ("Leave this week?", lost)
-    :chapter(index) => ("Leave set week {index + 1} unfinished?", lost)
-    :invented(_) => ("Leave your surprise week unfinished?", lost)
+    :set(index) => ("Leave set week {index + 1} unfinished?", lost)
+    :surprise(_) => ("Leave your surprise week unfinished?", lost)
   }
 }
 

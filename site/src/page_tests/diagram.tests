@@ -3,8 +3,8 @@ import test_tabs { BrowserTab, css }
 import ../art/layout { Point }
 import ../rules/bonds { Bond }
 import ../rules/cows { Cow }
-import ../rules/season { chapters }
-import ../rules/week { Week }
+import ../rules/puzzle { Puzzle }
+import ../rules/season { set_weeks }
 import ./helpers { hearts, open_surprise, open_week, position, read }
 
 with test_tabs
@@ -68,12 +68,12 @@ test "the second week's numbers are on their own lines, whichever cow is picked"
 test "every bond has its own line and number, by morning, by evening and after a win" {
   set_time_limit(3m)
   number = each(4, 7)
-  week = chapters[number - 1].week
-  steps = week.solution[..each(1, 2, week.solution.size)]
+  puzzle = set_weeks[number - 1].puzzle
+  steps = puzzle.solution[..each(1, 2, puzzle.solution.size)]
   tab = open_week(number, steps)
 
   // An evening's diagram shows the bonds as they'll be after the night.
-  game = week.start().after(steps)
+  game = puzzle.start().after(steps)
   expect_diagram(tab, game.after([:night(game.stalls)]).bonds.friendships())
 }
 
@@ -85,5 +85,5 @@ test "all 28 bonds have their own lines and numbers, even those that cross the c
     hearts: 1 + (Int(a) + Int(b)) % 5,
   }))
 
-  expect_diagram(open_surprise(Week { ..chapters[0].week, friendships }), friendships)
+  expect_diagram(open_surprise(Puzzle { ..set_weeks[0].puzzle, friendships }), friendships)
 }

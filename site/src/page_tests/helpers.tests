@@ -3,17 +3,17 @@ import json
 import test_tabs { BrowserTab, css, open_blank_tab, wait }
 import ../art/layout { Point }
 import ../rules/game { Step }
-import ../rules/progress { ChapterIndex, Choice, Progress }
+import ../rules/progress { Progress, SetWeekIndex, WeekKind }
+import ../rules/puzzle { Puzzle }
 import ../rules/resting { Care }
 import ../rules/summer { Summer }
-import ../rules/week { Week }
 
 // Opens the page on a set week, counting from 1 as the page does, with these steps played.
 pub fn open_week(number: Int, steps: [Step] = []) -> BrowserTab {
   open_saved(saved_week(number, steps))
 }
 
-pub fn open_surprise(week: Week) -> BrowserTab { open_saved(saved_surprise(week, [])) }
+pub fn open_surprise(puzzle: Puzzle) -> BrowserTab { open_saved(saved_surprise(puzzle, [])) }
 
 pub fn open_summer(summer: Summer) -> BrowserTab { open_saved(saved_summer(summer)) }
 
@@ -28,14 +28,16 @@ pub fn open_saved(save: Str) -> BrowserTab {
 
 // What the browser holds once these steps of a set week have been played.
 pub fn saved_week(number: Int, steps: [Step]) -> Text {
-  saved_after(:chapter(ChapterIndex(number - 1)), steps)
+  saved_after(:set(SetWeekIndex(number - 1)), steps)
 }
 
-pub fn saved_surprise(week: Week, steps: [Step]) -> Text { saved_after(:invented(week), steps) }
+pub fn saved_surprise(puzzle: Puzzle, steps: [Step]) -> Text {
+  saved_after(:surprise(puzzle), steps)
+}
 
-fn saved_after(choice: Choice, steps: [Step]) -> Text {
+fn saved_after(kind: WeekKind, steps: [Step]) -> Text {
   var progress = Progress()
-  progress.begin(choice)
+  progress.begin(kind)
   for step in steps { progress.play(step) }
   json.encode(progress)
 }
@@ -83,7 +85,7 @@ pub fn pick_in_weeks(tab: BrowserTab, target: Str) {
   wait(2s)
 }
 
-pub fn week_button(number: Int) -> Text { css("li:nth-child({number}) > .chapter") }
+pub fn week_button(number: Int) -> Text { css("li:nth-child({number}) > .set-week") }
 
 // Does as the cowman says until the week ends, and returns the text of each hint.
 pub fn follow_hints(tab: BrowserTab) -> ignorable List<Text> {
@@ -122,7 +124,7 @@ pub fn showing(tab: BrowserTab) -> Text {
 pub fn weeks_with_ribbons(tab: BrowserTab) -> Text {
   tab.reload()
   tab.click("Weeks")
-  read(tab, ".chapter:has(.ribbon-blue) b")
+  read(tab, ".set-week:has(.ribbon-blue) b")
 }
 
 // Reads the number in the diagram's heart for a pair such as "Agnes and Fig".

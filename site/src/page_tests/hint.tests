@@ -5,11 +5,11 @@ import ../rules/cows { Cow }
 import ../rules/game { Step }
 import ../rules/herd { Herd }
 import ../rules/progress { Progress }
+import ../rules/puzzle { Puzzle }
 import ../rules/resting { Care, pastures }
 import ../rules/samples { bonds_of, every_pairing, good_weeks, monday_following }
-import ../rules/season { chapters }
+import ../rules/season { set_weeks }
 import ../rules/stalls { Stalls }
-import ../rules/week { Week }
 import ./helpers {
   chosen_tiles, follow_hints, open_summer, open_surprise, open_week, pass_day, pass_night,
   pick_in_weeks, read,
@@ -36,19 +36,19 @@ test "following the hints wins a surprise week, which gives no set week a ribbon
   set_time_limit(2m)
   tab = open_week(1)
   pick_in_weeks(tab, "Surprise me")
-  week = json.decode<Progress>(tab.stored(:local, "progress") else "").choice.week()
-  expect week.forecast.size == 4 and week.start().after(week.solution).phase == :won
+  puzzle = json.decode<Progress>(tab.stored(:local, "progress") else "").kind.puzzle()
+  expect puzzle.forecast.size == 4 and puzzle.start().after(puzzle.solution).phase == :won
   follow_hints(tab)
   expect tab.count(css(".ending .ribbon-blue")) == 1
   tab.click("Weeks")
-  expect tab.count(css(".chapter .ribbon-unearned")) == 8
+  expect tab.count(css(".set-week .ribbon-unearned")) == 8
 }
 
 test "with a night and a day left for the blue ribbon, the hints earn it whenever any play could" {
   set_time_limit(5m)
   days = Cow.all.flat_map(brushed => pastures.map(shaded => Step.day(Care { brushed, shaded })))
   first = days[each(0..days.size)]
-  evening = chapters[3].week.start().after([first])
+  evening = set_weeks[3].puzzle.start().after([first])
   can_win = every_pairing()
     .any(stalls => days.any(day => evening.after([:night(stalls), day]).phase == :won))
   if not can_win { return }
@@ -65,10 +65,11 @@ test "the hints keep the blue ribbon after a good first day that isn't the solut
   expect read(tab, ".verdict p") == "You cleared the road in 2 days, and earn a blue ribbon."
 }
 
-// This week came from `invent`. Its solution wins early, and the spare steps would win more slowly.
+// This week came from `find_surprise`. Its solution wins early, and the spare steps would win more
+// slowly.
 test "the hints don't skip to a slower part of a surprise week's solution" {
   set_time_limit(2m)
-  tab = open_surprise(Week {
+  tab = open_surprise(Puzzle {
     herd: Herd.lying_in([:pond, :pond, :hay_lane, :crossroads, :hay_lane, :pond, :rickyard, :green])
       else panic("they fit"),
     friendships: bonds_of([

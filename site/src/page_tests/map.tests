@@ -5,7 +5,7 @@ import ../rules/carts { Cart }
 import ../rules/cows { Cow }
 import ../rules/game { Game }
 import ../rules/resting { Care, pastures, wish }
-import ../rules/season { chapters }
+import ../rules/season { set_weeks }
 import ../rules/village { Place }
 import ./helpers { chosen_tiles, open_week, pass_day, pass_night, position, read, style }
 
@@ -96,14 +96,14 @@ fn expect_temptations(tab: BrowserTab, morning: Game, care: Care) {
 test "each bubble, trail, shine and parasol is where it belongs, whatever is planned or picked" {
   set_time_limit(3m)
   number = each(4, 8)
-  week = chapters[number - 1].week
-  steps = week.solution[..each(0, 2)]
+  puzzle = set_weeks[number - 1].puzzle
+  steps = puzzle.solution[..each(0, 2)]
   tab = open_week(number, steps)
   for at, brushed in Cow.all {
     shaded = pastures[at % pastures.size]
     for label in ["Brush {brushed.title}", "Shade {shaded.phrase}"] { tab.click(label) }
     tab.press_in("About {Cow.all[(at + 3) % Cow.all.size].title}", "enter")
-    expect_temptations(tab, week.start().after(steps), Care { brushed, shaded })
+    expect_temptations(tab, puzzle.start().after(steps), Care { brushed, shaded })
     expect read(tab, ".cow:has(.shine) .name") == brushed.title
     expect position(tab, css(".pasture.shaded > ellipse")) == layout.middle(shaded)
     expect position(tab, css(".pasture > g")) == layout.parasol(shaded)
@@ -113,9 +113,9 @@ test "each bubble, trail, shine and parasol is where it belongs, whatever is pla
 test "an evening's bubbles are tomorrow's, and each cow, cart and sign is at its own place" {
   set_time_limit(3m)
   (number, bubbles) = each((3, 1), (4, 0), (6, 0), (8, 1))
-  week = chapters[number - 1].week
-  tab = open_week(number, week.solution[..1])
-  evening = week.start().after(week.solution[..1])
+  puzzle = set_weeks[number - 1].puzzle
+  tab = open_week(number, puzzle.solution[..1])
+  evening = puzzle.start().after(puzzle.solution[..1])
   expect tab.count(css(".daydream")) == bubbles
   expect_temptations(tab, evening.after([:night(evening.stalls)]), Care {})
   for cow in Cow.all {

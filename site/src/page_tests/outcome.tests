@@ -2,7 +2,7 @@
 import test_tabs { BrowserTab, css, open_tab, role, wait }
 import ../rules/game { Game, Step }
 import ../rules/samples { care, every_care, idle_week }
-import ../rules/season { chapters }
+import ../rules/season { set_weeks }
 import ../rules/stalls { Stalls }
 import ../story
 import ./helpers { chosen_tiles, open_week, pass_day, pass_days, read, showing, start_last_day }
@@ -118,7 +118,8 @@ test "however close a day comes, a win's words and colors show only if it wins" 
     (4, Sign.carts_get_through, true),
     (each(4, 7, 8), each(Sign.carts_get_through, Sign.road_empties), false),
   )
-  steps = find_day(chapters[week - 1].week.start(), sign, wins, 3) else panic("there's such a day")
+  steps =
+    find_day(set_weeks[week - 1].puzzle.start(), sign, wins, 3) else panic("there's such a day")
   tab = open_week(week, steps)
 
   // Undo puts the last day's choices back, ready to be played.
@@ -164,6 +165,6 @@ test "a longer week that's lost can also be started again, with no question" {
 }
 
 test "a win in the last set week offers a surprise week next" {
-  tab = open_week(8, chapters[7].week.solution)
+  tab = open_week(8, set_weeks[7].puzzle.solution)
   expect read(tab, ".ending button") == "Play it again | Surprise me"
 }

@@ -1,7 +1,6 @@
 // What one tab keeps in the browser, and what it does if that is refused, old or damaged.
 import test_tabs { css, open_tab, wait }
 import ../rules/samples { care }
-import ../rules/week { Week }
 import ./helpers {
   open_saved, open_week, pass_day, pass_night, pick_in_weeks, read, showing, start_last_day,
 }
@@ -83,8 +82,8 @@ test "a game that was saved before there were summers opens with its days and ri
   pass_day(tab, [])
   expect read(tab, "[aria-label='Stall 1'] .tile") == "Agnes | Hazel"
   tab.click("Weeks")
-  expect read(tab, ".chapter:has(.ribbon-blue) b") == "1. Let Sleeping Cows Lie"
-  expect read(tab, ".chapter:has(.ribbon-red) b") == "3. Stallmates"
+  expect read(tab, ".set-week:has(.ribbon-blue) b") == "1. Let Sleeping Cows Lie"
+  expect read(tab, ".set-week:has(.ribbon-red) b") == "3. Stallmates"
 }
 
 test "a damaged save starts the season afresh" {

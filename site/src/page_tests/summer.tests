@@ -3,7 +3,6 @@ import test_tabs { BrowserTab, css, wait }
 import ../art/layout
 import ../rules/resting { Care, pastures }
 import ../rules/samples { care, good_weeks, idle_week, monday_following, summer_of }
-import ../rules/week { Week }
 import ./helpers { hearts, open_summer, open_week, pass_day, pass_days, pass_night, position, read }
 
 with test_tabs
@@ -85,7 +84,7 @@ test "the fifth week's verdict counts the markets, gives the ribbon and offers a
   tab.reload()
   tab.click("Weeks")
   expect tab.count(css(".summer .ribbon-{ribbon}")) == 1
-  expect tab.count(css(".chapter .ribbon-unearned")) == 8
+  expect tab.count(css(".set-week .ribbon-unearned")) == 8
 }
 
 test "Weeks still shows a blue ribbon after a summer that earns none" {

@@ -2,9 +2,9 @@
 import codec
 import test_tabs { BrowserTab, css, wait }
 import ../rules/herd { Herd }
+import ../rules/puzzle { Puzzle }
 import ../rules/samples { bonds_of }
 import ../rules/village { Place }
-import ../rules/week { Week }
 import ./helpers { hearts, open_surprise, open_week, pass_day, pass_night, read, style }
 
 with test_tabs
@@ -66,7 +66,7 @@ test "the smallest parts can be read beside the longest bar, even on a phone" {
   ]).friendships()
   herd = Herd.lying_in([:green, :ford, :hay_lane, :crossroads, :mill_lane, :ford, :green, :green])
     else panic("they fit")
-  tab = open_surprise(Week { herd, friendships, forecast: [:cloudy], solution: [] })
+  tab = open_surprise(Puzzle { herd, friendships, forecast: [:cloudy], solution: [] })
   tab.resize(each(360, 1280), 740)
   for label in ["Brush Fig", "Shade the green"] { tab.click(label) }
   wait(1s)

@@ -6,7 +6,7 @@ import ../rules/progress { Progress }
 import ../rules/resting { pastures }
 import ../rules/samples { good_weeks, idle_week, monday_following, summer_of }
 import ../rules/search { random_cow }
-import ../rules/season { chapters }
+import ../rules/season { set_weeks }
 import ./helpers {
   chosen_tiles, open_summer, open_week, pass_day, pass_days, pass_night, pick_in_weeks, read,
   saved_summer, saved_surprise, saved_week, showing, week_button, weeks_with_ribbons,
@@ -42,7 +42,7 @@ test "whatever a tab was in the middle of, it follows another's save as a fresh 
 
   has_hint = each(false, true)
   if has_hint { tab.click("Hint") }
-  fresh.store(:local, "progress", saved_week(3, chapters[2].week.solution[..each(1, 2, 3)]))
+  fresh.store(:local, "progress", saved_week(3, set_weeks[2].puzzle.solution[..each(1, 2, 3)]))
   fresh.reload()
   if has_hint and fresh.is_enabled("Hint") { fresh.click("Hint") }
   wait(1s)
@@ -83,7 +83,7 @@ test "a tab that missed another's save catches up, and doesn't play or undo in t
   pass_day(tab, [])
   pass_night(tab, [])
   number = each(6, 8)
-  theirs = saved_week(number, chapters[number - 1].week.solution[..4])
+  theirs = saved_week(number, set_weeks[number - 1].puzzle.solution[..4])
   tab.store(:local, "progress", theirs, is_heard: false)
   tab.click(each("Let the day pass", "Undo"))
   wait(1s)
@@ -94,7 +94,7 @@ test "a tab that missed another's save catches up, and doesn't play or undo in t
 test "Next week, in a tab that missed a save, doesn't wipe the other tab's week" {
   tab = open_week(5)
   pass_day(tab, ["Brush Ember", "Shade the pond"])
-  theirs = saved_week(6, chapters[5].week.solution[..4])
+  theirs = saved_week(6, set_weeks[5].puzzle.solution[..4])
   tab.store(:local, "progress", theirs, is_heard: false)
   tab.click("Next week")
   expect tab.stored(:local, "progress") == theirs
@@ -113,9 +113,9 @@ test "a tab that missed a save only catches up, even if the other has ended the 
 }
 
 test "Surprise me can be pressed again after it has only caught the tab up" {
-  week = chapters[7].week
-  tab = open_week(8, week.solution)
-  tab.store(:local, "progress", saved_surprise(week, week.solution), is_heard: false)
+  puzzle = set_weeks[7].puzzle
+  tab = open_week(8, puzzle.solution)
+  tab.store(:local, "progress", saved_surprise(puzzle, puzzle.solution), is_heard: false)
   for _ in 0..2 {
     tab.click("Surprise me")
     wait(2s)
@@ -129,7 +129,7 @@ test "agreeing to leave a week doesn't throw away what another tab has played si
   pass_day(tab, [])
   tab.click("Weeks")
   tab.click(week_button(2))
-  theirs = saved_week(8, chapters[7].week.solution[..4])
+  theirs = saved_week(8, set_weeks[7].puzzle.solution[..4])
   tab.store(:local, "progress", theirs, is_heard: each(true, false))
   tab.click("Leave it")
   expect tab.stored(:local, "progress") == theirs
@@ -148,8 +148,8 @@ test "a tab that hasn't heard of another tab's ribbon doesn't erase it" {
   tab = open_week(2)
   pass_day(tab, ["Brush Custard", "Shade the sandpit"])
   var theirs = json.decode<Progress>(tab.stored(:local, "progress") else "")
-  theirs.begin(:chapter(0))
-  theirs.play(chapters[0].week.solution[0])
+  theirs.begin(:set(0))
+  theirs.play(set_weeks[0].puzzle.solution[0])
   tab.store(:local, "progress", json.encode(theirs), is_heard: false)
   tab.click(each("Undo", "Play it again", "Next week"))
   expect weeks_with_ribbons(tab) == "1. Let Sleeping Cows Lie | 2. A Friend of a Friend"

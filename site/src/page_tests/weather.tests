@@ -1,6 +1,6 @@
 // The calendar, and each other part of the page that goes by the day's weather.
 import test_tabs { css }
-import ../rules/season { chapters }
+import ../rules/season { set_weeks }
 import ./helpers { open_week, pass_day, pass_night, read }
 
 with test_tabs
@@ -22,7 +22,7 @@ test "the planner gives today's worth of shade" {
 test "each morning, every part of the page goes by that day's weather" {
   set_time_limit(3m)
   number = each(3, 6, 7, 8)
-  forecast = chapters[number - 1].week.forecast
+  forecast = set_weeks[number - 1].puzzle.forecast
   weekdays = ["Monday", "Tuesday", "Wednesday", "Thursday", "Friday"]
   tab = open_week(number)
   for day, weather in forecast {

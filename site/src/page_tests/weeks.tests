@@ -1,8 +1,7 @@
 // Picking a week or the summer in Weeks, and the question before either is thrown away.
 import test_tabs { BrowserTab, css, wait }
 import ../rules/samples { good_weeks, idle_week, monday_following, summer_of }
-import ../rules/season { chapters }
-import ../rules/week { Week }
+import ../rules/season { set_weeks }
 import ./helpers {
   chosen_tiles, open_summer, open_surprise, open_week, pass_day, pass_days, pick_in_weeks, read,
   showing, week_button,
@@ -14,8 +13,8 @@ test "the list of weeks shows each one's size and ribbon, and starts any of them
   tab = open_week(2)
   pass_day(tab, ["Brush Custard", "Shade the sandpit"])
   tab.click("Weeks")
-  expect read(tab, ".chapter:has(.ribbon-blue) b") == "2. A Friend of a Friend"
-  expect tab.texts(css(".chapter small"))[7] == "7 cows to move, 5 days"
+  expect read(tab, ".set-week:has(.ribbon-blue) b") == "2. A Friend of a Friend"
+  expect tab.texts(css(".set-week small"))[7] == "7 cows to move, 5 days"
   tab.click(week_button(4))
   expect read(tab, ".introduction h2") == "Week 4: Heat Wave"
   expect tab.count(css("dialog")) == 0
@@ -25,7 +24,7 @@ test "picking the week that's under way doesn't restart it" {
   tab = open_week(3)
   pass_day(tab, [])
   tab.click("Weeks")
-  tab.click(css(".chapter[aria-current=true]"))
+  tab.click(css(".set-week[aria-current=true]"))
   expect tab.is_visible("Say good night")
 }
 
@@ -39,7 +38,7 @@ test "picking the week that's been won starts it again unasked, and keeps its ri
   expect (read(tab, ".road-report"), chosen_tiles(tab)) == ("2 cows in the road", "")
   expect read(tab, ".thoughts h2") == "Duchess loves cobbles"
   tab.click("Weeks")
-  expect read(tab, ".chapter:has(.ribbon-blue) b") == "1. Let Sleeping Cows Lie"
+  expect read(tab, ".set-week:has(.ribbon-blue) b") == "1. Let Sleeping Cows Lie"
 }
 
 test "going to another week picks the cow who begins it in the crossroads" {
@@ -86,7 +85,7 @@ test "closing the list calls off a surprise week" {
 }
 
 test "a surprise week's introduction gives its solution's days, and not the days that it has" {
-  tab = open_surprise(chapters[3].week)
+  tab = open_surprise(set_weeks[3].puzzle)
   expect read(tab, ".calendar b") == "Wed | Thu | Fri | Sat"
   expect read(tab, ".introduction p")
     == "The herd has made new friends. Clear the road in 2 days for a blue ribbon."
@@ -181,7 +180,7 @@ test "an unplayed surprise week can be left for the summer, but isn't replaced u
 }
 
 test "a surprise week that's lost is left unasked, unless it's been started again" {
-  tab = open_surprise(chapters[2].week)
+  tab = open_surprise(set_weeks[2].puzzle)
   pass_days(tab, idle_week[..2])
   starts_again = each(false, true)
   if starts_again {

@@ -2,14 +2,19 @@
 // that's shown has been played by the rules.
 import json { Json }
 import ./game { Game, Step, after_plays_each_step }
-import ./season { chapter_count, chapters }
+import ./puzzle { Puzzle }
+import ./season { set_week_count, set_weeks }
 import ./summer { Summer, comes_just_after }
-import ./week { Week }
 
-pub type ChapterIndex = Int where 0 <= it < chapter_count
+pub type SetWeekIndex = Int where 0 <= it < set_week_count
 
-pub type Choice = chapter(ChapterIndex) | invented(Week)
-pub Choice is Json
+pub type WeekKind = set(SetWeekIndex) | surprise(Puzzle)
+
+// Saves have the names that these cases had at first, and have to keep them.
+pub WeekKind is Json {
+  set as "chapter"
+  surprise as "invented"
+}
 
 // A win earns a red ribbon, or a blue one if it's as quick as the week's own solution.
 pub type Ribbon = unearned | red | blue
@@ -18,21 +23,21 @@ pub Ribbon is Json
 // Other files can't write these fields, so the page changes them only by the methods below. The
 // first three are about the set or surprise week, and the summer is kept beside it.
 pub type Progress {
-  pub readonly choice: Choice = :chapter(0),
+  pub readonly kind: WeekKind = :set(0),
   pub readonly steps: List<Step> = [],
-  pub readonly ribbons: [Ribbon; chapter_count] = [Ribbon.unearned; chapter_count],
+  pub readonly ribbons: [Ribbon; set_week_count] = [Ribbon.unearned; set_week_count],
   pub readonly summer: Summer = Summer(),
   pub readonly summer_ribbon: Ribbon = :unearned,
   pub readonly shows_summer: Bool = false,
 }
   // Nothing that the player does costs a ribbon.
   claim every method {
-    every index in 0..chapter_count { Int(@ribbons[index]) >= Int(old @ribbons[index]) }
+    every index in 0..set_week_count { Int(@ribbons[index]) >= Int(old @ribbons[index]) }
   }
 
   // That goes by the order of Ribbon's cases, so this says it by their names.
   claim every method {
-    every index in 0..chapter_count {
+    every index in 0..set_week_count {
       match old @ribbons[index] {
         :blue => @ribbons[index] == :blue
         :red => @ribbons[index] != :unearned
@@ -49,24 +54,25 @@ pub type Progress {
     }
   }
 
-pub Progress is Json
+// A save says "choice" for which kind of week it has.
+pub Progress is Json { kind as "choice" }
 
 pub fn Progress.new() -> Progress { Progress {} }
 
-pub fn Choice.week(self) -> Week {
+pub fn WeekKind.puzzle(self) -> Puzzle {
   match self {
-    :chapter(index) => chapters[index].week
-    :invented(week) => week
+    :set(index) => set_weeks[index].puzzle
+    :surprise(puzzle) => puzzle
   }
 }
 
-pub fn ribbon_for(game: Game, week: Week) -> Ribbon {
+pub fn ribbon_for(game: Game, puzzle: Puzzle) -> Ribbon {
   claim (result == :unearned) == (game.phase != :won)
   claim if game.phase == :won {
-    (result == :blue) == (game.day <= week.start().after(week.solution).day)
+    (result == :blue) == (game.day <= puzzle.start().after(puzzle.solution).day)
   }
 
-  if game.phase != :won { :unearned } else if game.day < week.par() { :blue } else { :red }
+  if game.phase != :won { :unearned } else if game.day < puzzle.par() { :blue } else { :red }
 }
 
 pub fn ribbon_for_summer(summer: Summer) -> Ribbon {
@@ -82,22 +88,22 @@ pub fn ribbon_for_summer(summer: Summer) -> Ribbon {
   }
 }
 
-fn Progress.game(self) -> Game { @choice.week().start().after(@steps) }
+fn Progress.game(self) -> Game { @kind.puzzle().start().after(@steps) }
 
 // Whether the week is unfinished. A set week with no day played isn't, since it can be picked
 // again.
 pub fn Progress.is_under_way(self) -> Bool {
   claim result
-    == ((@steps.size > 0 or @choice is not :chapter(_)) and @game().phase is :morning | :evening)
+    == ((@steps.size > 0 or @kind is not :set(_)) and @game().phase is :morning | :evening)
 
-  (@choice is :invented(_) or not @steps.is_empty()) and not @game().is_over()
+  (@kind is :surprise(_) or not @steps.is_empty()) and not @game().is_over()
 }
 
 // `play` and `undo` are for whichever game is on show, and the last two only for a summer that is.
 pub type Change =
   | play(Step)
   | undo
-  | begin(Choice)
+  | begin(WeekKind)
   | begin_summer
   | show_week
   | show_summer
@@ -141,18 +147,18 @@ pub fn Progress.apply(edit self, change: Change, shown: Progress) -> Bool {
 
   // A surprise week can't be got back, so any change that loses one before it's over is asked
   // about.
-  claim if old @choice is :invented(_) and old @game().phase is :morning | :evening {
-    @choice == old @choice or shown.would_abandon(change)
+  claim if old @kind is :surprise(_) and old @game().phase is :morning | :evening {
+    @kind == old @kind or shown.would_abandon(change)
   }
 
   // The week changes only if it's on show, or another is begun.
   claim if result {
     match change {
       :play(step) if not shown.shows_summer =>
-        @choice == shown.choice and @steps == shown.steps + [step]
+        @kind == shown.kind and @steps == shown.steps + [step]
       :undo if not shown.shows_summer =>
-        @choice == shown.choice and @steps == shown.steps[..shown.steps.size - 1]
-      :begin(choice) => @choice == choice and @steps.is_empty()
+        @kind == shown.kind and @steps == shown.steps[..shown.steps.size - 1]
+      :begin(kind) => @kind == kind and @steps.is_empty()
       else => has_same_week(self, shown) and @ribbons == old @ribbons
     }
   }
@@ -185,14 +191,14 @@ pub fn Progress.apply(edit self, change: Change, shown: Progress) -> Bool {
     @summer_ribbon == old @summer_ribbon
   }
 
-  if @choice != shown.choice or @steps != shown.steps { return false }
+  if @kind != shown.kind or @steps != shown.steps { return false }
   if @summer != shown.summer or @shows_summer != shown.shows_summer { return false }
   match change {
     :play(step) => return if @shows_summer { @play_summer(step) } else { @play(step) }
     :undo => return if @shows_summer { @summer.undo() } else { @undo() is not none }
     :next_week => return @shows_summer and @summer.next_week()
     :replay_week => return @shows_summer and @summer.replay()
-    :begin(choice) => @begin(choice)
+    :begin(kind) => @begin(kind)
     :begin_summer => (@summer, @shows_summer) = (Summer(), true)
     :show_week => @shows_summer = false
     :show_summer => @shows_summer = true
@@ -201,9 +207,7 @@ pub fn Progress.apply(edit self, change: Change, shown: Progress) -> Bool {
   true
 }
 
-spec fn has_same_week(a: Progress, b: Progress) -> Bool {
-  a.choice == b.choice and a.steps == b.steps
-}
+spec fn has_same_week(a: Progress, b: Progress) -> Bool { a.kind == b.kind and a.steps == b.steps }
 
 fn Progress.play_summer(edit self, step: Step) -> Bool {
   if not @summer.play(step) { return false }
@@ -220,43 +224,43 @@ pub fn Progress.play(edit self, step: Step) -> ignorable Bool {
   // A step is kept just when the game takes it.
   claim result == (old @game().phase == if step is :day(_) { :morning } else { :evening })
   claim if result {
-    @steps == old @steps + [step] and @choice == old @choice
+    @steps == old @steps + [step] and @kind == old @kind
   } else {
     identical(self, old self)
   }
 
   // A set week's ribbon rises to the one that its game has earned, and no other week's changes.
-  claim every index in 0..chapter_count {
-    if result and @choice == :chapter(index) {
+  claim every index in 0..set_week_count {
+    if result and @kind == :set(index) {
       Int(@ribbons[index])
-        == max(Int(old @ribbons[index]), Int(ribbon_for(@game(), @choice.week())))
+        == max(Int(old @ribbons[index]), Int(ribbon_for(@game(), @kind.puzzle())))
     } else {
       @ribbons[index] == old @ribbons[index]
     }
   }
 
-  week = @choice.week()
-  var game = week.start().after(@steps)
+  puzzle = @kind.puzzle()
+  var game = puzzle.start().after(@steps)
   if not game.play(step) { return false }
   @steps.push(step)
-  proof after_plays_each_step(week.start(), @steps)
+  proof after_plays_each_step(puzzle.start(), @steps)
   prove @steps[..@steps.size - 1] == old @steps
-  earned = ribbon_for(game, week)
-  if @choice is :chapter(index) and Int(earned) > Int(@ribbons[index]) { @ribbons[index] = earned }
+  earned = ribbon_for(game, puzzle)
+  if @kind is :set(index) and Int(earned) > Int(@ribbons[index]) { @ribbons[index] = earned }
   true
 }
 
-pub fn Progress.begin(edit self, choice: Choice) {
-  claim @choice == choice and @steps.is_empty() and @ribbons == old @ribbons
+pub fn Progress.begin(edit self, kind: WeekKind) {
+  claim @kind == kind and @steps.is_empty() and @ribbons == old @ribbons
 
-  @choice = choice
+  @kind = kind
   @steps = []
   @shows_summer = false
 }
 
 // Takes back the last step, and returns it.
 fn Progress.undo(edit self) -> Step? {
-  claim @choice == old @choice and @ribbons == old @ribbons
+  claim @kind == old @kind and @ribbons == old @ribbons
   claim match result {
     some(step) => old @steps == @steps + [step]
     none => old @steps.is_empty() and @steps.is_empty()

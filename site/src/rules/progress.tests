@@ -8,22 +8,22 @@ test "a step at the wrong time isn't kept" {
   expect progress == Progress {}
 }
 
-test "a ribbon goes to the chapter that was won, and outlasts a later loss" {
-  var progress = Progress { choice: :chapter(1) }
+test "a ribbon goes to the set week that was won, and outlasts a later loss" {
+  var progress = Progress { kind: :set(1) }
   progress.play(:day(Care { brushed: :custard, shaded: :sandpit }))
-  progress.begin(:chapter(1))
+  progress.begin(:set(1))
   progress.play(:day(Care {}))
   expect progress.ribbons[..3] == [:unearned, :blue, :unearned]
 }
 
 test "a win that takes longer than the week's solution earns a red ribbon" {
-  week = Week { ..chapters[0].week, forecast: [:sunny, :sunny] }
+  puzzle = Puzzle { ..set_weeks[0].puzzle, forecast: [:sunny, :sunny] }
   slow: List<Step> = [
     :day(Care {}),
     :night(Stalls()),
     :day(Care { brushed: :ember, shaded: :green }),
   ]
-  expect ribbon_for(week.start().after(slow), week) == :red
+  expect ribbon_for(puzzle.start().after(slow), puzzle) == :red
 }
 
 fn make(edit progress: Progress, change: Change) { expect progress.apply(change, copy progress) }
@@ -65,7 +65,7 @@ test "a summer is unfinished from its first day until its fifth week ends" {
   (weeks, is_unfinished) = each((0, false), (1, true), (4, true), (5, false))
   progress = Progress { summer: summer_of(good_weeks[..weeks]), shows_summer: each(true, false) }
   expect progress.would_abandon(:begin_summer) == is_unfinished
-  expect not progress.would_abandon(:begin(:chapter(0)))
+  expect not progress.would_abandon(:begin(:set(0)))
 }
 
 test "two tabs that both press Next week pass one weekend" {

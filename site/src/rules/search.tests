@@ -1,6 +1,6 @@
 import ./resting { Pasture, Weather }
 import ./samples { bonds_of, sample_herd }
-import ./season { chapters }
+import ./season { set_weeks }
 
 test "the search finds a solution that takes days, and can leave one to spare" {
   bonds = bonds_of([
@@ -19,9 +19,9 @@ test "the search gives up on a herd of strangers with one day left" {
 }
 
 test "the search offers nothing once it's too late to leave the days to spare" {
-  week = chapters[3].week
+  puzzle = set_weeks[3].puzzle
   var rng = random.new(1)
-  game = week.start().after(week.solution[..each(1, 2)])
+  game = puzzle.start().after(puzzle.solution[..each(1, 2)])
   expect find_solution(game, edit rng, 600, spare_days: 2) is none
   expect find_solution(game, edit rng, 600, spare_days: 1) is not none
 }

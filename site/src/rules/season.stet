@@ -1,23 +1,23 @@
-// The eight weeks that come with the game. The later ones were picked from many invented weeks.
+// The eight set weeks. The later ones were picked from many surprise weeks.
 import ./bonds { Bond, Hearts }
 import ./cows { Cow }
 import ./game { Forecast, Step }
 import ./herd { Herd }
+import ./puzzle { Puzzle }
 import ./resting { Care, Pasture }
 import ./stalls { Stalls }
 import ./village { Place }
-import ./week { Week }
 
-pub data Chapter { title: Text, clue: Text, week: Week }
+pub data SetWeek { title: Text, introduction: Text, puzzle: Puzzle }
 
-pub const chapter_count = 8
+pub const set_week_count = 8
 
-pub const chapters: [Chapter; chapter_count] = [
-  Chapter {
+pub const set_weeks: [SetWeek; set_week_count] = [
+  SetWeek {
     title: "Let Sleeping Cows Lie",
-    clue: "Duchess is asleep in the crossroads. She likes Ember and Hazel, but won't get up "
+    introduction: "Duchess is asleep in the crossroads. She likes Ember and Hazel, but won't get up "
       + "for just one of them. Brush Ember off the lane, and shade the green.",
-    week: week_of(
+    puzzle: puzzle_of(
       [:sunny],
       [:green, :pond, :rickyard, :crossroads, :mill_lane, :pond, :rickyard, :green],
       [
@@ -27,22 +27,22 @@ pub const chapters: [Chapter; chapter_count] = [
       [day(:ember, :green)],
     ),
   },
-  Chapter {
+  SetWeek {
     title: "A Friend of a Friend",
-    clue: "Duchess follows Gertie, and Gertie follows someone else. On a day this hot, shade "
+    introduction: "Duchess follows Gertie, and Gertie follows someone else. On a day this hot, shade "
       + "alone can start them off, so save the brush for whoever is left out.",
-    week: week_of(
+    puzzle: puzzle_of(
       [:scorching],
       [:green, :pond, :hay_lane, :crossroads, :mill_lane, :pond, :hay_lane, :green],
       [(:bramble, :fig, 3), (:duchess, :gertie, 3), (:ember, :gertie, 3), (:ember, :hazel, 1)],
       [day(:custard, :sandpit)],
     ),
   },
-  Chapter {
+  SetWeek {
     title: "Stallmates",
-    clue: "Duchess doesn't like anyone well enough to get up. A night in the right stall could "
+    introduction: "Duchess doesn't like anyone well enough to get up. A night in the right stall could "
       + "change that.",
-    week: week_of(
+    puzzle: puzzle_of(
       [:cloudy, :sunny],
       [:green, :pond, :rickyard, :crossroads, :mill_lane, :pond, :rickyard, :green],
       [
@@ -56,11 +56,11 @@ pub const chapters: [Chapter; chapter_count] = [
       ],
     ),
   },
-  Chapter {
+  SetWeek {
     title: "Heat Wave",
-    clue: "Six cows are stretched out on the road. A brushing wears off overnight, and only "
+    introduction: "Six cows are stretched out on the road. A brushing wears off overnight, and only "
       + "good company keeps a cow from coming back.",
-    week: week_of(
+    puzzle: puzzle_of(
       [:scorching, :scorching, :scorching],
       [:green, :ford, :hay_lane, :crossroads, :mill_lane, :ford, :hay_lane, :green],
       [
@@ -74,11 +74,11 @@ pub const chapters: [Chapter; chapter_count] = [
       ],
     ),
   },
-  Chapter {
+  SetWeek {
     title: "The Last Minute",
-    clue: "You lost track of the days, and it's Friday. The cow who needs the brush may not be "
+    introduction: "You lost track of the days, and it's Friday. The cow who needs the brush may not be "
       + "the one who leads the others.",
-    week: week_of(
+    puzzle: puzzle_of(
       [:scorching],
       [:green, :ford, :rickyard, :crossroads, :mill_lane, :ford, :rickyard, :green],
       [
@@ -88,10 +88,10 @@ pub const chapters: [Chapter; chapter_count] = [
       [day(:ember, :pond)],
     ),
   },
-  Chapter {
+  SetWeek {
     title: "Gray Skies",
-    clue: "Nobody walks far for shade under a cloud. This week is won in the barn.",
-    week: week_of(
+    introduction: "Nobody walks far for shade under a cloud. This week is won in the barn.",
+    puzzle: puzzle_of(
       [:cloudy, :cloudy, :sunny, :cloudy],
       [:green, :pond, :hay_lane, :crossroads, :mill_lane, :pond, :hay_lane, :green],
       [
@@ -107,11 +107,11 @@ pub const chapters: [Chapter; chapter_count] = [
       ],
     ),
   },
-  Chapter {
+  SetWeek {
     title: "Hardly Speaking",
-    clue: "There's been a falling-out, and few friendships are left. Mind the ones that grow on"
+    introduction: "There's been a falling-out, and few friendships are left. Mind the ones that grow on"
       + " the road.",
-    week: week_of(
+    puzzle: puzzle_of(
       [:scorching, :sunny, :scorching, :scorching],
       [:green, :ford, :hay_lane, :crossroads, :mill_lane, :ford, :hay_lane, :green],
       [(:bramble, :ember, 2), (:bramble, :gertie, 3), (:custard, :duchess, 1), (:custard, :fig, 2)],
@@ -124,11 +124,11 @@ pub const chapters: [Chapter; chapter_count] = [
       ],
     ),
   },
-  Chapter {
+  SetWeek {
     title: "The Harvest Fair",
-    clue: "It's the biggest market of the year, and seven cows are in the road. Only Agnes has "
+    introduction: "It's the biggest market of the year, and seven cows are in the road. Only Agnes has "
       + "any sense.",
-    week: week_of(
+    puzzle: puzzle_of(
       [:scorching, :sunny, :scorching, :sunny, :sunny],
       [:green, :ford, :hay_lane, :crossroads, :mill_lane, :ford, :hay_lane, :mill_lane],
       [
@@ -146,14 +146,14 @@ pub const chapters: [Chapter; chapter_count] = [
   },
 ]
 
-fn week_of(
+fn puzzle_of(
   take forecast: Forecast,
   places: [Place],
   friends: [(Cow, Cow, Hearts)],
   take solution: List<Step>,
-) -> Week {
-  Week {
-    herd: Herd.lying_in(places) else panic("a chapter's herd has to fit"),
+) -> Puzzle {
+  Puzzle {
+    herd: Herd.lying_in(places) else panic("a set week's herd has to fit"),
     friendships: friends.map(((a, b, hearts)) => Bond { a, b, hearts }),
     forecast,
     solution,

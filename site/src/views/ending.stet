@@ -1,5 +1,5 @@
 import ../rules/almanac { week_count }
-import ../rules/progress { ChapterIndex, ribbon_for, ribbon_for_summer }
+import ../rules/progress { SetWeekIndex, ribbon_for, ribbon_for_summer }
 import ../state
 import ../words
 import ./rosette { Rosette }
@@ -18,20 +18,20 @@ pub view Ending() {
 }
 
 view Won() {
-  live ribbon = ribbon_for(state.game, state.week)
-  live next = if state.choice is :chapter(index) { ChapterIndex.of(index + 1) } else { none }
+  live ribbon = ribbon_for(state.game, state.puzzle)
+  live next = if state.kind is :set(index) { SetWeekIndex.of(index + 1) } else { none }
 
   <Rosette ribbon={@ribbon}/>
   <div class="verdict">
     <h3>{words.market_report(state.game)}</h3>
     <p>
       "You cleared the road in {(state.game.day + 1).with_noun("day", "days")}, and earn a {@ribbon.name} ribbon."
-      if @ribbon == :red { " Do it in {state.week.par()} for the blue." }
+      if @ribbon == :red { " Do it in {state.puzzle.par()} for the blue." }
     </p>
   </div>
-  <button on.click={state.go(:begin(state.choice))}>"Play it again"</button>
+  <button on.click={state.go(:begin(state.kind))}>"Play it again"</button>
   if @next is some(index) {
-    <button class="primary" on.click={state.go(:begin(:chapter(index)))}>"Next week"</button>
+    <button class="primary" on.click={state.go(:begin(:set(index)))}>"Next week"</button>
   } else {
     <SurpriseButton/>
   }
@@ -43,7 +43,7 @@ view Lost() {
     <p>{words.loss_report(state.game)}</p>
   </div>
   if state.game.day > 0 {
-    <button on.click={state.go(:begin(state.choice))}>"Start the week again"</button>
+    <button on.click={state.go(:begin(state.kind))}>"Start the week again"</button>
   }
   <button class="primary" on.click={state.go_back()}>"Try Friday again"</button>
 }

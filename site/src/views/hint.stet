@@ -17,7 +17,7 @@ var last_solution = List<Step>()
 // He looks for a way to the blue ribbon first, if there's still time for that. A summer's week
 // has no ribbon, and no solution to start from.
 fn think(game: Game) -> Answer {
-  spare_days = if state.is_summer { 0 } else { game.forecast.size - state.week.par() }
+  spare_days = if state.is_summer { 0 } else { game.forecast.size - state.puzzle.par() }
   if 0 < spare_days < game.days_left() {
     if await solution_for(game, spare_days) is some(solution) { return :found(solution) }
   }
@@ -27,7 +27,7 @@ fn think(game: Game) -> Answer {
 
 // The search pauses between rounds, so that the page keeps moving.
 fn solution_for(game: Game, spare_days: Int) -> List<Step>? {
-  given = if state.is_summer { [] } else { state.week.solution }
+  given = if state.is_summer { [] } else { state.puzzle.solution }
   known = resume(game, given, spare_days) else resume(game, @last_solution, spare_days)
   if known is not none { return known }
 
@@ -81,7 +81,7 @@ view Advice(solution: List<Step>, on.done) {
       "“Keep your eye on {clue.cow.title}. I'd have her at {clue.place.phrase} {time}.”"
     </p>
   }
-  if not state.is_summer and ribbon_for(state.game.after(solution), state.week) == :red {
+  if not state.is_summer and ribbon_for(state.game.after(solution), state.puzzle) == :red {
     <p>"His plan earns the red ribbon. He can't see a way to the blue from here."</p>
   }
   <footer>

@@ -7,7 +7,7 @@ ol {
   list-style: none;
 }
 
-.chapter, .summer {
+.set-week, .summer {
   --rosette: 2rem;
   display: flex;
   align-items: center;
@@ -19,10 +19,10 @@ ol {
   text-align: start;
 }
 
-.chapter:hover { background: var(--paper); }
-:is(.chapter, .summer)[aria-current="true"] { border-color: var(--primary); background: #e7efd3; }
-:is(.chapter, .summer) b { display: block; font: 700 1.05rem var(--font-heading); }
-:is(.chapter, .summer) small { color: var(--faint-ink); }
+.set-week:hover { background: var(--paper); }
+:is(.set-week, .summer)[aria-current="true"] { border-color: var(--primary); background: #e7efd3; }
+:is(.set-week, .summer) b { display: block; font: 700 1.05rem var(--font-heading); }
+:is(.set-week, .summer) small { color: var(--faint-ink); }
 .summer .row { margin-block: 0.4rem 0.2rem; }
 
 .surprise { display: flex; align-items: center; justify-content: space-between; gap: 1rem; }

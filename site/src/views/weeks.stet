@@ -1,8 +1,8 @@
 // The list of weeks, with the ribbons won so far.
 import icons { Icon }
-import ../rules/progress { Change, ChapterIndex }
-import ../rules/season { chapter_count, chapters }
-import ../rules/week { invent }
+import ../rules/progress { Change, SetWeekIndex }
+import ../rules/puzzle { find_surprise }
+import ../rules/season { set_week_count, set_weeks }
 import ../state
 import ./rosette { Rosette }
 
@@ -13,15 +13,15 @@ pub view Weeks(on.choose) {
   }
 
   <ol>
-    for index in 0..chapter_count {
-      <li><ChapterButton index={index} on.choose={on.choose()}/></li>
+    for index in 0..set_week_count {
+      <li><SetWeekButton index={index} on.choose={on.choose()}/></li>
     }
   </ol>
   <div class="surprise">
     <p>"Or meet the herd with new friendships. Every surprise week can be won."</p>
     <SurpriseButton on.begin={on.choose()}/>
   </div>
-  if state.is_summer and state.choice is :invented(_) {
+  if state.is_summer and state.kind is :surprise(_) {
     <button on.click={choose(:show_week)}>"Go back to your surprise week"</button>
   }
   <section class="summer" aria-label="The summer" aria-current={state.is_summer}>
@@ -43,30 +43,30 @@ pub view Weeks(on.choose) {
   </section>
 }
 
-view ChapterButton(index: ChapterIndex, on.choose) {
-  live week = chapters[index].week
-  live is_saved = state.choice == :chapter(index)
+view SetWeekButton(index: SetWeekIndex, on.choose) {
+  live puzzle = set_weeks[index].puzzle
+  live is_saved = state.kind == :set(index)
 
   fn choose() {
     // Picking the week that's under way goes back to it, and doesn't throw it away.
     if @is_saved and state.is_summer {
       state.go(:show_week)
     } else if not @is_saved or state.game.is_over() {
-      state.go(:begin(:chapter(index)))
+      state.go(:begin(:set(index)))
     }
 
     on.choose()
   }
 
   <button
-    class="plain chapter"
+    class="plain set-week"
     aria-current={@is_saved and not state.is_summer}
     on.click={choose()}
   >
     <span>
-      <b>"{index + 1}. {chapters[index].title}"</b>
+      <b>"{index + 1}. {set_weeks[index].title}"</b>
       <small>
-        "{@week.herd.in_the_road().size} cows to move, {@week.forecast.size.with_noun("day", "days")}"
+        "{@puzzle.herd.in_the_road().size} cows to move, {@puzzle.forecast.size.with_noun("day", "days")}"
       </small>
     </span>
     <Rosette ribbon={state.ribbons[index]}/>
@@ -75,22 +75,22 @@ view ChapterButton(index: ChapterIndex, on.choose) {
 
 // The search is this button's task, so it stops if the player goes elsewhere.
 pub view SurpriseButton(on.begin) {
-  var is_inventing = false
+  var is_searching = false
 
   task find_week {
-    run while @is_inventing
+    run while @is_searching
 
     loop {
       await sleep(10ms)
-      surprise = invent(Random.below(1_000_000_000)) else continue
-      state.go(:begin(:invented(surprise)))
+      surprise = find_surprise(Random.below(1_000_000_000)) else continue
+      state.go(:begin(:surprise(surprise)))
       on.begin()
-      @is_inventing = false
+      @is_searching = false
       return
     }
   }
 
-  <button class="primary" aria-busy={@is_inventing} on.click={@is_inventing = true}>
+  <button class="primary" aria-busy={@is_searching} on.click={@is_searching = true}>
     <Icon name={icons.dices}/>"Surprise me"
   </button>
 }

@@ -1,4 +1,5 @@
-// A week is one puzzle: a herd, its friendships, and a few days in which to clear the road.
+// What a set or surprise week gives the player: a herd, its friendships, and a few days in which to
+// clear the road.
 import json { Json }
 import random
 import ./bonds { Bond, Bonds }
@@ -8,30 +9,30 @@ import ./resting { Care, Conditions, Weather, settle }
 import ./search { find_solution, random_cow }
 
 // `solution` is one way to win, which the advice starts from.
-pub data Week is Json {
+pub data Puzzle is Json {
   herd: Herd,
   friendships: List<Bond>,
   forecast: Forecast,
   solution: List<Step>,
 }
 
-pub fn Week.start(self) -> Game { Game(@herd, Bonds(@friendships), @forecast) }
+pub fn Puzzle.start(self) -> Game { Game(@herd, Bonds(@friendships), @forecast) }
 
 // How many days the solution takes. A player who matches that earns a blue ribbon.
-pub fn Week.par(self) -> Int { @start().after(@solution).day + 1 }
+pub fn Puzzle.par(self) -> Int { @start().after(@solution).day + 1 }
 
-const invented_days = 4
+const surprise_days = 4
 const tries_per_seed = 360
 
-// Makes up a week that can be won with a day to spare. Many seeds give none, since their week is
-// dull or wasn't solved.
-pub fn invent(seed: Int) -> Week? {
+// Makes up a surprise week that can be won with a day to spare. Many seeds give none, since theirs
+// is dull or wasn't solved.
+pub fn find_surprise(seed: Int) -> Puzzle? {
   claim terminates
-  claim if result is some(week) { week.start().after(week.solution).phase == :won }
+  claim if result is some(puzzle) { puzzle.start().after(puzzle.solution).phase == :won }
 
   var rng = random.new(seed)
   forecast =
-    try Forecast.of(List.filled_by(invented_days, _ => Weather.all[rng.below(Weather.all.size)]))
+    try Forecast.of(List.filled_by(surprise_days, _ => Weather.all[rng.below(Weather.all.size)]))
   bonds = Bonds(List.filled_by(rng.between(6, 11), _ => Bond {
     a: random_cow(edit rng),
     b: random_cow(edit rng),
@@ -43,9 +44,9 @@ pub fn invent(seed: Int) -> Week? {
   _ = settle(edit herd, Conditions { bonds, weather: forecast[0], care: Care {} })
   if not herd.has_cow_in(:crossroads) or herd.in_the_road().size < 3 { return none }
 
-  week = Week { herd, friendships: bonds.friendships(), forecast, solution: [] }
-  Week {
-    ..week,
-    solution: try find_solution(week.start(), edit rng, tries_per_seed, spare_days: 1),
+  puzzle = Puzzle { herd, friendships: bonds.friendships(), forecast, solution: [] }
+  Puzzle {
+    ..puzzle,
+    solution: try find_solution(puzzle.start(), edit rng, tries_per_seed, spare_days: 1),
   }
 }
