@@ -14,19 +14,8 @@ import ./words
 // Nothing else may change what's saved, since it could lose a week or a ribbon.
 claim never uses Storage.set except [state.save, bells.toggle]
 
-// A week that's under way is only thrown away if the player has said so.
-claim before state.save(change, shown) {
-  if change is :begin(_) and shown.is_under_way() { dialog.confirm returned true }
-}
-
-// So is a summer, whether or not it's on show.
-claim before state.save(change, shown) {
-  if change == :begin_summer and shown.summer.has_begun() and not shown.summer.is_over() {
-    dialog.confirm returned true
-  }
-}
-
-// No other kind of change gets round the question, and `apply` says which ones have to be asked.
+// An unfinished week or summer is only thrown away if the player has said so, whether or not it's
+// on show. The claim on `would_abandon` says just which changes those are.
 claim before state.save(change, shown) {
   if shown.would_abandon(change) { dialog.confirm returned true }
 }

@@ -145,7 +145,8 @@ pub fn Game.play(edit self, step: Step) -> ignorable Bool {
   claim result == old @allows(step)
   claim if not result { identical(self, old self) }
 
-  // Bonds grow only through time spent together, and that time always counts until a bond is full.
+  // SPEC.md: "Bonds grow only through time actually spent together."
+  // That time always counts until a bond is full.
   claim every a: Cow {
     every b: Cow {
       if result and a != b and were_together(@herd, step, a, b) {
@@ -172,13 +173,15 @@ pub fn Game.play(edit self, step: Step) -> ignorable Bool {
 
   claim if step is :night(_) { @herd == old @herd }
 
+  // SPEC.md: "A cow picks her resting place by comfort and the friends already there."
   // A day makes the moves that the cows choose, and no others, until none has a better place.
   claim if result and step is :day(care) {
     @herd == after_moves(old @herd, old @moves(care))
       and every cow: Cow { is_content(@herd, old @conditions(care), cow) }
   }
 
-  // Nobody is pushed, and nothing but a friend gets a cow out of the crossroads.
+  // SPEC.md: "The cow asleep in the crossroads will move only for company she likes."
+  // Nor is any other cow pushed.
   claim if result and step is :day(care) {
     every cow: Cow {
       @herd.spot(cow) == old @herd.spot(cow)
@@ -191,7 +194,8 @@ pub fn Game.play(edit self, step: Step) -> ignorable Bool {
     has_friend_in(@herd, old @bonds, :duchess, @herd.place(:duchess))
   }
 
-  // No cart drives over a cow. The carts go home for the night, and set out again each morning.
+  // SPEC.md: "Carts always wait for a cow to move."
+  // So none drives over her. The carts go home for the night, and set out again each morning.
   claim every cart: Cart {
     every cow: Cow {
       not result

@@ -4,7 +4,7 @@ import ./cows { Cow, herd_size }
 import ./village { Place, Spot }
 
 pub type Herd { spots: [Spot; herd_size] }
-  // No two cows occupy one spot.
+  // SPEC.md: "No two cows occupy one spot."
   claim every a in 0..herd_size {
     every b in 0..herd_size { a == b or @spots[a] != @spots[b] }
   }

@@ -32,27 +32,19 @@ pub type Progress {
 }
   // Nothing that the player does costs a ribbon.
   claim every method {
-    every index in 0..set_week_count { Int(@ribbons[index]) >= Int(old @ribbons[index]) }
+    every index in 0..set_week_count { is_no_worse(@ribbons[index], old @ribbons[index]) }
   }
 
-  // That goes by the order of Ribbon's cases, so this says it by their names.
-  claim every method {
-    every index in 0..set_week_count {
-      match old @ribbons[index] {
-        :blue => @ribbons[index] == :blue
-        :red => @ribbons[index] != :unearned
-        :unearned => true
-      }
-    }
-  }
+  claim every method { is_no_worse(@summer_ribbon, old @summer_ribbon) }
 
-  claim every method {
-    match old @summer_ribbon {
-      :blue => @summer_ribbon == :blue
-      :red => @summer_ribbon != :unearned
-      :unearned => true
-    }
+// The code ranks ribbons by the order of their cases, so this goes by their names.
+spec fn is_no_worse(ribbon: Ribbon, than: Ribbon) -> Bool {
+  match than {
+    :blue => ribbon == :blue
+    :red => ribbon != :unearned
+    :unearned => true
   }
+}
 
 // A save says "choice" for which kind of week it has.
 pub Progress is Json { kind as "choice" }

@@ -157,14 +157,7 @@ pub fn wish(herd: Herd, today: Conditions, cow: Cow) -> Move? {
     has_friend_in(herd, today.bonds, cow, move.to.place)
   }
 
-  // She never passes over a better spot.
-  claim every spot: Spot {
-    if is_open_to(herd, today, cow, spot) {
-      gain_from(herd, today, cow, spot.place) <= (result?.gain else 0)
-    }
-  }
-
-  // Of two places that are as good, she picks the first.
+  // She never passes over a better spot, and of two places that are as good, she picks the first.
   claim match result {
     some(move) => gives_way(herd, today, cow, move)
     none => is_content(herd, today, cow)
@@ -219,7 +212,7 @@ pub fn settle(edit herd: Herd, today: Conditions) -> List<Move> {
   claim herd == after_moves(old herd, result)
   claim every cow: Cow { is_content(herd, today, cow) }
 
-  // A cow ends up elsewhere only by a move of her own.
+  // A cow ends up elsewhere only by a move of her own, and leaves the crossroads only for a friend.
   claim every cow: Cow {
     herd.spot(cow) == old herd.spot(cow) or chose_to_go(old herd, today.bonds, result, cow)
   }
@@ -228,9 +221,6 @@ pub fn settle(edit herd: Herd, today: Conditions) -> List<Move> {
   claim every cow: Cow {
     today.closed != herd.place(cow) or herd.spot(cow) == old herd.spot(cow)
   }
-
-  // However the others move, nothing gets a cow who has no friends out of the crossroads.
-  claim friendless_sleeper_stayed(old herd, herd, today.bonds)
 
   var moves = List<Move>()
   loop {
@@ -266,14 +256,6 @@ pub spec fn chose_to_go(herd: Herd, bonds: Bonds, moves: [Move], cow: Cow) -> Bo
       and after_moves(herd, moves[..at]).spot(cow) == herd.spot(cow)
       and (herd.place(cow) != :crossroads
         or has_friend_in(after_moves(herd, moves[..at]), bonds, cow, moves[at].to.place))
-  }
-}
-
-spec fn friendless_sleeper_stayed(before: Herd, after: Herd, bonds: Bonds) -> Bool {
-  every cow: Cow {
-    before.place(cow) != :crossroads
-      or after.place(cow) == :crossroads
-      or any friend: Cow { bonds.between(cow, friend) > 0 }
   }
 }
 
