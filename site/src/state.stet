@@ -16,8 +16,8 @@ import ./words
 
 live saved = storage.slot("progress", Progress(), on.outside_change: catch_up())
 
-pub live kind = @saved.value.kind
-pub live puzzle = @kind.puzzle()
+pub live kind = @saved.value.week().kind
+pub live puzzle = @saved.value.week().puzzle()
 pub live ribbons = @saved.value.ribbons
 pub live summer = @saved.value.summer
 pub live summer_ribbon = @saved.value.summer_ribbon
@@ -25,7 +25,7 @@ pub live is_summer = @saved.value.shows_summer
 
 // The first morning of the week that's on show, and the steps since.
 pub live start = if @is_summer { @summer.monday() } else { @puzzle.start() }
-pub live steps = if @is_summer { @summer.steps } else { @saved.value.steps }
+pub live steps = if @is_summer { @summer.steps } else { @saved.value.week().steps }
 pub live can_go_back = if @is_summer { @summer.has_begun() } else { not @steps.is_empty() }
 
 // A step is saved at once, and then acted out. The page has the game from before it until that's
@@ -86,7 +86,11 @@ pub fn appeal_of(place: Place) -> Appeal { appeal(@scene.herd, @outlook, @select
 
 // This week's market isn't given away while its last day is still being acted out.
 pub fn market(number: Int) -> Market {
-  if @playback is not none and number == @summer.week() { :to_come } else { @summer.market(number) }
+  if @playback is not none and number == @summer.week_index() {
+    :to_come
+  } else {
+    @summer.market(number)
+  }
 }
 
 pub fn select(cow: Cow) { @selected = cow }
@@ -177,8 +181,8 @@ pub action go(change: Change) {
   if not save(change, shown) { return }
 
   // A game with no day played is saved just the same when it's begun again.
-  if change is :begin(_) | :begin_summer { @plans.choose(Plan {}) }
-  select(if @is_summer { almanac[@summer.week()].sleeper } else { :duchess })
+  if change is :begin_week(_) | :begin_summer { @plans.choose(Plan {}) }
+  select(if @is_summer { almanac[@summer.week_index()].sleeper } else { :duchess })
   jump_to_present()
 }
 

@@ -133,13 +133,13 @@ pub fn thought(herd: Herd, outlook: Conditions, cow: Cow, phase: Phase) -> Text 
 // The question before something unfinished is thrown away, and what would be lost.
 pub fn leaving(shown: Progress, change: Change) -> (Text, Text) {
   // Only a surprise week is asked about with no day played.
-  lost = if shown.steps.is_empty() {
+  lost = if shown.week().steps.is_empty() {
     "this surprise week"
   } else {
     "the days that you've played in it"
   }
 
-  match shown.kind {
+  match shown.week().kind {
     _ if change == :begin_summer =>
       ("Leave your summer for a new one?", "its weeks and friendships")
     _ if not shown.shows_summer => ("Leave this week?", lost)

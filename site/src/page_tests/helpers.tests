@@ -3,10 +3,12 @@ import json
 import test_tabs { BrowserTab, css, open_blank_tab, wait }
 import ../art/layout { Point }
 import ../rules/game { Step }
-import ../rules/progress { Progress, SetWeekIndex, WeekKind }
+import ../rules/progress { Progress }
 import ../rules/puzzle { Puzzle }
 import ../rules/resting { Care }
+import ../rules/samples { make }
 import ../rules/summer { Summer }
+import ../rules/week { SetWeekIndex, WeekKind }
 
 // Opens the page on a set week, counting from 1 as the page does, with these steps played.
 pub fn open_week(number: Int, steps: [Step] = []) -> BrowserTab {
@@ -37,8 +39,8 @@ pub fn saved_surprise(puzzle: Puzzle, steps: [Step]) -> Text {
 
 fn saved_after(kind: WeekKind, steps: [Step]) -> Text {
   var progress = Progress()
-  progress.begin(kind)
-  for step in steps { progress.play(step) }
+  make(edit progress, :begin_week(kind))
+  for step in steps { make(edit progress, :play(step)) }
   json.encode(progress)
 }
 

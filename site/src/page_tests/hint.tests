@@ -36,7 +36,7 @@ test "following the hints wins a surprise week, which gives no set week a ribbon
   set_time_limit(2m)
   tab = open_week(1)
   pick_in_weeks(tab, "Surprise me")
-  puzzle = json.decode<Progress>(tab.stored(:local, "progress") else "").kind.puzzle()
+  puzzle = json.decode<Progress>(tab.stored(:local, "progress") else "").week().puzzle()
   expect puzzle.forecast.size == 4 and puzzle.start().after(puzzle.solution).phase == :won
   follow_hints(tab)
   expect tab.count(css(".ending .ribbon-blue")) == 1

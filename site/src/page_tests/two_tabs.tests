@@ -4,7 +4,7 @@ import random
 import test_tabs { BrowserTab, open_tab, wait }
 import ../rules/progress { Progress }
 import ../rules/resting { pastures }
-import ../rules/samples { good_weeks, idle_week, monday_following, summer_of }
+import ../rules/samples { good_weeks, idle_week, make, monday_following, summer_of }
 import ../rules/search { random_cow }
 import ../rules/season { set_weeks }
 import ./helpers {
@@ -148,8 +148,8 @@ test "a tab that hasn't heard of another tab's ribbon doesn't erase it" {
   tab = open_week(2)
   pass_day(tab, ["Brush Custard", "Shade the sandpit"])
   var theirs = json.decode<Progress>(tab.stored(:local, "progress") else "")
-  theirs.begin(:set(0))
-  theirs.play(set_weeks[0].puzzle.solution[0])
+  make(edit theirs, :begin_week(:set(0)))
+  make(edit theirs, :play(set_weeks[0].puzzle.solution[0]))
   tab.store(:local, "progress", json.encode(theirs), is_heard: false)
   tab.click(each("Undo", "Play it again", "Next week"))
   expect weeks_with_ribbons(tab) == "1. Let Sleeping Cows Lie | 2. A Friend of a Friend"

@@ -34,12 +34,11 @@ pub fn Plans.choose(edit self, plan: Plan) {
 
 // Takes in a save from this tab or another, and drops the plan for any game that it has changed.
 pub fn Plans.follow(edit self, saved: Progress) {
-  spec is_same_week = saved.kind == old @seen.kind and saved.steps == old @seen.steps
-  claim @week == if is_same_week { old @week } else { Plan {} }
+  claim @week == if saved.week() == old @seen.week() { old @week } else { Plan {} }
   claim @summer == if saved.summer == old @seen.summer { old @summer } else { Plan {} }
   claim @seen == saved
 
-  if saved.kind != @seen.kind or saved.steps != @seen.steps { @week = Plan {} }
+  if saved.week() != @seen.week() { @week = Plan {} }
   if saved.summer != @seen.summer { @summer = Plan {} }
   @seen = saved
 }

@@ -1,18 +1,21 @@
 import ./resting { Care }
-import ./samples { good_weeks, idle_week, summer_of }
+import ./samples { good_weeks, idle_week, make, summer_of }
+import ./season { set_weeks }
 import ./stalls { Stalls }
 
 test "a step at the wrong time isn't kept" {
   var progress = Progress {}
-  expect not progress.play(:night(Stalls()))
+  expect not progress.apply(:play(:night(Stalls())), copy progress)
   expect progress == Progress {}
 }
 
 test "a ribbon goes to the set week that was won, and outlasts a later loss" {
-  var progress = Progress { kind: :set(1) }
-  progress.play(:day(Care { brushed: :custard, shaded: :sandpit }))
-  progress.begin(:set(1))
-  progress.play(:day(Care {}))
+  var progress = Progress {}
+  for care in [Care { brushed: :custard, shaded: :sandpit }, Care {}] {
+    make(edit progress, :begin_week(:set(1)))
+    make(edit progress, :play(:day(care)))
+  }
+
   expect progress.ribbons[..3] == [:unearned, :blue, :unearned]
 }
 
@@ -25,8 +28,6 @@ test "a win that takes longer than the week's solution earns a red ribbon" {
   ]
   expect ribbon_for(puzzle.start().after(slow), puzzle) == :red
 }
-
-fn make(edit progress: Progress, change: Change) { expect progress.apply(change, copy progress) }
 
 fn play_a_summer(edit progress: Progress, weeks: [List<Care>]) {
   make(edit progress, :begin_summer)
@@ -65,7 +66,7 @@ test "a summer is unfinished from its first day until its fifth week ends" {
   (weeks, is_unfinished) = each((0, false), (1, true), (4, true), (5, false))
   progress = Progress { summer: summer_of(good_weeks[..weeks]), shows_summer: each(true, false) }
   expect progress.would_abandon(:begin_summer) == is_unfinished
-  expect not progress.would_abandon(:begin(:set(0)))
+  expect not progress.would_abandon(:begin_week(:set(0)))
 }
 
 test "two tabs that both press Next week pass one weekend" {

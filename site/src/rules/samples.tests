@@ -2,6 +2,7 @@
 import ./bonds { Bond, Bonds, Hearts }
 import ./cows { Cow }
 import ./herd { Herd }
+import ./progress { Change, Progress }
 import ./resting { Care, Pasture, pastures }
 import ./stalls { Stalls }
 import ./summer { Summer }
@@ -74,3 +75,8 @@ pub fn summer_of(weeks: [List<Care>]) -> Summer {
 
 // A summer on the Monday morning after these weeks.
 pub fn monday_following(weeks: [List<Care>]) -> Summer { summer_of(weeks + [List<Care>()]) }
+
+// Makes a change that has to be taken, as a tab that's up to date would.
+pub fn make(edit progress: Progress, change: Change) {
+  expect progress.apply(change, copy progress)
+}

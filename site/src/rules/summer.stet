@@ -26,8 +26,8 @@ pub fn Summer.new() -> Summer {
   Summer {}
 }
 
-// Which week it is, counting from 0.
-pub fn Summer.week(self) -> Int { @past.size }
+// Which of the five weeks it is, counting from 0.
+pub fn Summer.week_index(self) -> Int { @past.size }
 
 pub fn Summer.monday(self) -> Game {
   spec due = almanac[@past.size]
@@ -82,7 +82,15 @@ fn monday_of(week: Int, bonds: Bonds, stalls: Stalls) -> Game {
 
 pub fn Summer.has_begun(self) -> Bool { not @past.is_empty() or not @steps.is_empty() }
 
-pub fn Summer.is_over(self) -> Bool { @week() + 1 == week_count and @game().is_over() }
+pub fn Summer.is_over(self) -> Bool { @week_index() + 1 == week_count and @game().is_over() }
+
+pub fn Summer.is_unfinished(self) -> Bool {
+  claim result
+    == ((@past.size > 0 or @steps.size > 0)
+      and (@past.size < 4 or @game().phase is :morning | :evening))
+
+  @has_begun() and not @is_over()
+}
 
 pub fn Summer.market(self, week: Size) -> Market {
   claim if week > @past.size { result == :to_come }
@@ -91,8 +99,8 @@ pub fn Summer.market(self, week: Size) -> Market {
       and (result == :missed) == (@game().phase == :lost)
   }
 
-  if week > @week() { return :to_come }
-  end = if week == @week() { @game() } else { monday_after(@past[..week]).after(@past[week]) }
+  if week > @week_index() { return :to_come }
+  end = if week == @week_index() { @game() } else { monday_after(@past[..week]).after(@past[week]) }
   match end.phase {
     :won => :opened
     :lost => :missed
@@ -154,7 +162,7 @@ pub fn Summer.next_week(edit self) -> ignorable Bool {
   // No market is gained or lost.
   claim every week in 0..week_count { @market(week) == old @market(week) }
 
-  if not @game().is_over() or @week() + 1 == week_count { return false }
+  if not @game().is_over() or @week_index() + 1 == week_count { return false }
   @past.push(replace(edit @steps, []))
   prove @past[..@past.size - 1] == old @past
   true

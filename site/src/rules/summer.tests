@@ -63,7 +63,7 @@ test "a lost week's friendships are kept too, and the next week can still be won
 
 test "there's no weekend until the week has ended" {
   var summer = summer_of([idle_week[..each(0..5)]])
-  expect not summer.next_week() and summer.week() == 0
+  expect not summer.next_week() and summer.week_index() == 0
 }
 
 test "a saved summer is refused if it has a sixth week" {
@@ -123,7 +123,7 @@ test "however a summer is played, undone, replayed and reloaded, no heart or mar
     }
 
     expect_tally(summer, history[history.size - 1])
-    good = good_weeks[summer.week()].get(summer.game().day) else Care {}
+    good = good_weeks[summer.week_index()].get(summer.game().day) else Care {}
     go_on(edit summer, edit history, good, :agnes, :agnes)
     expect_tally(summer, history[history.size - 1])
   }
@@ -163,7 +163,7 @@ fn expect_tally(summer: Summer, tally: Tally) {
   game = summer.game()
   expect Cow.all.flat_map(a => Cow.all.map(b => Int(game.bonds.between(a, b)))) == tally.hearts
   expect game.stalls == tally.stalls
-  expect markets(summer)[..summer.week()] == tally.past
+  expect markets(summer)[..summer.week_index()] == tally.past
   expect summer.markets_opened()
     == tally.past.count(market => market == :opened) + if game.phase == :won { 1 } else { 0 }
   closed = ["nothing", "rickyard", "pond", "sandpit", "green"][tally.past.size]

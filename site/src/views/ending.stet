@@ -1,5 +1,6 @@
 import ../rules/almanac { week_count }
-import ../rules/progress { SetWeekIndex, ribbon_for, ribbon_for_summer }
+import ../rules/progress { ribbon_for, ribbon_for_summer }
+import ../rules/week { SetWeekIndex }
 import ../state
 import ../words
 import ./rosette { Rosette }
@@ -29,9 +30,9 @@ view Won() {
       if @ribbon == :red { " Do it in {state.puzzle.par()} for the blue." }
     </p>
   </div>
-  <button on.click={state.go(:begin(state.kind))}>"Play it again"</button>
+  <button on.click={state.go(:begin_week(state.kind))}>"Play it again"</button>
   if @next is some(index) {
-    <button class="primary" on.click={state.go(:begin(:set(index)))}>"Next week"</button>
+    <button class="primary" on.click={state.go(:begin_week(:set(index)))}>"Next week"</button>
   } else {
     <SurpriseButton/>
   }
@@ -43,7 +44,7 @@ view Lost() {
     <p>{words.loss_report(state.game)}</p>
   </div>
   if state.game.day > 0 {
-    <button on.click={state.go(:begin(state.kind))}>"Start the week again"</button>
+    <button on.click={state.go(:begin_week(state.kind))}>"Start the week again"</button>
   }
   <button class="primary" on.click={state.go_back()}>"Try Friday again"</button>
 }

@@ -6,7 +6,7 @@ import ../state
 import ../words
 
 pub view SummerSoFar() {
-  live week = state.summer.week()
+  live week = state.summer.week_index()
 
   <div class="so-far">
     <div class="words">

@@ -1,8 +1,9 @@
 // The list of weeks, with the ribbons won so far.
 import icons { Icon }
-import ../rules/progress { Change, SetWeekIndex }
+import ../rules/progress { Change }
 import ../rules/puzzle { find_surprise }
 import ../rules/season { set_week_count, set_weeks }
+import ../rules/week { SetWeekIndex }
 import ../state
 import ./rosette { Rosette }
 
@@ -52,7 +53,7 @@ view SetWeekButton(index: SetWeekIndex, on.choose) {
     if @is_saved and state.is_summer {
       state.go(:show_week)
     } else if not @is_saved or state.game.is_over() {
-      state.go(:begin(:set(index)))
+      state.go(:begin_week(:set(index)))
     }
 
     on.choose()
@@ -83,7 +84,7 @@ pub view SurpriseButton(on.begin) {
     loop {
       await sleep(10ms)
       surprise = find_surprise(Random.below(1_000_000_000)) else continue
-      state.go(:begin(:surprise(surprise)))
+      state.go(:begin_week(:surprise(surprise)))
       on.begin()
       @is_searching = false
       return
