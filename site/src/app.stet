@@ -1,6 +1,7 @@
 import widgets/dialog
 import ./bells
 import ./rules/season { set_weeks }
+import ./rules/week { Week }
 import ./state
 import ./views/calendar { Calendar }
 import ./views/diagram { Diagram }
@@ -75,16 +76,21 @@ view RoadReport() {
 
 view Introduction() {
   <div class="introduction">
-    if state.is_summer {
-      <SummerSoFar/>
-    } else if state.kind is :set(index) {
-      <h2>"Week {index + 1}: {set_weeks[index].title}"</h2>
-      <p>{set_weeks[index].introduction}</p>
-    } else {
-      <h2>"A Surprise Week"</h2>
-      <p>
-        "The herd has made new friends. Clear the road in {state.puzzle.par().with_noun("day", "days")} for a blue ribbon."
-      </p>
+    match state.on_show {
+      :week(week) => <AboutWeek week={week}/>
+      :summer(summer) => <SummerSoFar summer={summer}/>
     }
   </div>
+}
+
+view AboutWeek(week: Week) {
+  if week.kind is :set(index) {
+    <h2>"Week {index + 1}: {set_weeks[index].title}"</h2>
+    <p>{set_weeks[index].introduction}</p>
+  } else {
+    <h2>"A Surprise Week"</h2>
+    <p>
+      "The herd has made new friends. Clear the road in {week.puzzle().par().with_noun("day", "days")} for a blue ribbon."
+    </p>
+  }
 }

@@ -2,13 +2,12 @@
 import storage
 import widgets/dialog
 import ./bells
-import ./rules/almanac { almanac }
 import ./rules/cows { Cow }
 import ./rules/game { Game, Step }
+import ./rules/on_show { OnShow }
 import ./rules/plans { Plan, Plans }
 import ./rules/progress { Change, Progress }
 import ./rules/resting { Appeal, Care, Conditions, Move, Pasture, appeal, wish }
-import ./rules/summer { Market }
 import ./rules/village { Place }
 import ./scenes
 import ./story { Beat }
@@ -16,17 +15,13 @@ import ./words
 
 live saved = storage.slot("progress", Progress(), on.outside_change: catch_up())
 
-pub live kind = @saved.value.week().kind
-pub live puzzle = @saved.value.week().puzzle()
-pub live ribbons = @saved.value.ribbons
-pub live summer = @saved.value.summer
-pub live summer_ribbon = @saved.value.summer_ribbon
-pub live is_summer = @saved.value.shows_summer
+// This has both games, for the list of weeks. Every other view goes by the one that's on show.
+pub live progress = @saved.value
+pub live on_show = OnShow.of(@progress)
 
-// The first morning of the week that's on show, and the steps since.
-pub live start = if @is_summer { @summer.monday() } else { @puzzle.start() }
-pub live steps = if @is_summer { @summer.steps } else { @saved.value.week().steps }
-pub live can_go_back = if @is_summer { @summer.has_begun() } else { not @steps.is_empty() }
+pub live start = @on_show.start()
+pub live steps = @on_show.steps()
+pub live puzzle = @on_show.puzzle()
 
 // A step is saved at once, and then acted out. The page has the game from before it until that's
 // over, or a new day dawns.
@@ -52,7 +47,7 @@ pub live is_road_cleared = @saved_game.phase == :won and @scene.herd.is_clear_of
 // This counts the jumps in time, after which the figures are drawn afresh and don't slide about.
 pub var jumps = 0
 
-var plans = Plans(@saved.value)
+var plans = Plans(@progress)
 
 // A step's own choices stay on show while it's acted out.
 live plan = if @playback is some(playback) { Plan.of(playback.step) } else { @plans.on_show() }
@@ -83,15 +78,6 @@ pub live can_give_care = @is_players_turn and @game.phase == :morning
 pub live shown_care = @outlook.care
 
 pub fn appeal_of(place: Place) -> Appeal { appeal(@scene.herd, @outlook, @selected, place) }
-
-// This week's market isn't given away while its last day is still being acted out.
-pub fn market(number: Int) -> Market {
-  if @playback is not none and number == @summer.week_index() {
-    :to_come
-  } else {
-    @summer.market(number)
-  }
-}
 
 pub fn select(cow: Cow) { @selected = cow }
 
@@ -126,12 +112,12 @@ pub fn drop_host() { @plans.choose(Plan { ..@plan, host: none }) }
 // If the game that was shown isn't the saved one, this changes nothing, and the tab catches up.
 fn save(change: Change, shown: Progress) -> Bool {
   is_made = @saved.change(it => it.apply(change, shown))
-  @plans.follow(@saved.value)
+  @plans.follow(@progress)
   is_made
 }
 
 fn catch_up() {
-  @plans.follow(@saved.value)
+  @plans.follow(@progress)
   jump_to_present()
 }
 
@@ -139,7 +125,7 @@ pub action play(step: Step) {
   skip if running
 
   before = @game
-  if not save(:play(step), @saved.value) { return }
+  if not save(:play(step), @progress) { return }
   for beat in story.retell(before, step) {
     @playback = Playback { before, step, beat }
     if beat.bell is some(cow) { bells.ring(cow) }
@@ -152,7 +138,7 @@ pub action play(step: Step) {
 // Takes back the last day, night or weekend, and restores any choices that were made for it.
 pub fn go_back() {
   undone = @steps.last()
-  if not save(:undo, @saved.value) { return }
+  if not save(:undo, @progress) { return }
   jump_to_present()
   if undone is some(step) { prepare(step) }
 }
@@ -165,7 +151,7 @@ pub action go(change: Change) {
   skip if running
 
   // The answer is about this game, and not one that another tab saves while the question is up.
-  shown = @saved.value
+  shown = @progress
   if shown.would_abandon(change) {
     (question, lost) = words.leaving(shown, change)
     agrees = await dialog.confirm(
@@ -182,7 +168,7 @@ pub action go(change: Change) {
 
   // A game with no day played is saved just the same when it's begun again.
   if change is :begin_week(_) | :begin_summer { @plans.choose(Plan {}) }
-  select(if @is_summer { almanac[@summer.week_index()].sleeper } else { :duchess })
+  select(@on_show.first_cow())
   jump_to_present()
 }
 

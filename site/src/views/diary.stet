@@ -3,7 +3,7 @@ import ../state
 import ../story
 
 pub view Diary() {
-  if state.is_summer and state.summer.week_index() > 0 {
+  if state.on_show is :summer(summer) and summer.week_index() > 0 {
     <p>"Over the weekend, every friendship fades by half."</p>
   } else if state.steps.is_empty() {
     <p>"Nothing has happened yet. Let a day pass, and it'll be written here."</p>

@@ -14,10 +14,9 @@ type Answer = thinking | found(List<Step>) | stumped
 // This is kept so that one hint follows on from the last.
 var last_solution = List<Step>()
 
-// He looks for a way to the blue ribbon first, if there's still time for that. A summer's week
-// has no ribbon, and no solution to start from.
+// He looks for a way to the blue ribbon first, if there's still time for that.
 fn think(game: Game) -> Answer {
-  spare_days = if state.is_summer { 0 } else { game.forecast.size - state.puzzle.par() }
+  spare_days = if state.puzzle is some(puzzle) { game.forecast.size - puzzle.par() } else { 0 }
   if 0 < spare_days < game.days_left() {
     if await solution_for(game, spare_days) is some(solution) { return :found(solution) }
   }
@@ -27,7 +26,7 @@ fn think(game: Game) -> Answer {
 
 // The search pauses between rounds, so that the page keeps moving.
 fn solution_for(game: Game, spare_days: Int) -> List<Step>? {
-  given = if state.is_summer { [] } else { state.puzzle.solution }
+  given = state.puzzle?.solution else []
   known = resume(game, given, spare_days) else resume(game, @last_solution, spare_days)
   if known is not none { return known }
 
@@ -81,7 +80,7 @@ view Advice(solution: List<Step>, on.done) {
       "“Keep your eye on {clue.cow.title}. I'd have her at {clue.place.phrase} {time}.”"
     </p>
   }
-  if not state.is_summer and ribbon_for(state.game.after(solution), state.puzzle) == :red {
+  if state.puzzle is some(puzzle) and ribbon_for(state.game.after(solution), puzzle) == :red {
     <p>"His plan earns the red ribbon. He can't see a way to the blue from here."</p>
   }
   <footer>

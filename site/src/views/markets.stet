@@ -1,12 +1,17 @@
 // How far the summer has got, and what's coming.
 import icons { Icon }
 import ../rules/almanac { almanac, week_count }
-import ../rules/summer { Market }
+import ../rules/summer { Market, Summer }
 import ../state
 import ../words
 
-pub view SummerSoFar() {
-  live week = state.summer.week_index()
+pub view SummerSoFar(summer: Summer) {
+  live week = summer.week_index()
+
+  // This week's market isn't given away while its last day is still being acted out.
+  fn market(number: Int) -> Market {
+    if state.is_acting_out and number == @week { :to_come } else { summer.market(number) }
+  }
 
   <div class="so-far">
     <div class="words">
@@ -19,7 +24,7 @@ pub view SummerSoFar() {
     </div>
     <ol class="markets" aria-label="The summer's markets">
       for number in 0..week_count {
-        <MarketDay week={number} market={state.market(number)} is_current={number == @week}/>
+        <MarketDay week={number} market={market(number)} is_current={number == @week}/>
       }
     </ol>
   </div>

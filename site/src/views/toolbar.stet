@@ -18,7 +18,7 @@ pub view Toolbar() {
   var topic: Topic? = none
 
   <div class="toolbar">
-    <button class="ghost" disabled={not state.can_go_back} on.click={state.go_back()}>
+    <button class="ghost" disabled={not state.on_show.has_begun()} on.click={state.go_back()}>
       <Icon name={icons.undo_2}/>"Undo"
     </button>
     <button class="ghost" disabled={not state.is_players_turn} on.click={@topic = :hint}>

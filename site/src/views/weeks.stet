@@ -8,6 +8,8 @@ import ../state
 import ./rosette { Rosette }
 
 pub view Weeks(on.choose) {
+  live shows_summer = state.progress.shows_summer
+
   fn choose(change: Change) {
     state.go(change)
     on.choose()
@@ -22,16 +24,16 @@ pub view Weeks(on.choose) {
     <p>"Or meet the herd with new friendships. Every surprise week can be won."</p>
     <SurpriseButton on.begin={on.choose()}/>
   </div>
-  if state.is_summer and state.kind is :surprise(_) {
+  if @shows_summer and state.progress.week().kind is :surprise(_) {
     <button on.click={choose(:show_week)}>"Go back to your surprise week"</button>
   }
-  <section class="summer" aria-label="The summer" aria-current={state.is_summer}>
+  <section class="summer" aria-label="The summer" aria-current={@shows_summer}>
     <div>
       <b>"A Whole Summer"</b>
       <small>"Keep one herd for five weeks, from strangers to old friends."</small>
       <div class="row">
-        if state.is_summer or state.summer.has_begun() {
-          <button on.click={if state.is_summer { on.choose() } else { choose(:show_summer) }}>
+        if @shows_summer or state.progress.summer.has_begun() {
+          <button on.click={if @shows_summer { on.choose() } else { choose(:show_summer) }}>
             "Go on with the summer"
           </button>
           <button on.click={choose(:begin_summer)}>"Start afresh"</button>
@@ -40,17 +42,17 @@ pub view Weeks(on.choose) {
         }
       </div>
     </div>
-    <Rosette ribbon={state.summer_ribbon}/>
+    <Rosette ribbon={state.progress.summer_ribbon}/>
   </section>
 }
 
 view SetWeekButton(index: SetWeekIndex, on.choose) {
   live puzzle = set_weeks[index].puzzle
-  live is_saved = state.kind == :set(index)
+  live is_saved = state.progress.week().kind == :set(index)
 
   fn choose() {
     // Picking the week that's under way goes back to it, and doesn't throw it away.
-    if @is_saved and state.is_summer {
+    if @is_saved and state.progress.shows_summer {
       state.go(:show_week)
     } else if not @is_saved or state.game.is_over() {
       state.go(:begin_week(:set(index)))
@@ -61,7 +63,7 @@ view SetWeekButton(index: SetWeekIndex, on.choose) {
 
   <button
     class="plain set-week"
-    aria-current={@is_saved and not state.is_summer}
+    aria-current={@is_saved and not state.progress.shows_summer}
     on.click={choose()}
   >
     <span>
@@ -70,7 +72,7 @@ view SetWeekButton(index: SetWeekIndex, on.choose) {
         "{@puzzle.herd.in_the_road().size} cows to move, {@puzzle.forecast.size.with_noun("day", "days")}"
       </small>
     </span>
-    <Rosette ribbon={state.ribbons[index]}/>
+    <Rosette ribbon={state.progress.ribbons[index]}/>
   </button>
 }
 
