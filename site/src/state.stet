@@ -11,7 +11,7 @@ import ./rules/resting { Appeal, Care, Conditions, Move, Pasture, appeal, wish }
 import ./rules/village { Place }
 import ./scenes
 import ./story { Beat }
-import ./words
+import ./words { Question }
 
 live saved = storage.slot("progress", Progress(), on.outside_change: catch_up())
 
@@ -112,7 +112,7 @@ pub fn drop_host() { @plans.choose(Plan { ..@plan, host: none }) }
 // If the game that was shown isn't the saved one, this changes nothing, and the tab catches up.
 fn save(change: Change, shown: Progress) -> Bool {
   is_made = @saved.change(it => it.apply(change, shown))
-  @plans.follow(@progress)
+  @plans.follow(@progress, own_change: if is_made { change } else { none })
   is_made
 }
 
@@ -152,22 +152,21 @@ pub action go(change: Change) {
 
   // The answer is about this game, and not one that another tab saves while the question is up.
   shown = @progress
-  if shown.would_abandon(change) {
-    (question, lost) = words.leaving(shown, change)
-    agrees = await dialog.confirm(
-      question,
-      detail: "You'll lose {lost}, but not your ribbons.",
-      accept: "Leave it",
-      decline: "Keep playing",
-      is_destructive: true,
-    )
-    if not agrees { return }
-  }
+  if shown.would_abandon(change) and not await agrees_to(words.leaving(shown, change)) { return }
+  if save(change, shown) { arrive() }
+}
 
-  if not save(change, shown) { return }
+fn agrees_to(question: Question) -> Bool {
+  await dialog.confirm(
+    question.title,
+    detail: question.detail,
+    accept: "Leave it",
+    decline: "Keep playing",
+    is_destructive: true,
+  )
+}
 
-  // A game with no day played is saved just the same when it's begun again.
-  if change is :begin_week(_) | :begin_summer { @plans.choose(Plan {}) }
+fn arrive() {
   select(@on_show.first_cow())
   jump_to_present()
 }

@@ -130,22 +130,25 @@ pub fn thought(herd: Herd, outlook: Conditions, cow: Cow, phase: Phase) -> Text 
   }
 }
 
-// The question before something unfinished is thrown away, and what would be lost.
-pub fn leaving(shown: Progress, change: Change) -> (Text, Text) {
-  // Only a surprise week is asked about with no day played.
-  lost = if shown.week().steps.is_empty() {
-    "this surprise week"
-  } else {
-    "the days that you've played in it"
+pub data Question { title: Text, detail: Text }
+
+// What the player is asked before a change throws away something unfinished.
+pub fn leaving(shown: Progress, change: Change) -> Question {
+  title = match shown.week().kind {
+    _ if change == :begin_summer => "Leave your summer for a new one?"
+    _ if not shown.shows_summer => "Leave this week?"
+    :set(index) => "Leave set week {index + 1} unfinished?"
+    :surprise(_) => "Leave your surprise week unfinished?"
   }
 
-  match shown.week().kind {
-    _ if change == :begin_summer =>
-      ("Leave your summer for a new one?", "its weeks and friendships")
-    _ if not shown.shows_summer => ("Leave this week?", lost)
-    :set(index) => ("Leave set week {index + 1} unfinished?", lost)
-    :surprise(_) => ("Leave your surprise week unfinished?", lost)
+  // Only a surprise week is asked about with no day played.
+  lost = match change {
+    :begin_summer => "its weeks and friendships"
+    _ if shown.week().has_begun() => "the days that you've played in it"
+    else => "this surprise week"
   }
+
+  Question { title, detail: "You'll lose {lost}, but not your ribbons." }
 }
 
 expect names([:fig]) == "Fig"
