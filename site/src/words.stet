@@ -1,10 +1,11 @@
 // The sentences that the page makes out of a game.
-import ./rules/almanac { SummerWeek }
+import ./rules/almanac { SummerWeek, week_count }
 import ./rules/carts { Cart, Stop }
 import ./rules/cows { Cow }
 import ./rules/game { Game, Phase }
 import ./rules/herd { Herd }
-import ./rules/progress { Change, Progress }
+import ./rules/on_show { OnShow }
+import ./rules/progress { Change, Progress, Ribbon }
 import ./rules/resting { Care, Conditions, Move, Pasture, appeal, wish }
 import ./rules/stalls { Stalls, stall_count }
 
@@ -66,8 +67,27 @@ pub fn behind_report(cart: Cart, game: Game) -> Text? {
     + "and will block it tomorrow."
 }
 
-pub fn market_report(game: Game) -> Text {
+pub fn verdict_title(on_show: OnShow, game: Game) -> Text {
+  if on_show is :summer(summer) and summer.is_over() {
+    return "You opened {summer.markets_opened()} of {week_count} markets."
+  }
+
   if game.phase == :won { "The market can open!" } else { "The market will have to wait." }
+}
+
+pub fn verdict_detail(on_show: OnShow, game: Game, ribbon: Ribbon) -> Text {
+  outcome = match on_show {
+    _ if game.phase != :won => loss_report(game)
+    :week(_) => "You cleared the road in {(game.day + 1).with_noun("day", "days")}, "
+      + "and earn a {ribbon.name} ribbon."
+    :summer(_) => "You cleared the road on {game.weekday(game.day)}."
+  }
+
+  match on_show {
+    :week(week) if ribbon == :red => "{outcome} Do it in {week.puzzle().par()} for the blue."
+    :summer(_) if ribbon != :unearned => "{outcome} The summer earns a {ribbon.name} ribbon."
+    else => outcome
+  }
 }
 
 pub fn loss_report(game: Game) -> Text {

@@ -2,7 +2,7 @@
 import ./almanac { almanac }
 import ./cows { Cow }
 import ./game { Game, Step }
-import ./progress { Progress }
+import ./progress { Progress, Ribbon, ribbon_for, ribbon_for_summer }
 import ./puzzle { Puzzle }
 import ./summer { Summer }
 import ./week { Week }
@@ -41,6 +41,15 @@ pub fn OnShow.puzzle(self) -> Puzzle? {
   match self {
     :week(week) => week.puzzle()
     :summer(_) => none
+  }
+}
+
+// The ribbon that's earned if the present week ends in this game. Only the last of a summer's weeks
+// can bring one, which is for all five.
+pub fn OnShow.ribbon(self, game: Game) -> Ribbon {
+  match self {
+    :week(week) => ribbon_for(game, week.puzzle())
+    :summer(summer) => ribbon_for_summer(summer)
   }
 }
 

@@ -1,5 +1,4 @@
-import ../rules/almanac { week_count }
-import ../rules/progress { ribbon_for, ribbon_for_summer }
+// The verdict on a week that's over, and where the player can go from it.
 import ../rules/summer { Summer }
 import ../rules/week { SetWeekIndex, Week }
 import ../state
@@ -8,70 +7,43 @@ import ./rosette { Rosette }
 import ./weeks { SurpriseButton }
 
 pub view Ending() {
+  live ribbon = state.on_show.ribbon(state.game)
+
   <div class="ending" role="status">
+    if @ribbon != :unearned { <Rosette ribbon={@ribbon}/> }
+    <div class="verdict">
+      <h3>{words.verdict_title(state.on_show, state.game)}</h3>
+      <p>{words.verdict_detail(state.on_show, state.game, @ribbon)}</p>
+    </div>
     match state.on_show {
-      :week(week) if state.game.phase == :won => <Won week={week}/>
-      :week(week) => <Lost week={week}/>
-      :summer(summer) => <SummerEnding summer={summer}/>
+      :week(week) => <AfterWeek week={week}/>
+      :summer(summer) => <AfterSummerWeek summer={summer}/>
     }
   </div>
 }
 
-view Won(week: Week) {
-  live ribbon = ribbon_for(state.game, week.puzzle())
+view AfterWeek(week: Week) {
   live next = if week.kind is :set(index) { SetWeekIndex.of(index + 1) } else { none }
 
-  <Rosette ribbon={@ribbon}/>
-  <div class="verdict">
-    <h3>{words.market_report(state.game)}</h3>
-    <p>
-      "You cleared the road in {(state.game.day + 1).with_noun("day", "days")}, and earn a {@ribbon.name} ribbon."
-      if @ribbon == :red { " Do it in {week.puzzle().par()} for the blue." }
-    </p>
-  </div>
-  <button on.click={state.go(:begin_week(week.kind))}>"Play it again"</button>
-  if @next is some(index) {
-    <button class="primary" on.click={state.go(:begin_week(:set(index)))}>"Next week"</button>
+  if state.game.phase == :won {
+    <button on.click={state.go(:begin_week(week.kind))}>"Play it again"</button>
+    if @next is some(index) {
+      <button class="primary" on.click={state.go(:begin_week(:set(index)))}>"Next week"</button>
+    } else {
+      <SurpriseButton/>
+    }
   } else {
-    <SurpriseButton/>
+    // A week of one day has only its Friday to try again.
+    if state.game.day > 0 {
+      <button on.click={state.go(:begin_week(week.kind))}>"Start the week again"</button>
+    }
+    <button class="primary" on.click={state.go_back()}>"Try Friday again"</button>
   }
 }
 
-view Lost(week: Week) {
-  <div class="verdict">
-    <h3>{words.market_report(state.game)}</h3>
-    <p>{words.loss_report(state.game)}</p>
-  </div>
-  if state.game.day > 0 {
-    <button on.click={state.go(:begin_week(week.kind))}>"Start the week again"</button>
-  }
-  <button class="primary" on.click={state.go_back()}>"Try Friday again"</button>
-}
-
-// Only the last of a summer's weeks can bring a ribbon, which is for all five.
-view SummerEnding(summer: Summer) {
+view AfterSummerWeek(summer: Summer) {
   live is_won = state.game.phase == :won
-  live is_last = summer.is_over()
-  live ribbon = ribbon_for_summer(summer)
 
-  if @ribbon != :unearned { <Rosette ribbon={@ribbon}/> }
-  <div class="verdict">
-    <h3>
-      if @is_last {
-        "You opened {summer.markets_opened()} of {week_count} markets."
-      } else {
-        {words.market_report(state.game)}
-      }
-    </h3>
-    <p>
-      if @is_won {
-        "You cleared the road on {state.game.weekday(state.game.day)}."
-      } else {
-        {words.loss_report(state.game)}
-      }
-      if @ribbon != :unearned { " The summer earns a {@ribbon.name} ribbon." }
-    </p>
-  </div>
   <div class="row">
     <button on.click={state.go(:replay_week)}>
       if @is_won { "Play the week again" } else { "Start the week again" }
@@ -79,7 +51,7 @@ view SummerEnding(summer: Summer) {
     if not @is_won {
       <button on.click={state.go_back()}>"Try Friday again"</button>
     }
-    if @is_last {
+    if summer.is_over() {
       <button class="primary" on.click={state.go(:begin_summer)}>"Start a new summer"</button>
     } else {
       <button class="primary" on.click={state.go(:next_week)}>"Next week"</button>
