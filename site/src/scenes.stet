@@ -6,6 +6,7 @@ import ./rules/carts { Cart, Stop }
 import ./rules/cows { Cow, herd_size }
 import ./rules/game { Game }
 import ./rules/herd { Herd }
+import ./rules/village { Place }
 
 pub type Light = day | dusk | night
 
@@ -30,13 +31,20 @@ pub spec fn Scene.shows(self, herd: Herd) -> Bool {
 
 pub fn Scene.is_herd_indoors(self) -> Bool { @figures.all(figure => figure.pose == :indoors) }
 
+// The places that a cart has to wait for. There are none once the cows are indoors, though `herd`
+// still has the spots that they'll go back to.
+pub fn Scene.places_taken(self) -> List<Place> {
+  if @is_herd_indoors() { [] } else { Cow.all.map(cow => @herd.place(cow)) }
+}
+
 pub fn Scene.faces_left(self, cart: Cart) -> Bool {
   layout.cart_faces_left(cart, @carts[Int(cart)], @is_homeward)
 }
 
 // The scene while the game waits for the player.
 pub fn still(game: Game) -> Scene {
-  claim result.shows(game.herd) and result.day == game.day
+  claim result.shows(game.herd)
+  claim result.day == game.day
   claim result.herd == game.herd and result.bonds == game.bonds and result.carts == game.carts[..]
 
   Scene {

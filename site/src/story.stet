@@ -1,6 +1,6 @@
 // Retells a day or a night as a series of scenes. The rules have already decided what happens.
 import ./art/layout
-import ./rules/carts { Cart, Stop, cart_count, drives_over }
+import ./rules/carts { Cart, Stop, cart_count, drives_over, one_stop_back }
 import ./rules/cows { Cow }
 import ./rules/game { Game, Step }
 import ./rules/herd { Herd }
@@ -64,10 +64,7 @@ pub fn retell(before: Game, step: Step) -> List<Beat> {
   }
 
   // The date changes only in a night's story, and just as the caption says that the new day dawns.
-  claim if step is :day(_) {
-    every beat in result { beat.scene.day == before.day }
-  }
-
+  claim if step is :day(_) { are_dated(result, before.day) }
   claim if step is :night(_) and before.allows(step) {
     any at in 0..result.size { dawns_at(result, at, before.after([step])) }
   }
@@ -97,6 +94,10 @@ pub fn retell(before: Game, step: Step) -> List<Beat> {
 // Whether a scene shows the herd after the first few of these moves, or none or all of them.
 spec fn shows_some_of(scene: Scene, herd: Herd, moves: [Move]) -> Bool {
   any count in 0..=moves.size { scene.shows(after_moves(herd, moves[..count])) }
+}
+
+spec fn are_dated(beats: [Beat], day: Int) -> Bool {
+  every beat in beats { beat.scene.day == day }
 }
 
 spec fn dawns_at(beats: [Beat], dawn: Int, morning: Game) -> Bool {
@@ -194,10 +195,8 @@ pub fn captions(before: Game, step: Step) -> List<Text> {
 
 fn wandering(game: Game, care: Care) -> List<Beat> {
   claim every beat in result { shows_some_of(beat.scene, game.herd, game.moves(care)) }
-  claim every beat in result {
-    beat.scene.carts == game.carts[..] and beat.scene.day == game.day
-  }
-
+  claim every beat in result { beat.scene.carts == game.carts[..] }
+  claim are_dated(result, game.day)
   claim every beat in result { not tells_a_win(beat) }
 
   today = game.conditions(care)
@@ -219,7 +218,7 @@ fn wandering(game: Game, care: Care) -> List<Beat> {
   }
 
   if beats.is_empty() {
-    beats.push(Beat { scene, caption: "Nobody sees a reason to move.", duration: 1600ms })
+    beats.push(Beat { scene, caption: words.nobody_moves, duration: 1600ms })
   }
 
   beats
@@ -227,7 +226,8 @@ fn wandering(game: Game, care: Care) -> List<Beat> {
 
 fn grazing(carts: [Stop], game: Game) -> List<Beat> {
   claim every beat in result { beat.scene.shows(game.herd) }
-  claim every beat in result { beat.scene.carts == carts and beat.scene.day == game.day }
+  claim every beat in result { beat.scene.carts == carts }
+  claim are_dated(result, game.day)
   claim every beat in result { not tells_a_win(beat) }
 
   var scene = Scene { ..still(game), carts, light: :day }
@@ -245,7 +245,8 @@ fn traffic(from: [Stop], game: Game) -> List<Beat> {
 
   claim never panics
   claim every beat in result { tells_a_win(beat) == (game.phase == :won) }
-  claim every beat in result { beat.scene.shows(game.herd) and beat.scene.day == game.day }
+  claim every beat in result { beat.scene.shows(game.herd) }
+  claim are_dated(result, game.day)
   claim every beat in result {
     beat.scene.herd == game.herd
       and beat.scene.carts.size == cart_count
@@ -287,7 +288,8 @@ fn traffic(from: [Stop], game: Game) -> List<Beat> {
 // Points out the cows who have lain down behind a cart.
 fn warnings(game: Game) -> List<Beat> {
   claim ends_with_warnings(result, game)
-  claim every beat in result { beat.scene.shows(game.herd) and beat.scene.day == game.day }
+  claim every beat in result { beat.scene.shows(game.herd) }
+  claim are_dated(result, game.day)
   claim every beat in result {
     beat.scene.herd == game.herd and beat.scene.carts == game.carts[..]
   }
@@ -325,19 +327,18 @@ fn night(evening: Game, morning: Game) -> List<Beat> {
     if beat.scene.light == :night { beat.scene.carts == [Stop.home; cart_count] }
   }
 
-  (turning, coming_in) = ("The carters turn for home.", "The herd comes in.")
   var scene = Scene { ..still(evening), is_homeward: true }
-  var beats: List<Beat> = [Beat { scene, caption: turning, duration: turning_time }]
-  beats += drive_home(edit scene, Cow.all.map(cow => evening.herd.place(cow)), turning)
+  var beats: List<Beat> = [Beat { scene, caption: words.carters_turn, duration: turning_time }]
+  beats += drive_home(edit scene, words.carters_turn)
   prove are_home_or_trapped(scene.carts, evening)
   prove every beat in beats { not is_at_the_barn(beat.scene) }
 
   for edit figure in scene.figures { figure.walk_to(layout.barn_door) }
-  beats.push(Beat { scene, caption: coming_in, duration: walking_time })
+  beats.push(Beat { scene, caption: words.herd_comes_in, duration: walking_time })
 
   // A cart with a cow behind it has had to wait until now.
   for edit figure in scene.figures { figure.pose = :indoors }
-  beats += drive_home(edit scene, [], coming_in)
+  beats += drive_home(edit scene, words.herd_comes_in)
 
   asleep = Scene { ..scene, bonds: morning.bonds, light: :night }
   var coming_out = Scene { ..asleep, day: morning.day, is_homeward: false, light: :day }
@@ -352,16 +353,18 @@ fn night(evening: Game, morning: Game) -> List<Beat> {
 }
 
 // The carts go back until each is home, or has to wait for a place that a cow has taken.
-fn drive_home(edit scene: Scene, taken: [Place], caption: Str) -> List<Beat> {
+fn drive_home(edit scene: Scene, caption: Str) -> List<Beat> {
   proved require scene.is_homeward and scene.carts.size == cart_count
-  proved require not (taken.has(:crossroads) and scene.carts.has(:in_crossroads))
-  proved require scene.is_herd_indoors()
-    or (scene.shows(scene.herd) and every cow: Cow { taken.has(scene.herd.place(cow)) })
+  proved require not (scene.places_taken().has(:crossroads) and scene.carts.has(:in_crossroads))
+  proved require scene.is_herd_indoors() or scene.shows(scene.herd)
 
   claim scene == Scene { ..old scene, carts: scene.carts }
   claim are_driven(old scene.carts, result) and scene.carts == stops_after(old scene.carts, result)
   claim is_no_further(scene.carts, old scene.carts) and not scene.carts.has(:in_crossroads)
-  claim every cart: Cart { is_home_or_blocked(cart, scene.carts[Int(cart)], taken) }
+  claim every cart: Cart {
+    is_home_or_blocked(cart, scene.carts[Int(cart)], old scene.places_taken())
+  }
+
   claim every beat in result {
     beat.scene == Scene { ..scene, carts: beat.scene.carts }
       and beat.caption == caption
@@ -369,6 +372,7 @@ fn drive_home(edit scene: Scene, taken: [Place], caption: Str) -> List<Beat> {
       and take_turns(beat.scene.carts)
   }
 
+  taken = scene.places_taken()
   var beats = List<Beat>()
   loop {
     invariant scene == Scene { ..old scene, carts: scene.carts }
@@ -398,21 +402,4 @@ spec fn is_no_further(carts: [Stop], than: [Stop]) -> Bool {
 
 spec fn is_home_or_blocked(cart: Cart, stop: Stop, taken: [Place]) -> Bool {
   stop == :home or any place in taken { drives_over(cart, :home, stop, place) }
-}
-
-// The carts choose in their order, so the first that's at the market gets the crossroads.
-fn one_stop_back(carts: [Stop], taken: [Place]) -> List<Stop> {
-  var next = List<Stop>()
-  for cart in Cart.all {
-    next.push(match carts[Int(cart)] {
-      :market if taken.has(:crossroads) or next.has(:in_crossroads) => :market
-      :market => :in_crossroads
-      :in_crossroads => :before_crossroads
-      :before_crossroads if taken.has(cart.lane) => :before_crossroads
-      :before_crossroads => :before_lane
-      :before_lane | :home => :home
-    })
-  }
-
-  next
 }

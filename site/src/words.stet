@@ -9,6 +9,10 @@ import ./rules/progress { Change, Progress, Ribbon }
 import ./rules/resting { Care, Conditions, Move, Pasture, appeal, wish }
 import ./rules/stalls { Stalls, stall_count }
 
+pub const nobody_moves = "Nobody sees a reason to move."
+pub const carters_turn = "The carters turn for home."
+pub const herd_comes_in = "The herd comes in."
+
 pub fn listed(items: [Text]) -> Text {
   last = items.last() else return ""
   if items.size == 1 { last } else { "{items[..items.size - 1].join(", ")} and {last}" }

@@ -1,5 +1,5 @@
 // Each day, three carts try for the market. Each comes up its own lane, and then over the
-// crossroads.
+// crossroads. At night it goes home the same way.
 import ./cows { Cow }
 import ./herd { Herd }
 import ./village { Place }
@@ -46,6 +46,24 @@ pub fn Cart.roll(self, from: Stop, herd: Herd) -> Stop {
     _ if herd.has_cow_in(:crossroads) => from
     else => :market
   }
+}
+
+// Takes each cart one stop toward home, unless it has to wait for a place that a cow has taken. The
+// carts choose in their order, so the first that's at the market gets the crossroads.
+pub fn one_stop_back(carts: [Stop], taken: [Place]) -> List<Stop> {
+  var next = List<Stop>()
+  for cart in Cart.all {
+    next.push(match carts[Int(cart)] {
+      :market if taken.has(:crossroads) or next.has(:in_crossroads) => :market
+      :market => :in_crossroads
+      :in_crossroads => :before_crossroads
+      :before_crossroads if taken.has(cart.lane) => :before_crossroads
+      :before_crossroads => :before_lane
+      :before_lane | :home => :home
+    })
+  }
+
+  next
 }
 
 // The cows that a cart at this stop is waiting for.
