@@ -1,5 +1,4 @@
 // The village as it is now. The player can pick a cow on it, or a place to shade.
-import extra/gestures { Pointers, Taps }
 import extra/zoomable { Zoom, Zoomable }
 import ../art/closures { Closure }
 import ../art/festival { Festival }
@@ -12,15 +11,11 @@ import ../rules/village { Place }
 import ../state
 import ../words
 import ./figures { CartOnMap, CowOnMap, Fondness }
+import ./taps { tap_to_shade }
 
-// A tap on a pasture shades it at once, so one that turns out to begin a zoom is taken back. Taps
-// are heard all over the map, since only one of the two may be on a pasture.
 pub view VillageMap() {
   var zoom = Zoom()
-  var pointers = Pointers()
-  var taps = Taps()
-  var is_double_tap = false
-  var shaded_before_tap: Pasture? = none
+  live taps = tap_to_shade()
 
   // A story begins on the whole map. The player's view comes back unless they've zoomed in since.
   task show_the_whole_map {
@@ -31,28 +26,16 @@ pub view VillageMap() {
     await sleep(forever)
   }
 
-  fn lift(event: PointerEvent) {
-    // An `on.pointermove` would take the pointer from Zoomable, so a drag counts as one move.
-    _ = @pointers.move(event)
-    if not @pointers.lift(event) { return }
-    @is_double_tap = @taps.is_double(event)
-    if @is_double_tap {
-      state.shade(@shaded_before_tap)
-    } else {
-      @shaded_before_tap = state.care.shaded
-    }
-  }
-
   <Zoomable
     label="The map"
     zoom={edit @zoom}
     most={3.0}
-    on.pointerdown={if event.button == 0 { @pointers.press(event) }}
-    on.pointerup={lift(event)}
-    on.pointercancel={@pointers.cancel(event)}
-    on.pointerleave={@pointers.cancel(event)}
+    on.pointerdown={@taps.press(event)}
+    on.pointerup={@taps.lift(event)}
+    on.pointercancel={@taps.cancel(event)}
+    on.pointerleave={@taps.cancel(event)}
   >
-    <Village on.pick={if not @is_double_tap { state.toggle_shade(value) }}/>
+    <Village on.pick={@taps.click_on(value)}/>
   </Zoomable>
 }
 
