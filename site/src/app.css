@@ -1,7 +1,9 @@
-/* The page is only as wide as lets the map and the planner fit in the window's height. */
+/* The page is only as wide as lets the map and the planner fit in the window's height. All but the
+   map needs under 17rem of that, and the 3rem is the padding and the gap before the side panels. */
 .page {
+  --map-aspect: var(--map-width) / var(--map-height); /* These come from art/layout.stet. */
   --side: clamp(22.5rem, min(27vw, 48dvh), 31rem);
-  max-width: max(76rem, (100dvh - 17rem) * 1200 / 760 + var(--side) + 3rem);
+  max-width: max(76rem, (100dvh - 17rem) * var(--map-aspect) + var(--side) + 3rem);
   margin-inline: auto;
   padding: 0.5rem 1rem;
 }
@@ -22,47 +24,8 @@ aside {
 .introduction h2 { display: inline; margin-inline-end: 0.5rem; font-size: 1.1rem; color: var(--primary); }
 .introduction p { display: inline; }
 
-.frame { position: relative; overflow: hidden; border: 2px solid var(--ink); border-radius: 16px; }
-
-/* Zoom buttons that can't be used would only cover the map, but hiding one would lose its focus. */
-.frame :global(button:is(:disabled, [aria-disabled="true"]):not(:focus-visible)) { display: none; }
-
-.map-and-planner { display: grid; gap: 0.6rem; scroll-margin-block: 0.4rem; }
-
-/* A story leaves room for its longest caption, so that nothing moves from one to the next. */
-.story { --caption-room: max(8.3rem, 20rem - 25cqw); grid-template-rows: auto minmax(var(--caption-room), auto); }
-.story .frame { width: min(100%, (100svh - var(--caption-room) - 1.4rem) * 1200 / 760); margin-inline: auto; }
-
-.road-report {
-  position: absolute;
-  inset: 0 auto auto 0;
-  padding: 0.2rem 0.8rem;
-  border-end-end-radius: 12px;
-  background: var(--warning-ink);
-  color: white;
-  font-size: clamp(0.7rem, 1.7cqw, 0.95rem);
-  font-weight: 700;
-  transition: background 0.5s;
-}
-
-.road-report.clear { background: var(--primary); }
-
-@media (width >= 1000px) {
-  .frame { width: 100%; max-width: max(40rem, (100dvh - 16.2rem) * 1200 / 760); margin-inline: auto; }
-}
-
 @media (width < 1000px) {
   .page { padding-inline: 0.6rem; }
   main { grid-template-columns: minmax(0, 1fr); }
   header { justify-content: center; }
-}
-
-/* In a short window the caption goes beside the map, whose names then go by its own width. */
-@media (height < 30rem) and (orientation: landscape) {
-  .story {
-    --height: calc(100svh - 0.8rem);
-    grid-template: var(--height) / min(100% - 13.6rem, var(--height) * 1200 / 760) 1fr;
-  }
-
-  .story .frame { container: stage / inline-size; align-self: center; width: 100%; max-width: none; }
 }

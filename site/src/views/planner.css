@@ -1,4 +1,4 @@
-.planner { display: flex; flex-wrap: wrap; gap: 0.6rem 1rem; min-height: 8.3rem; outline: none; }
+.planner { display: flex; flex-wrap: wrap; gap: 0.6rem 1rem; min-height: var(--planner-height); outline: none; }
 .choice { display: grid; grid-template-rows: auto 1fr; flex: auto; gap: 0.4rem; }
 
 h3 { display: flex; flex-wrap: wrap; align-items: center; gap: 0 0.4rem; font-size: 1rem; }
