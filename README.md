@@ -1,61 +1,64 @@
 # Where the Cows Lie Down
 
-A puzzle about eight cows, their friendships and a blocked road. Market day is Saturday, and the carts can't get through. You can't push a cow, so you have to find the one whose change of habit will draw the others clear.
+This is a puzzle about eight cows, their friendships and a blocked road. Market day is Saturday, and you have until Friday night to get every cow off the road. You can't push a cow, so you have to find the one whose change of habit will draw the others clear.
 
-It's a web page of HTML and SVG, written in Stet. Stet's pages are experimental, and this one has only been tried in Chromium.
+## Start the game
 
-    stet run --watch    # serves it at http://127.0.0.1:8080, and needs Node 22.15 or later
-    stet test           # some of the tests need Chromium
-    stet prove
+The game is a web page of HTML and SVG, written in Stet, and you need Node 22.15 or later to serve it. Run this in the project's folder, and then open http://127.0.0.1:8080.
 
-## How to play
+    stet run --watch
 
-- **Pick a cow,** on the map or in the diagram of friendships, to see what she thinks of each place.
-- **In the morning,** brush one cow and shade one place. A bubble shows who's tempted to move, but not who will follow her. Then let the day pass.
-- **In the evening,** decide who shares a stall.
-- **Look closer** with a double click, a double tap, a pinch or the map's buttons, none of which changes your plan. A single click on a pasture gives or takes away its shade, and so does each of two that are too slow to zoom.
-- **Clear the road by Friday night** for a ribbon. It's blue if you're as quick as the week's own solution. In a surprise week, there may be a quicker one.
+## Win the first week
 
-While a day or a night is acted out, the whole map, the caption and Skip ahead are on the screen together, in any window of at least 667 by 375 or at least 320 by 568. The map shrinks if it has to, and in a short window the caption goes beside it. A story begins zoomed out, and your zoom comes back afterwards unless you've zoomed in again. The page scrolls to the story as it begins, and again if the window is resized or the phone is turned.
+It's already Friday. Duchess is asleep in the crossroads, and Ember is lying in Mill Lane. A cow gives each place a score, and moves if one beats her own.
 
-There are eight set weeks, any number of surprise ones, and a summer of five weeks with one herd. Undo and Hint cost nothing, and the Diary says why each cow moved. In a set or surprise week, a hint aims for the blue ribbon, and says so if its plan only earns the red.
+1. Pick Ember, on the map or in the diagram of friendships, to see her scores. Mill Lane is worth 5 to her, which is 3 for its sand and 2 for the road.
+2. Under "Brush one cow", press **Ember**. She wants to keep her coat clean, so the lane drops to 2.
+3. Under "Shade one place", press **Green**. It's now worth 4 to her, which is 2 for the shade and 2 for her friend Hazel. A bubble shows that she's tempted, but not who will follow her.
+4. Press **Let the day pass**, and watch.
 
-The browser keeps your ribbons, one set or surprise week, and the summer. Going between those two loses nothing, and a reload returns to the one that was on show. The page asks before it throws either away unfinished, even if that one isn't on show. A set week is unfinished from its first day until it's won or lost. A surprise week can't be got back, so it's unfinished even with no day played. Two tabs share one game, and show the same one of the two. If a tab has missed the other's save, its next day, night, Undo or change of week only catches it up.
+> Ember, freshly brushed, leaves Mill Lane for the green, drawn by the shade and Hazel.
+>
+> Duchess leaves the crossroads for the green, drawn by the shade, Ember and Hazel.
+>
+> Neighbors graze together, and grow fonder. Ember grooms Agnes, Duchess and Hazel.
+>
+> The carts roll in to market.
+>
+> You cleared the road in 1 day, and earn a blue ribbon.
 
-Each tab has its own half-made plan for the week, and another for the summer, whichever tab goes between them. A plan is the brush, the shade or the stalls, with any cow who's waiting for a stallmate. It isn't saved or shared, and it's dropped when its game is played on, undone or replaced. The tab that pressed Undo gets back the choices that it undid.
+You never touched Duchess. With Ember there too, the green was worth 6 to her, and the crossroads only 5.
 
 ## The rules
 
-A cow scores each place by adding up:
+Each morning you may brush one cow and shade one pasture. Each evening you decide which two cows share each stall. Undo and Hint cost nothing, and the Diary says why each cow moved.
 
-| | |
+### Why a cow moves
+
+| A place scores for | This much |
 |-|-|
 | Her favorite ground | 3 |
 | The road | 2, but the lanes and the ford are -1 on a day when she's brushed |
 | Shade | 1 if it's cloudy, 2 if it's sunny and 3 if it's scorching |
 | Company | her hearts for each cow who's already there |
 
-Her scores show every one of these parts, and a -1 comes after the others in a dashed box.
+She moves if a place with room beats her own, and no two cows lie in one spot. The cow in the crossroads also needs a friend to be lying there as she gets up, though the friend may move on later. The cow with the most to gain goes first, and they all think again until none wants to move. A tie between cows goes by name, and one between places by their order in `village.stet`, which has the pastures first. Each morning a cow goes back to yesterday's spot.
 
-She moves if a place with room beats her own. The cow in the crossroads also needs a friend to be lying there as she gets up, though the friend may move on later that day. The cow with the most to gain goes first, and then they all think again. A tie between cows goes by name, and one between places goes by their order in `village.stet`, which has the pastures first. Each morning a cow goes back to yesterday's spot, and the carts set out afresh.
+### Friendships
 
-Two cows gain a heart for a day in the same place, or two if one was brushed and grooms the other. A night in one stall gives two. Bonds stop at five hearts, and fade only on a summer's weekends.
+Hearts are mutual, and grow only through time together. Two cows gain one for a day in the same place, or two if one was brushed and grooms the other. A night in one stall gives two. A friendship stops at five hearts, and fades only on a summer's weekends.
 
-A week is won on the first day that ends with no cow in the road, even if one would come back the next day. Carts getting through isn't a win, since a cow can lie down behind one and they have to come again.
+### Carts and winning
 
-Only a day that wins is told with "The carts roll in to market." or "The road is clear". If the road is empty between two moves of any other day, the map says "0 cows in the road". A day's story ends by naming any cows who lie in a lane that its cart has passed. If a week is lost with every cart at the market, the verdict says that they have to come again.
+Three carts set out afresh each morning, and each goes up its own lane and over the crossroads. A cart always waits for a cow, and never goes back by day.
 
-## The night
+A week is won on the first day that ends with no cow in the road, even if one would come back the next day. It's lost if Friday doesn't end that way. Carts getting through isn't a win, since a cow can lie down behind one and they have to come again.
 
-A night begins with "The carters turn for home." Each cart turns round and drives off the map by the road that it came by, at the same pace. Those at the market go over the crossroads one at a time: hay, then apples, then flour. Next comes "The herd comes in.", and no cart is left by the time the cows doze in pairs. A cart never fades, jumps or goes tail first. A day that ends a week has no night, so its carts stay where they are.
+Weeks has eight set weeks, any number of surprise ones, and the summer. A set or surprise week earns a blue ribbon if you're as quick as its own solution, and a red one if you're slower. A surprise week may have a quicker solution than its own. A hint aims for the blue, and says so if it can only find the red. Nothing that you do costs a ribbon.
 
-The calendar, the map's weather and a cow's panel are the evening's until the caption says that the new day dawns, and that day's from then on. Your choices open only when the story ends or is skipped.
+### The summer
 
-**Carts wait for a cow on the way home too.** If one has lain down behind a cart, in its lane or in the crossroads, the cart turns round with the others, goes as far as it can, and waits. It drives off once the herd is in the barn, while the caption is still "The herd comes in." This is the only time that a cart leaves after the herd, and it's because going first would take it over her.
-
-## The summer
-
-It's in Weeks, and open from the start. One herd begins as strangers, and plays five weeks from Monday to Friday by the rules above.
+The summer is open from the start. One herd begins as strangers, and plays five weeks from Monday to Friday.
 
 | Week | In the crossroads | Closed | Weather |
 |-|-|-|-|
@@ -65,101 +68,91 @@ It's in Weeks, and open from the start. One herd begins as strangers, and plays 
 | 4 | Hazel | the sandpit | sunny, cloudy, scorching, sunny, scorching |
 | 5 | Duchess | the green | sunny, scorching, sunny, scorching, scorching |
 
-- **Mondays.** Except for the cow in the crossroads, Bramble and Fig start at the ford, Custard and Gertie at Hay Lane, Ember at Mill Lane, and the rest on the green, or in the sandpit when the green is closed.
-- **A closed pasture** can't be shaded all week, and no cow goes there or is tempted by it. Her scores mark it "closed", and the map shows why.
-- **Weekends.** After each of the first four weeks, won or lost, "Next week" halves every friendship, rounding down. Days left over after a win add no hearts, and the stalls stay as they were on the last night played.
-- **Looking ahead.** The page shows which week it is, which markets have opened or been missed, and who'll be in the crossroads and what will be closed next week. A market is marked as soon as its week's last day has been acted out.
-- **Going back.** Undo on a Monday morning returns to the end of the week before, and can go on to the summer's start. Playing a week again returns to its own Monday, and keeps the weeks before.
-- **The ribbon.** A summer's weeks have no ribbons or day counts of their own. When the fifth ends, five markets earn a blue ribbon, and three or four a red. Weeks shows the best ever earned.
-- **Hints** aim only to win the present week. A neglected herd may make a week impossible.
-- **Leaving.** A summer is unfinished from its first day until its fifth week ends. While it's on show, picking the saved set week goes back to that week as it was, even if it's over, and Weeks has a button to go back to a saved surprise week.
+- On Monday, except for the cow in the crossroads, Bramble and Fig start at the ford, Custard and Gertie at Hay Lane, and Ember at Mill Lane. The rest are on the green, or in the sandpit when the green is closed.
+- A closed pasture can't be shaded, and no cow goes there or is tempted by it.
+- After each of the first four weeks, won or lost, "Next week" halves every friendship, rounding down. Days left over after a win add no hearts, and the stalls stay as they were on the last night played.
+- Undo on a Monday morning returns to the end of the week before, and can go on to the summer's start. Playing a week again returns to its own Monday, and keeps the weeks before.
+- A win opens that week's market and a loss misses it, but these weeks have no ribbons or day counts of their own. When the fifth ends, five markets earn a blue ribbon, and three or four a red. Weeks shows your best.
+- Hints aim only to win the present week, and a neglected herd may make one impossible.
+
+## How the page behaves
+
+**The map.** You can zoom with a double click, a double tap, a pinch or the buttons, and none of those changes your choices. A single click on a pasture gives or takes away its shade, and so does each of two that are too slow to zoom.
+
+**The panels.** A cow's scores show every part, with a -1 last in a dashed box. They mark a pasture that's closed, and the map shows why. A summer shows its week, its markets so far, and next week's closed pasture and cow in the crossroads. A market is marked once its last day has been acted out.
+
+**A day's story.** Only a day that wins says "The carts roll in to market." or "The road is clear". If the road is empty between two moves of another day, the map says "0 cows in the road". The story ends by naming any cows who lie in a lane that its cart has passed. If a week is lost with every cart at the market, the verdict says that they have to come again.
+
+**A night's story.** At "The carters turn for home.", each cart turns round and leaves by the road that it came by, at the same pace. It never fades, jumps or goes tail first. Those at the market take the crossroads one at a time: hay, apples, then flour. Next comes "The herd comes in." A cart with a cow behind it goes as far as it can and waits, and leaves during that caption, once the herd is in the barn. All are gone before the cows doze in pairs. A week's last day has no night, so its carts stay where they are.
+
+The calendar, the map's weather and a cow's panel turn to the new day as its dawn is announced. Your choices open only when the story ends or is skipped.
+
+**Small windows.** During a story, the whole map, the caption and Skip ahead fit together in any window of at least 667 by 375 or 320 by 568. The map shrinks if it has to, and in a short window the caption goes beside it. The page scrolls to the story as it begins, and again if the window is resized or turned. A story begins zoomed out, and your zoom comes back afterwards unless you've zoomed in again.
+
+**Saving.** The browser keeps your ribbons, one set or surprise week, and the summer. Going between those two loses nothing, and a reload returns to the one that was on show. From the summer, picking the saved set week goes back to it as it was, even if it's over, and Weeks has a button for a saved surprise week.
+
+The page asks before it throws either away unfinished, even if it isn't on show. A set week or a summer is unfinished from its first day until it ends. A surprise week can't be got back, so it's unfinished even with no day played.
+
+**Second tabs.** Tabs share one save, and show the same game. If a tab has missed another's save, its next day, night, Undo or change of week only catches it up.
+
+**Half-made plans.** A plan is the brush, shade or stalls that you've chosen but not played, with any cow who's waiting for a stallmate. Each tab has its own for the week and for the summer, whichever tab goes between them. A plan is dropped when its game is played on, undone or replaced, but the tab that pressed Undo gets back the choices that it undid.
 
 ## Limits
 
-- A reload forgets the brush, shade or stalls that haven't been played yet. A browser that's killed can lose its last minute of saves. A save that's damaged anywhere starts the season afresh, without its ribbons, though its text is kept as `progress.unread`.
-- A tab only knows of another's doings by the save. So it keeps its plan if the other starts an unplayed summer afresh, or plays a day and undoes it while this one is frozen.
-- A tab that's still running a version from before summers drops the summer and its ribbon when it saves, so reload any such tab.
+- Stet's pages are experimental, and this one has only been tried in Chromium.
 - On a phone that's on its side, the choices and the verdict need a scroll.
-- A walking cow is drawn in a straight line, so she may pass in front of another or of a waiting cart, or over a closed pasture.
-- Carts go in straight lines too, so one that leaves the market brushes past the flour cart that's parked there.
+- A hint's search can miss a solution, and it says so when it gives up.
+- A reload forgets a plan, and a browser that's killed can lose its last minute of saves.
+- A save that's damaged anywhere starts the season afresh, without its ribbons, though its text is kept as `progress.unread`.
+- A tab only knows of another's doings by the save. So it keeps its plan if the other starts an unplayed summer afresh, or plays a day and undoes it while this one is frozen.
+- A tab that's still running a version from before summers drops the summer and its ribbon when it saves, so reload it.
+- Cows and carts go in straight lines. A cow may pass in front of another or of a waiting cart, or over a closed pasture, and a cart that leaves the market brushes past the parked flour cart.
 - If the browser asks for reduced motion, carts and cows appear at each stop without sliding to it.
 
-## What's proved
+## What's proved and what's tested
 
-These hold for any herd, friendships, weather and closed pasture. The claims are in `site/src/rules/`, and most are on `Game.play`, which every day and night goes through.
+`stet prove` checks the proofs, and `stet test` runs the tests, some of which need Chromium. To find the claims for the owner's own five rules, search `site/src/rules/` for "SPEC.md".
 
-- **Spots.** No two cows lie in one spot, and no stall holds more than two. The cows listed in a stall are the ones who share it, and pairing two cows parts no pair that has neither of them.
-- **Moves.** A day makes just the moves that the rules above give, by those scores, in that order and with both kinds of tie. It ends when no cow wants to move, by that morning's bonds. A night moves nobody.
-- **The crossroads.** A cow leaves it only for a place where a friend of hers is lying just then. A day never ends with it empty unless Duchess has a friend beside her.
-- **A closed pasture.** No cow ever lies in one or wishes to move to it, and a day that shades it is refused. In a summer, that's the one that `almanac.stet` gives for the week.
-- **The herd always stops moving,** and working out a day or a night never panics.
-- **Bonds.** A day or a night gives each pair exactly the hearts above, and none to a pair who spent it apart. Bonds are mutual. That a set or surprise week starts with its own friendships is only tested.
-- **Carts.** No cart drives over a place where a cow lies, or goes back by day. On every morning and evening, a cart that isn't at the market has a cow just ahead of it.
-- **Cows behind a cart.** A cow counts as behind a cart just when she lies in a lane that it has passed, and the cart waits for her the next morning. If a held-up cart gets through, and so do the others, any cow who's still in the road is behind one.
-- **The week.** A day wins just when it leaves the road clear, and the week is lost just when Friday doesn't. A night brings the next morning, with no brushing or shade left over.
-- **A summer's hearts.** The herd begins as strangers, and each day and night goes through `Game.play`. A weekend comes only after one of the first four weeks has ended. It halves each friendship once, rounding down, and keeps the stalls. Undo gives back the very summer that there was, and playing a week again gives back its Monday.
-- **A summer's markets.** This week's is opened just when the week is won, and missed just when it's lost. No day, night or replay changes an earlier week's, a weekend changes none, and each counts once.
-- **Ribbons.** No day, night, Undo, new week or new summer costs a ribbon. The end of a summer's fifth week raises the summer's ribbon, to blue for five markets or red for three or four. The rule for a set week raises its ribbon to the color earned, and changes no other. That a win on the page goes through that rule is only tested.
-- **The saved week and summer.** Neither is thrown away unfinished unless the player has agreed, and that includes a surprise week with no day played. Playing either, or going between them, leaves the other's days and nights as they were. A change is refused if the saved game isn't the one that the player was shown.
-- **Half-made plans.** A save keeps the plan for a game that it leaves as it was, and drops the plan for one that it changes. So going between the week and the summer keeps both, and nothing that's done to one game drops the other's. That the page passes each save to this rule, its own or another tab's, is only tested, by two tabs that act at random.
+### Proved
 
-The items on ribbons and on the saved week and summer share a gap. Claims in `app.stet` say that only `save` and the cowbells' switch write to the browser's storage, and that the player is asked before `save` is told to throw a game away. It's only tested that `save` then puts each change through the rules, along with the game that was really shown.
+These hold for any herd, friendships, weather and closed pasture.
 
-A day or a night is acted out as a list of scenes, each with a caption. These are proved of that list, in `story.stet` and `scenes.stet`.
+- **Cows.** The rules for moving, spots and closed pastures hold, and the herd always stops moving. A day ends with the crossroads empty only if Duchess has a friend beside her. A night moves nobody, and leaves no brushing or shade.
+- **Friendships.** Each pair gains exactly its hearts. A stall lists just the cows who share it, who are never more than two, and pairing two cows parts no pair that has neither. That a set or surprise week starts with its own friendships is only tested.
+- **Carts and winning.** On the way to market, carts wait for cows and for nothing else, and never go back. A week is won or lost just as the rules say. A cow who's behind a cart holds it up the next morning. If held-up carts all get through, any cow still in the road is behind one.
+- **The summer.** It begins with strangers, and its weekends, Undo, replays and count of markets follow the rules.
+- **Ribbons and saving.** A day raises just the ribbon that it earns, and nothing lowers one. Playing one game leaves the other alone, an unfinished one is thrown away only if you agree, and a tab that's behind has its change refused. Only `save` and the cowbells' switch write to storage. It's only tested that `save` puts each change, such as a win, through these rules, along with the game that was really shown.
+- **Plans.** One is dropped just when a save changes its own game, or its tab begins that game again. That the page passes each save to this rule is only tested.
+- **Stories.** Each cow is at or on her way to her own spot or the barn, and no cart drives over a lying cow. At night and dawn, carts go a stop at a time, donkey first and at one pace, and those at the market leave in order. Each is home before the herd sets off unless a cow is in its way, and all are home by dark. The date turns just at the dawn's caption, only a win has the carts "roll in", and a day ends with a sentence for each cart that has cows behind it. Every story has a scene, but these claims would allow one with scenes left out.
+- **Panics.** Working out a day, a night or its story never panics. That working out a story always ends is only tested.
 
-- Each cow is at a spot that the rules gave her, or on her way to it, and so never at another's. The exception is the barn door, where they all go at night.
-- On its way to market, a cart drives over no place where a cow is lying.
-- All night and at dawn, starting where it stood, a cart either stands still or goes one stop along its road, at the usual pace and facing the way that it's going. It goes over no place where a cow lies, unless the whole herd is indoors.
-- Going home, the carts take the crossroads one at a time. Those at the market go in order: hay, apples, flour.
-- A cart is home before the cows set off for the barn, unless a cow is lying on its road home. All three are home whenever it's dark.
-- A day's scenes all have its date. A night's have the evening's until the dawn's caption, and the next day's from there on. That the calendar, the map's weather and a cow's panel go by that date is only tested, and so is the caption's wording.
-- Only a day that wins has the caption "The carts roll in to market."
-- A day's story ends with a sentence for each cart that has cows behind it, in the carts' order. How it's worded, with the cows' names, is only tested.
-- Every day and night has at least one scene, and working them out never panics. That working them out always ends is only tested.
+No claim covers what the page draws, its style sheets, or the values that `state.stet` passes on. The claims take the tables of cows, places, carts and summer weeks as given.
 
-No claim covers what the page draws, its style sheets, or the values that `state.stet` passes on. The claims take the tables of cows, places, carts and summer weeks as given. Those on scenes would allow a story with some scenes left out.
+### Checked as it runs
 
-## What's checked as it runs
-
-- A surprise week has a solution, and the plan behind a hint wins, because each plan is played through before it's offered. It's proved that `find_surprise`, `find_solution` and `resume` return no plan that loses, that the last two leave the days to spare that they're asked to, and that `find_solution` ends without a panic. It isn't proved that they find anything, or that the page offers what they found.
+- A surprise week's or a hint's solution is played through before it's offered. It's proved that none loses, that a hint's leaves the days to spare that were asked for, and that the search ends without a panic. It isn't proved that one is found, or that the page offers what was found.
 - A save is checked as it's read, so one with two cows in a spot or a berth, or with a sixth summer week, is refused.
 
-## What's only tested
+### Only tested
 
-- That each set week can be won, and is lost by doing nothing.
-- That the almanac has the Mondays, closed pastures and weather above, and that all five markets can be opened.
-- That a summer is the same after a reload, and that a save from before summers opens with its days and ribbons. Random summers, with Undo, replays and reloads, are compared with a plain count of their hearts and markets.
-- That a hint's search shades no closed pasture, and that the hints win each summer week after good ones.
-- That a surprise week or a hint's plan is found. The hint's search can miss a plan, and it says so when it gives up.
-- That the hints earn the blue ribbon. That's tested from the start of each set week, and after each way to brush and shade on week 4's first day that leaves it in reach.
-- That a story's scenes come in order and end as the game does. By day the cows walk one at a time, and hearts appear while a pair is together.
-- That a night's captions are the ones above, that it's dark while the cows doze, and that they've walked to the barn before they're indoors.
-- That a cart that's home is off the edge of the map, that one with a cow behind it goes as far as it can before it waits, and that no style in `figures.css` fades a cart.
-- That no other sentence says that a cow is behind a cart, and that the carts' news and the verdict say when they got through without a win. That's tested for every way to brush and shade, on each morning of set weeks that are played at random.
-- That the rest of the page shows a win's words and colors only on a day that wins.
-- That each bond's line and number are between its own two cows, that a bubble is over the cow who's tempted, and that the planner, the calendar and the scores go by the day's own weather.
-- That the parts of a score are side by side, each with room for its number.
-- That a story is all on the screen. That's tried in the usual sizes of phone and in random windows, with whichever fonts Chromium has.
-- That zooming and dragging the map leave the plan alone. Random ways of doing so are tried, by mouse and by an emulated finger.
-- That spots don't overlap on the map, and that a cart's track covers only its lane and the crossroads.
-- That the page gives and keeps its ribbons, and that a tab that's behind only catches up.
-- All that the page draws and says, with Undo, saving and a second tab.
+- Each set week can be won, and is lost by doing nothing. The summer has the weeks above, and all five markets can be opened.
+- Hints shade no closed pasture, and win each summer week after good ones. They earn the blue from each set week's start, and after any first day of week 4 that leaves it in reach.
+- A reload changes no game, and older saves still open. Random summers are compared with a plain count of hearts and markets, and two tabs acting at random with a plain list of their plans.
+- A story's scenes come in order, with the right words, and end as the game does. By day the cows walk one at a time, and hearts appear while a pair is together. It's dark while they doze, and they walk to the barn first. A trapped cart goes as far as it can, and one that's home is off the map.
+- Spots don't overlap on the map, and a cart's track covers only its lane and the crossroads.
+- The page draws and says what's described above, with each line, number and bubble in its place, by the story's own date and weather. Zooming is tried at random by mouse and emulated finger, and stories in the usual phones and in random windows, with whichever fonts Chromium has.
 
-A page test finishes each CSS transition at once, so no test watches a walk, a roll or a fade. One compares a walk's and a roll's times in `figures.css` with the story's. No test listens to the cowbells.
+No test listens to the cowbells or watches a walk, a roll or a fade, since a page test finishes each transition at once. One reads `figures.css` to compare its times with the story's, and to see that no cart fades.
 
 ## The code
 
-| In `site/src/` | |
+| In `site/src/` | What it has |
 |-|-|
-| `rules/` | The game, the weeks, the summer, half-made plans and the search for winning ones, with no vars or views |
-| `state.stet` | The saved steps, and the choices that are being made |
-| `scenes.stet`, `story.stet`, `words.stet` | A game as pictures and sentences |
+| `rules/` | The game, the week, the summer, plans and the search for solutions, with their claims and no vars or views |
+| `state.stet` | The save, the game that's on show, and the plan that's being made |
+| `story.stet`, `story/`, `scenes.stet`, `words.stet` | A day or a night as pictures, and the page's sentences |
 | `ring.stet`, `bells.stet` | The diagram's order, and the sound |
 | `art/`, `views/` | The drawings, and the parts of the page |
+| `page_tests/` | The page's tests, with a file for each subject. Any test with a second tab goes in `two_tabs.tests` |
 
-It uses Stet's look, icons, dialog, extra/zoomable and extra/gestures. These parts might have fitted, and were left:
-
-- extra/sortable inserts a row into a list. A stall always has exactly two cows, so a change there is a swap.
-- extra/data_table is for rows that people sort and filter. A cow's scores are a bar chart, which is always ranked.
-- extra/undo keeps copies in memory. The saved steps are already a history, which outlasts a reload.
-- Tabs, tooltips, toasts and shortcuts had no job, since the panels all show at once and the planner has its own words.
+The page uses Stet's look, icons, dialog, extra/zoomable and extra/gestures. It leaves extra/sortable because a change of stalls is a swap and not an insertion, extra/data_table because a cow's scores are a ranked bar chart, and extra/undo because the saved steps are already a history that outlasts a reload. Tabs, tooltips, toasts and shortcuts had no job, since the panels all show at once and the planner has its own words.
